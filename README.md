@@ -1,0 +1,3 @@
+# The Left-Handed Snail
+
+A breeding puzzle in a web page, written in Stet. SPEC.md has the brief.
