@@ -1,0 +1,51 @@
+// The snails as they really are. Their genes are private to this file, and only show in how their
+// clutches hatch.
+import ./genes { Genes, Toss, inherit }
+import ./records { Clutch, ClutchId, Records, SnailId, can_mate }
+
+pub type Family { pub readonly records: Records, genes: List<Genes> }
+  // Each clutch coils as its mother's genes say, and each snail has a gene from each parent.
+  claim @records.allow(@genes)
+
+pub fn Family.new() -> Family { Family { records: Records(), genes: [] } }
+
+pub fn Family.adopt(edit self, genes: Genes) -> SnailId {
+  @genes.push(genes)
+  @records.add_stranger()
+}
+
+pub fn Family.mate(edit self, one: SnailId, other: SnailId) -> (ClutchId, ClutchId) {
+  require can_mate(@records.snails, one, other)
+  claim @records.clutches
+    == old @records.clutches
+      + [Clutch { mother: one, father: other }, Clutch { mother: other, father: one }]
+
+  @records.add_pairing(one, other)
+}
+
+pub fn Family.hatch(edit self, id: ClutchId) {
+  require id < @records.clutches.size and @records.clutches[id].coil is none
+
+  mother = @records.clutches[id].mother
+  @records.add_hatching(id, @genes[mother].coil_of_young())
+}
+
+// Picks one snail out of a clutch that has hatched.
+pub fn Family.raise(edit self, id: ClutchId, mother_toss: Toss, father_toss: Toss) -> SnailId {
+  require id < @records.clutches.size and @records.clutches[id].coil is not none
+
+  clutch = @records.clutches[id]
+  @genes.push(inherit(@genes[clutch.mother], @genes[clutch.father], mother_toss, father_toss))
+  @records.add_young(id)
+}
+
+// The rule of the brief, said of the snails themselves and not of their clutches.
+pub proof fn takes_after_mother(family: Family, id: SnailId) {
+  require id < family.genes.size
+  claim if family.records.parents(id) is some(parents) {
+    (mother, father) = (family.genes[parents.mother], family.genes[parents.father])
+    (family.records.snails[id].coil == :left) == (not mother.has(:right))
+      and mother.has(family.genes[id].from_mother)
+      and father.has(family.genes[id].from_father)
+  }
+}

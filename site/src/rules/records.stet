@@ -1,0 +1,89 @@
+// All that a keeper can know: who paired with whom, and which way the shells coiled. There are no
+// genes here, so nothing that's worked out from the records can give one away.
+import ./genes { Coil, Genes }
+
+// Snails and clutches are numbered in the order that they were recorded, and are never removed.
+pub type SnailId = Size
+pub type ClutchId = Size
+
+pub data Parents { mother: SnailId, father: SnailId }
+
+// A snail has no clutch if it was found in the garden.
+pub data Snail { coil: Coil, clutch: ClutchId? = none }
+
+// A clutch has no coil until it's seen to hatch.
+pub data Clutch { mother: SnailId, father: SnailId, coil: Coil? = none }
+
+pub type Records { pub readonly snails: List<Snail>, pub readonly clutches: List<Clutch> }
+  // Every clutch has two different parents, which coil the same way.
+  claim every clutch in @clutches { can_mate(@snails, clutch.mother, clutch.father) }
+  // A snail coils as the rest of its clutch did, and is younger than its parents.
+  claim every id, snail in @snails { fits_clutch(id, snail, @clutches) }
+
+pub fn can_mate(snails: [Snail], one: SnailId, other: SnailId) -> Bool {
+  one < snails.size
+    and other < snails.size
+    and one != other
+    and snails[one].coil == snails[other].coil
+}
+
+fn fits_clutch(id: Int, snail: Snail, clutches: [Clutch]) -> Bool {
+  from = snail.clutch else return snail.coil == :right
+  clutch = clutches.get(from) else return false
+  clutch.coil == snail.coil and clutch.mother < id and clutch.father < id
+}
+
+pub fn Records.new() -> Records { Records { snails: [], clutches: [] } }
+
+// Records a snail from the garden, where they all coil to the right.
+pub fn Records.add_stranger(edit self) -> SnailId {
+  @snails.push(Snail { coil: :right })
+  @snails.size - 1
+}
+
+// Each of the two is the mother of one clutch, and the father of the other.
+pub fn Records.add_pairing(edit self, one: SnailId, other: SnailId) -> (ClutchId, ClutchId) {
+  require can_mate(@snails, one, other)
+
+  first = @clutches.size
+  @clutches.push(Clutch { mother: one, father: other })
+  @clutches.push(Clutch { mother: other, father: one })
+  (first, first + 1)
+}
+
+pub fn Records.add_hatching(edit self, id: ClutchId, coil: Coil) {
+  require id < @clutches.size and @clutches[id].coil is none
+
+  @clutches[id].coil = coil
+}
+
+// Records a snail that was picked out of a clutch that has hatched.
+pub fn Records.add_young(edit self, id: ClutchId) -> SnailId {
+  require id < @clutches.size and @clutches[id].coil is not none
+
+  coil = @clutches[id].coil else panic("the clutch has hatched")
+  @snails.push(Snail { coil, clutch: id })
+  @snails.size - 1
+}
+
+pub fn Records.parents(self, id: SnailId) -> Parents? {
+  clutch = @clutches[try @snails[id].clutch]
+  Parents { mother: clutch.mother, father: clutch.father }
+}
+
+// Whether snails with these genes, one pair for each, could have left these records.
+pub fn Records.allow(self, genes: [Genes]) -> Bool {
+  genes.size == @snails.size
+    and @clutches.all(clutch => follows_mother(clutch, genes))
+    and every id in 0..genes.size { follows_parents(id, @parents(id), genes) }
+}
+
+fn follows_mother(clutch: Clutch, genes: [Genes]) -> Bool {
+  coil = clutch.coil else return true
+  coil == genes[clutch.mother].coil_of_young()
+}
+
+fn follows_parents(id: SnailId, known: Parents?, genes: [Genes]) -> Bool {
+  parents = known else return true
+  genes[id].could_come_from(genes[parents.mother], genes[parents.father])
+}
