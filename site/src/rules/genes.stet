@@ -13,7 +13,7 @@ pub table Gene | letter: Str {
 
 pub data Genes { from_mother: Gene, from_father: Gene }
 
-pub const two_lefts = Genes { from_mother: :left, from_father: :left }
+pub const both_left = Genes { from_mother: :left, from_father: :left }
 
 pub fn Genes.has(self, gene: Gene) -> Bool { @from_mother == gene or @from_father == gene }
 

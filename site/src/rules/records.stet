@@ -71,6 +71,11 @@ pub fn Records.parents(self, id: SnailId) -> Parents? {
   Parents { mother: clutch.mother, father: clutch.father }
 }
 
+pub fn Records.is_parent(self, parent: SnailId, child: SnailId) -> Bool {
+  parents = @parents(child) else return false
+  parents.mother == parent or parents.father == parent
+}
+
 // Whether snails with these genes, one pair for each, could have left these records.
 pub fn Records.allow(self, genes: [Genes]) -> Bool {
   genes.size == @snails.size

@@ -1,0 +1,127 @@
+// What the family chart may write in ink. This works from the records alone, and each mark carries
+// the clue that proves it.
+//
+// No mark says "two R genes", since no clutch can tell those from an R that hides an L.
+import ./genes { Genes, both_left }
+import ./records { ClutchId, Records, SnailId }
+
+pub type TwoLeftsClue = laid_left(ClutchId) | both_parents
+
+// A relative with two L genes can only have given an L, or been given one.
+pub type LeftClue = parent(SnailId) | child(SnailId)
+
+pub data Mark {
+  two_lefts: TwoLeftsClue? = none,
+  left: LeftClue? = none,
+  // A right-coiled clutch, which would have coiled left if this snail had no R.
+  right: ClutchId? = none,
+}
+
+pub fn Mark.is_true_of(self, genes: Genes) -> Bool {
+  (@two_lefts is none or genes == both_left)
+    and (@left is none or genes.has(:left))
+    and (@right is none or genes.has(:right))
+}
+
+// Gives a mark for each snail.
+pub fn marks(records: Records) -> List<Mark> {
+  claim result.size == records.snails.size
+
+  // A mark is true whatever the genes really are, so long as they fit the records.
+  claim every genes: List<Genes> {
+    if records.allow(genes) {
+      every id, mark in result { mark.is_true_of(genes[id]) }
+    }
+  }
+
+  certain =
+    pass_down(records, List.filled_by(records.snails.size, id => has_laid_left(records, id)))
+  List.filled_by(records.snails.size, id => mark_of(records, certain, id))
+}
+
+fn left_clutch_of(records: Records, id: SnailId) -> ClutchId? {
+  records.clutches.find_where(clutch => clutch.mother == id and clutch.coil == :left)
+}
+
+fn has_laid_left(records: Records, id: SnailId) -> Bool { left_clutch_of(records, id) is not none }
+
+// Whether every snail that's flagged has two L genes.
+spec fn have_two_lefts(flags: [Bool], genes: [Genes]) -> Bool {
+  flags.size == genes.size and every id, flag in flags {
+    if flag { genes[id] == both_left }
+  }
+}
+
+// Starts from some snails with two L genes, and adds those who have two such parents. One pass is
+// enough, since parents are recorded before their young.
+fn pass_down(records: Records, start: [Bool]) -> List<Bool> {
+  require start.size == records.snails.size
+  claim result.size == start.size
+  claim every genes: List<Genes> {
+    if records.allow(genes) and have_two_lefts(start, genes) { have_two_lefts(result, genes) }
+  }
+
+  var flags = start.list()
+  for id in 0..flags.size {
+    parents = records.parents(id) else continue
+    if flags[parents.mother] and flags[parents.father] { flags[id] = true }
+  }
+
+  flags
+}
+
+// `certain` flags the snails that are proved to have two L genes.
+fn mark_of(records: Records, certain: [Bool], id: SnailId) -> Mark {
+  require id < certain.size == records.snails.size
+  claim every genes: List<Genes> {
+    if records.allow(genes) and have_two_lefts(certain, genes) { result.is_true_of(genes[id]) }
+  }
+
+  if not certain[id] {
+    return Mark { left: left_clue(records, certain, id), right: right_clue(records, certain, id) }
+  }
+
+  match left_clutch_of(records, id) {
+    some(clutch) => Mark { two_lefts: :laid_left(clutch) }
+    none => Mark { two_lefts: :both_parents }
+  }
+}
+
+fn left_clue(records: Records, certain: [Bool], id: SnailId) -> LeftClue? {
+  require id < certain.size == records.snails.size
+  claim every genes: List<Genes> {
+    if records.allow(genes) and have_two_lefts(certain, genes) and result is not none {
+      genes[id].has(:left)
+    }
+  }
+
+  if records.parents(id) is some(parents) {
+    if certain[parents.mother] { return :parent(parents.mother) }
+    if certain[parents.father] { return :parent(parents.father) }
+  }
+
+  for other in 0..certain.size {
+    if certain[other] and records.is_parent(id, other) { return :child(other) }
+  }
+
+  none
+}
+
+// Supposes that the snail has two L genes, and looks for a clutch that says otherwise. The snail's
+// own clutch is the plainest such clue, but a descendant's may do.
+fn right_clue(records: Records, certain: [Bool], id: SnailId) -> ClutchId? {
+  require id < certain.size == records.snails.size
+  claim every genes: List<Genes> {
+    if records.allow(genes) and have_two_lefts(certain, genes) and result is not none {
+      genes[id].has(:right)
+    }
+  }
+
+  own = records.clutches.find_where(clutch => clutch.mother == id and clutch.coil == :right)
+  if own is not none { return own }
+
+  var supposed = certain.list()
+  supposed[id] = true
+  would_follow = pass_down(records, supposed)
+  records.clutches.find_where(clutch => would_follow[clutch.mother] and clutch.coil == :right)
+}

@@ -1,0 +1,72 @@
+import ./genes { Coil }
+import ./samples { Step, breed, possible_worlds }
+
+fn hatch(edit records: Records, mother: SnailId, father: SnailId, coil: Coil) -> ClutchId {
+  (clutch, _) = records.add_pairing(mother, father)
+  records.add_hatching(clutch, coil)
+  clutch
+}
+
+fn strangers(count: Int) -> Records {
+  var records = Records()
+  for _ in 0..count { _ = records.add_stranger() }
+  records
+}
+
+expect marks(Records()) == []
+
+test "eggs prove nothing until they hatch" {
+  var records = strangers(2)
+  _ = records.add_pairing(0, 1)
+  expect marks(records) == [Mark {}, Mark {}]
+}
+
+test "a clutch tells of its mother, and not of its father" {
+  var records = strangers(3)
+  left = hatch(edit records, 0, 2, :left)
+  right = hatch(edit records, 1, 2, :right)
+  expect marks(records) == [Mark { two_lefts: :laid_left(left) }, Mark { right }, Mark {}]
+}
+
+test "two L genes prove an L in each parent and each child, but in no grandparent" {
+  var records = strangers(4)
+  parent = records.add_young(hatch(edit records, 0, 1, :right))
+  snail = records.add_young(hatch(edit records, parent, 2, :right))
+  child = records.add_young(hatch(edit records, snail, 3, :left))
+  lefts = marks(records).map(mark => mark.left)
+  expect lefts[parent] == :child(snail) and lefts[2] == :child(snail)
+  expect lefts[child] == :parent(snail)
+  expect lefts[0] is none and lefts[1] is none and lefts[3] is none
+}
+
+test "a snail that never laid is proved to have an R by its child's clutch" {
+  var records = strangers(2)
+  from_left_mother = hatch(edit records, 0, 1, :left)
+  (one, other) = (records.add_young(from_left_mother), records.add_young(from_left_mother))
+  expect marks(records)[1].right is none
+  clutch = hatch(edit records, one, other, :right)
+  expect marks(records)[1].right == clutch
+}
+
+test "the young of two parents with two L genes have them too" {
+  var records = strangers(2)
+  child = records.add_young(hatch(edit records, 0, 1, :left))
+  expect marks(records)[child].two_lefts is none
+  _ = hatch(edit records, 1, 0, :left)
+  expect marks(records)[child].two_lefts == :both_parents
+}
+
+test "the chart marks all that the records prove, and no more" (
+  founders: [Genes; 3],
+  steps: [Step; 5],
+) {
+  records = breed(founders, steps).records
+  worlds = possible_worlds(records)
+  for id, mark in marks(records) {
+    has_two = mark.two_lefts is not none
+    expect has_two == worlds.all(world => world[id] == both_left)
+    expect (has_two or mark.left is not none) == worlds.all(world => world[id].has(:left))
+    expect (mark.right is not none) == worlds.all(world => world[id].has(:right))
+    expect worlds.any(world => world[id].has(:left))
+  }
+}

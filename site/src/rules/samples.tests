@@ -1,0 +1,56 @@
+// Small families for other tests, and a slow, plain way to list the genes that could explain one.
+import ./family { Family }
+import ./genes { Genes, Toss }
+import ./records { Records, can_mate }
+
+// A pairing, which of its two clutches were hatched, and a snail to raise from the first.
+pub data Step { one: u8, other: u8, hatches_second: Bool, tosses: (Toss, Toss) }
+
+pub fn breed(founders: [Genes], steps: [Step]) -> Family {
+  var family = Family()
+  for genes in founders { _ = family.adopt(genes) }
+  for step in steps {
+    size = family.records.snails.size
+    (one, other) = (Int(step.one) % size, Int(step.other) % size)
+    if not can_mate(family.records.snails, one, other) { continue }
+    (first, second) = family.mate(one, other)
+    family.hatch(first)
+    if step.hatches_second { family.hatch(second) }
+    _ = family.raise(first, step.tosses.0, step.tosses.1)
+  }
+
+  family
+}
+
+const all_pairs = [
+  Genes { from_mother: :right, from_father: :right },
+  Genes { from_mother: :right, from_father: :left },
+  Genes { from_mother: :left, from_father: :right },
+  Genes { from_mother: :left, from_father: :left },
+]
+
+// Tries each pair of genes for each snail in turn. It shares no code with the rules.
+pub fn possible_worlds(records: Records) -> List<List<Genes>> {
+  var worlds: List<List<Genes>> = [[]]
+  for id in 0..records.snails.size {
+    worlds = worlds.flat_map(world => {
+      all_pairs.filter(genes => fits(records, world, id, genes)).map(genes => world + [genes])
+    })
+  }
+
+  worlds
+}
+
+fn fits(records: Records, elders: [Genes], id: Int, genes: Genes) -> Bool {
+  lays_left = genes.from_mother == :left and genes.from_father == :left
+  for clutch in records.clutches {
+    if clutch.mother == id and clutch.coil is some(coil) and (coil == :left) != lays_left {
+      return false
+    }
+  }
+
+  clutch = records.clutches[records.snails[id].clutch else return true]
+  (mother, father) = (elders[clutch.mother], elders[clutch.father])
+  [mother.from_mother, mother.from_father].has(genes.from_mother)
+    and [father.from_mother, father.from_father].has(genes.from_father)
+}
