@@ -1,0 +1,203 @@
+// A game in progress, and the moves that a keeper can make.
+import ./family { Family }
+import ./luck { Seed }
+import ./records { ClutchId, Records, SnailId }
+import ./stories { Story, lefty }
+import ./tank { Brood, Label, Leaves, Pet, Spot, Tape, Week, free_jar, free_spot }
+
+pub type Move =
+  | pair(SnailId, SnailId)
+  | separate(ClutchId)
+  | relabel(ClutchId, Label)
+  | feed(ClutchId)
+  | lift(ClutchId)
+  | put_outside(ClutchId)
+  | release(SnailId)
+  | collect
+  | next_week
+
+pub type Refusal =
+  | not_there
+  | same_snail
+  | different_coils
+  | has_paired(SnailId)
+  | eggs_in_moss
+  | no_free_jar
+  | not_hungry
+  | no_leaves
+  | not_grown
+  | tank_is_full
+  | lefty_stays
+  | has_collected
+
+// `pets` goes with the family's snails, and `broods` with its clutches.
+pub type Game {
+  pub readonly story: Story,
+  pub readonly seed: Seed,
+  pub readonly family: Family,
+  pub readonly pets: List<Pet>,
+  pub readonly broods: List<Brood>,
+  pub readonly week: Week = 1,
+  pub readonly leaves: Leaves = tank.leaves_a_week,
+  pub readonly has_collected: Bool = false,
+}
+  claim @pets.size == @family.records.snails.size
+  claim @broods.size == @family.records.clutches.size
+  // Lefty never leaves the tank.
+  claim lefty < @pets.size and @pets[lefty].spot is not none
+  // No two snails share a spot, and no two clutches are ever mixed in a jar.
+  claim every i, a in @pets {
+    every j, b in @pets { i == j or a.spot is none or a.spot != b.spot }
+  }
+  claim every i, a in @broods {
+    every j, b in @broods { i == j or a.jar() is none or a.place != b.place }
+  }
+
+pub fn Game.new(story: Story, seed: Seed) -> Game {
+  start = stories.opening(story, seed)
+  residents = [lefty] + start.neighbors
+  records = start.family.records
+  if records.snails.size <= lefty { panic("every story has Lefty in it") }
+  Game {
+    story,
+    seed,
+    family: start.family,
+    pets: List.filled_by(records.snails.size, id => Pet { spot: spot_of(id, residents) }),
+    broods: List.filled(records.clutches.size, Brood { place: :garden }),
+  }
+}
+
+fn spot_of(id: SnailId, residents: [SnailId]) -> Spot? { Spot.of(try residents.find(id)) }
+
+pub fn Game.records(self) -> read Records { @family.records }
+
+pub fn Game.is_in_tank(self, id: SnailId) -> Bool { id < @pets.size and @pets[id].spot is not none }
+
+pub fn Game.is_in_jar(self, id: ClutchId) -> Bool {
+  id < @broods.size and @broods[id].place is :jar(_)
+}
+
+pub fn Game.has_hatched(self, id: ClutchId) -> Bool { @records().clutches[id].coil is not none }
+
+// Why a move can't be made now, or none if it can.
+pub fn Game.refusal(self, move: Move) -> Refusal? {
+  match move {
+    :pair(one, other) => @refuse_pairing(one, other)
+    :separate(id) if @broods.get(id)?.place != :moss => :not_there
+    :separate(_) if free_jar(@broods) is none => :no_free_jar
+    :relabel(id, _) | :feed(id) | :lift(id) if not @is_in_jar(id) => :not_there
+    :feed(id) if not @has_hatched(id) or @broods[id].meals == tank.meals_to_grow => :not_hungry
+    :feed(_) if @leaves == 0 => :no_leaves
+    :lift(id) if not @has_hatched(id) or not @broods[id].is_grown => :not_grown
+    :lift(id) if @broods[id].headcount == 0 => :not_there
+    :lift(_) | :collect if free_spot(@pets) is none => :tank_is_full
+    :collect if @has_collected => :has_collected
+    :put_outside(id) if id >= @broods.size or @broods[id].place == :garden => :not_there
+    :release(id) if not @is_in_tank(id) => :not_there
+    :release(id) if id == lefty => :lefty_stays
+    else => none
+  }
+}
+
+fn Game.refuse_pairing(self, one: SnailId, other: SnailId) -> Refusal? {
+  // Two snails that coil the same way always mate, if they're free to and the moss is clear.
+  claim (result is none)
+    == (@is_in_tank(one)
+      and @is_in_tank(other)
+      and one != other
+      and @records().snails[one].coil == @records().snails[other].coil
+      and @pets[one].paired_in != @week
+      and @pets[other].paired_in != @week
+      and every brood in @broods { brood.place != :moss })
+
+  if not @is_in_tank(one) or not @is_in_tank(other) { return :not_there }
+  if one == other { return :same_snail }
+  if @records().snails[one].coil != @records().snails[other].coil { return :different_coils }
+  if @pets[one].paired_in == @week { return :has_paired(one) }
+  if @pets[other].paired_in == @week { return :has_paired(other) }
+  if @broods.any(brood => brood.place == :moss) { return :eggs_in_moss }
+  none
+}
+
+pub fn Game.play(edit self, move: Move) fails Refusal {
+  claim fails == ((old self).refusal(move) is not none)
+  claim if fails { identical(self, old self) }
+
+  if @refusal(move) is some(refusal) { fail refusal }
+  match move {
+    :pair(one, other) => @pair(one, other)
+    :separate(id) => @broods[id].place = :jar(free_jar(@broods) else panic("a jar is free"))
+    :relabel(id, label) => @broods[id].label = label
+    :feed(id) => {
+      @leaves -= 1
+      @broods[id].meals += 1
+    }
+    :lift(id) => @lift(id)
+    :put_outside(id) => @broods[id].place = :garden
+    :release(id) => @pets[id].spot = none
+    :collect => @collect()
+    :next_week => @end_week()
+  }
+}
+
+fn Game.pair(edit self, one: SnailId, other: SnailId) {
+  (first, second) = @family.mate(one, other)
+  @broods.push(new_brood(first, @week))
+  @broods.push(new_brood(second, @week))
+  @pets[one].paired_in = @week
+  @pets[other].paired_in = @week
+}
+
+fn new_brood(id: ClutchId, week: Week) -> Brood {
+  Brood { place: :moss, laid_in: week, label: Label { tape: Tape.all[id % Tape.all.size] } }
+}
+
+fn Game.lift(edit self, id: ClutchId) {
+  (hers, his) = luck.tosses(@seed, @pets.size)
+  _ = @family.raise(id, hers, his)
+  @pets.push(Pet { spot: free_spot(@pets) })
+  @broods[id].headcount -= 1
+  if @broods[id].headcount == 0 { @broods[id].place = :garden }
+}
+
+fn Game.collect(edit self) {
+  _ = @family.adopt(luck.garden_genes(@seed, @pets.size))
+  @pets.push(Pet { spot: free_spot(@pets) })
+  @has_collected = true
+}
+
+// Only the jars are warm enough for anything to happen. Eggs in the moss just wait.
+fn Game.end_week(edit self) {
+  @week += 1
+  @leaves = tank.leaves_a_week
+  @has_collected = false
+  for id in 0..@broods.size { @advance(id) }
+}
+
+fn Game.advance(edit self, id: ClutchId) {
+  if not @is_in_jar(id) { return }
+  if @has_hatched(id) {
+    @broods[id].is_grown = @broods[id].meals == tank.meals_to_grow
+  } else {
+    @family.hatch(id)
+    @broods[id].hatched_in = @week
+  }
+}
+
+// The first clutch that Lefty laid, which means that the game has been won.
+pub fn Game.winning_clutch(self) -> ClutchId? {
+  claim if result is some(id) {
+    @records().snails[@records().clutches[id].father].coil == @records().snails[lefty].coil
+  }
+
+  @records().clutches.find_where(clutch => clutch.mother == lefty)
+}
+
+// The snails in the tank, oldest first.
+pub fn Game.residents(self) -> List<SnailId> {
+  List<SnailId>.filled_by(@pets.size, id => id).filter(id => @is_in_tank(id))
+}
+
+pub fn Game.clutches_in(self, place: tank.Place) -> List<ClutchId> {
+  List<ClutchId>.filled_by(@broods.size, id => id).filter(id => @broods[id].place == place)
+}
