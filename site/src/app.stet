@@ -1,5 +1,12 @@
+import ./views/snail { Shapes }
+import ./views/tank { Tank }
+
 view Page() {
-  <main class="flow narrow">
-    <h1>"The Left-Handed Snail"</h1>
-  </main>
+  <div class="page light">
+    <Shapes/>
+    <header><h1>"The Left-Handed Snail"</h1></header>
+    <main>
+      <div class="bench"><Tank/></div>
+    </main>
+  </div>
 }

@@ -1,7 +1,7 @@
 // The snails as they really are. Their genes are private to this file, and only show in how their
 // clutches hatch.
 import ./genes { Genes, Toss, inherit }
-import ./marks { marks }
+import ./marks { describes, marks }
 import ./records { Clutch, ClutchId, Records, SnailId, can_mate }
 
 pub type Family { pub readonly records: Records, genes: List<Genes> }
@@ -53,5 +53,5 @@ pub proof fn takes_after_mother(family: Family, id: SnailId) {
 
 // The chart never misleads the player about the snails that are really in the tank.
 pub proof fn chart_is_true(family: Family) {
-  claim every id, mark in marks(family.records) { mark.is_true_of(family.genes[id]) }
+  claim every id, mark in marks(family.records) { describes(mark.genes(), family.genes[id]) }
 }

@@ -2,7 +2,7 @@
 // the clue that proves it.
 //
 // No mark says "two R genes", since no clutch can tell those from an R that hides an L.
-import ./genes { Genes, both_left }
+import ./genes { Gene, Genes, both_left }
 import ./records { ClutchId, Records, SnailId }
 
 pub type TwoLeftsClue = laid_left(ClutchId) | both_parents
@@ -21,6 +21,23 @@ pub fn Mark.is_true_of(self, genes: Genes) -> Bool {
   (@two_lefts is none or genes == both_left)
     and (@left is none or genes.has(:left))
     and (@right is none or genes.has(:right))
+}
+
+// The two genes as the chart writes them, with R first, and none for one that isn't proved.
+pub fn Mark.genes(self) -> [Gene?; 2] {
+  claim every real: Genes {
+    if @is_true_of(real) { describes(result, real) }
+  }
+
+  if @two_lefts is not none { return [:left, :left] }
+  [@right.map(_ => Gene.right), @left.map(_ => Gene.left)]
+}
+
+// Whether each gene that's written is a different one of the real two.
+pub spec fn describes(written: [Gene?; 2], real: Genes) -> Bool {
+  (hers, his) = (real.from_mother, real.from_father)
+  ((written[0] else hers) == hers and (written[1] else his) == his)
+    or ((written[0] else his) == his and (written[1] else hers) == hers)
 }
 
 // Gives a mark for each snail.

@@ -1,0 +1,37 @@
+// The tank, with a spot for each snail.
+import ../keeper
+import ../rules/looks { name_of }
+import ../rules/records { SnailId }
+import ../rules/stories { lefty }
+import ./badges { Beads }
+import ./scenery { Scenery }
+import ./snail { Snail }
+
+// In reading order. The first four are staggered, so that a half-empty tank looks lived in.
+const spots = [0, 4, 1, 5, 6, 2, 7, 3]
+
+pub view Tank() {
+  <section class="tank" aria-label="The tank">
+    <div class="glass">
+      <Scenery/>
+      for spot in spots {
+        <div class="spot">
+          if keeper.game.pets.find_where(pet => pet.spot == spot) is some(id) {
+            <Resident key={id} id={id}/>
+          }
+        </div>
+      }
+    </div>
+  </section>
+}
+
+view Resident(id: SnailId) {
+  snail = keeper.records.snails.get(id) else return
+
+  <div class="resident" style.--stir="{2100 + id * 370 % 1300}ms">
+    <svg viewBox="-66 -56 132 80" aria-hidden="true">
+      <Snail coil={snail.coil} look={keeper.all_looks[id]} has_scarf={id == lefty}/>
+    </svg>
+    <span class="tag"><span class="name">{name_of(id)}</span><Beads mark={keeper.chart[id]}/></span>
+  </div>
+}
