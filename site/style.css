@@ -25,3 +25,14 @@ body {
   background: radial-gradient(90% 70% at 28% 25%, #27392f, var(--shed)) fixed;
   color: var(--chalk);
 }
+
+/* On the dark of the shed, the main buttons are lit like the lamp, and the rest are in chalk. */
+button.lamp { border-color: transparent; background: var(--lamp); color: #2c2104; font-weight: 650 }
+button.lamp:hover:enabled { background: #ffdc82 }
+button.chalk { border: 1px solid #f1ead650; background: #0002; color: var(--chalk); box-shadow: none }
+button.chalk:hover:enabled { background: #fff2 }
+button.lamp:focus-visible, button.chalk:focus-visible { outline: 2px solid #fff; outline-offset: 2px }
+
+@media (prefers-reduced-motion: no-preference) {
+  @keyframes appear { from { opacity: 0; scale: 0.4 } 70% { scale: 1.08 } }
+}

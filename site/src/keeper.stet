@@ -1,10 +1,32 @@
-// The page's state: the game, and what follows from it.
-import ./rules/game { Game }
+// The page's state: the game, what follows from it, and which snails the player has picked.
+import ./rules/game { Game, Move }
 import ./rules/looks
 import ./rules/marks
+import ./rules/records { SnailId }
 
 pub var game = Game(:siblings, 1)
 
 pub live records = @game.family.records
 pub live chart = marks.marks(@records)
 pub live all_looks = looks.looks(@records, @game.seed)
+
+var clicked: List<SnailId> = []
+
+// The snails that are to be paired, of which there are at most two.
+pub live picked = @clicked.filter(id => @game.is_in_tank(id))
+
+// A third snail takes the second's place, so that several partners can be tried for the first.
+pub fn toggle_pick(id: SnailId) {
+  @clicked = if @picked.has(id) {
+    @picked.filter(other => other != id)
+  } else {
+    @picked.first_items(1).list() + [id]
+  }
+}
+
+pub fn can(move: Move) -> Bool { @game.refusal(move) is none }
+
+pub fn play(move: Move) {
+  @game.play(move) catch _ { return }
+  if move is :pair(_, _) { @clicked = [] }
+}

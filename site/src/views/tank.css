@@ -16,10 +16,31 @@
 .spot { position: relative; display: grid; justify-items: center; min-height: 0 }
 
 /* The snail's foot is 68% of the way down its row, where the scenery has the branch or the moss. */
-.resident { display: grid; grid-template-rows: 71% 29%; justify-items: center; width: 100%; height: 100%; min-height: 0 }
-.resident > svg { align-self: end; width: min(100%, 160px); overflow: visible }
+.resident {
+  display: grid;
+  grid-template: 71% 29% / minmax(0, 1fr);
+  gap: 0;
+  justify-items: center;
+  width: 100%;
+  height: 100%;
+  min-height: 0;
+  padding: 0;
+  border-radius: 14px;
+  background: none;
+  animation: appear 0.5s;
+}
+
+.resident > svg { align-self: end; width: min(100%, 160px); height: auto; overflow: visible }
+.resident:hover .tag { background: #fff }
+.resident:focus-visible { outline: 2px solid #fff; outline-offset: -4px }
+.resident[aria-pressed=true] { background: radial-gradient(closest-side, #ffe9a0b0, transparent) }
+.resident[aria-pressed=true] .tag { box-shadow: 0 0 0 3px var(--lamp), 0 2px 8px #0008 }
+
+.paired { position: absolute; top: -10px; right: -9px; color: #a82b4b; animation: appear 0.5s }
+.paired :global(svg) { fill: #ff8fab }
 
 .tag {
+  position: relative;
   align-self: start;
   display: flex;
   align-items: center;

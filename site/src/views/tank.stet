@@ -1,9 +1,11 @@
 // The tank, with a spot for each snail.
+import icons { Icon }
 import ../keeper
 import ../rules/looks { name_of }
 import ../rules/records { SnailId }
 import ../rules/stories { lefty }
 import ./badges { Beads }
+import ./pairing { Soil }
 import ./scenery { Scenery }
 import ./snail { Snail }
 
@@ -22,16 +24,29 @@ pub view Tank() {
         </div>
       }
     </div>
+    <Soil/>
   </section>
 }
 
 view Resident(id: SnailId) {
   snail = keeper.records.snails.get(id) else return
 
-  <div class="resident" style.--stir="{2100 + id * 370 % 1300}ms">
+  <button
+    class="resident plain"
+    aria-label={name_of(id)}
+    aria-pressed={keeper.picked.has(id)}
+    style.--stir="{2100 + id * 370 % 1300}ms"
+    on.click={keeper.toggle_pick(id)}
+  >
     <svg viewBox="-66 -56 132 80" aria-hidden="true">
       <Snail coil={snail.coil} look={keeper.all_looks[id]} has_scarf={id == lefty}/>
     </svg>
-    <span class="tag"><span class="name">{name_of(id)}</span><Beads mark={keeper.chart[id]}/></span>
-  </div>
+    <span class="tag">
+      <span class="name">{name_of(id)}</span>
+      <Beads mark={keeper.chart[id]}/>
+      if keeper.game.pets[id].paired_in == keeper.game.week {
+        <span class="paired"><Icon name={icons.heart}/></span>
+      }
+    </span>
+  </button>
 }
