@@ -36,3 +36,9 @@ button.lamp:focus-visible, button.chalk:focus-visible { outline: 2px solid #fff;
 @media (prefers-reduced-motion: no-preference) {
   @keyframes appear { from { opacity: 0; scale: 0.4 } 70% { scale: 1.08 } }
 }
+
+.tape-cream { --tape: #f3dfb4 }
+.tape-mint { --tape: #b5e6c5 }
+.tape-sky { --tape: #b7dcf5 }
+.tape-lilac { --tape: #dfc6f2 }
+.tape-lemon { --tape: #f7ec86 }

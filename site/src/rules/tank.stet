@@ -20,6 +20,9 @@ pub type Week = u32
 pub data Pet { spot: Spot?, paired_in: Week = 0 }
 
 pub type Tape = cream | mint | sky | lilac | lemon
+
+pub fn Tape.next(self) -> Tape { Tape.all[(Int(self) + 1) % Tape.all.size] }
+
 pub type LabelText = Text where it.char_count() <= longest_label
 pub data Label { text: LabelText = "", tape: Tape = :cream }
 

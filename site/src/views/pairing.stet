@@ -73,6 +73,8 @@ view Laid(id: ClutchId) {
   clutch = keeper.records.clutches.get(id) else return
   mother = name_of(clutch.mother)
 
+  caption = if keeper.can(:separate(id)) { "Move to a jar" } else { "No free jar" }
+
   <li>
     <svg viewBox="-34 -36 68 44" aria-hidden="true"><Eggs/></svg>
     <div>
@@ -80,11 +82,11 @@ view Laid(id: ClutchId) {
       <div class="choices">
         <button
           class="lamp small"
-          aria-label="Move to a jar: {mother}'s eggs"
+          aria-label="{caption}: {mother}'s eggs"
           disabled={not keeper.can(:separate(id))}
           on.click={keeper.play(:separate(id))}
         >
-          if keeper.can(:separate(id)) { "Move to a jar" } else { "No free jar" }
+          {caption}
         </button>
         <button
           class="chalk small"

@@ -1,0 +1,53 @@
+.shelf {
+  --left-text: #ff9d8c;
+  --right-text: #9ed0ee;
+  display: grid;
+  grid-template-columns: repeat(4, minmax(0, 1fr));
+  gap: 14px 0;
+}
+
+.place { min-height: 246px; outline: none; text-align: center }
+.stand { border-bottom: 9px solid #7a5636; box-shadow: 0 8px 8px -5px #000a }
+.lucky { background: radial-gradient(closest-side, #ff8a6a66, transparent) }
+.vessel { position: relative; width: min(92%, 166px); margin: 0 auto }
+.vacant .vessel { opacity: 0.55 }
+
+.sticker {
+  position: absolute;
+  inset: auto 9% 5%;
+  display: flex;
+  align-items: center;
+  border-radius: 2px;
+  background: var(--tape);
+  color: var(--ink);
+  rotate: -1.5deg;
+}
+
+.sticker input {
+  width: 100%;
+  min-width: 0;
+  height: 26px;
+  min-height: 0;
+  padding: 0 0 0 6px;
+  border: none;
+  background: none;
+  box-shadow: none;
+  color: inherit;
+  font: italic 600 0.9rem var(--font-heading);
+}
+
+.sticker input::placeholder { color: #5c5442; font-weight: 400 }
+.sticker button { flex: none; display: grid; place-items: center; width: 24px; height: 26px; font-size: 0.8rem }
+
+p { margin: 0 }
+.dim { color: var(--dim-chalk); font-weight: 400 }
+.family { margin-top: 8px; font: 700 1rem/1.3 var(--font-heading) }
+.outlook { display: flex; flex-wrap: wrap; justify-content: center; gap: 0 10px; font-size: 0.85rem }
+.chance { color: var(--lamp) }
+.care { display: flex; justify-content: center; gap: 6px; margin-top: 6px }
+.care .lamp { min-width: 104px }
+
+@media (max-width: 640px) {
+  .shelf { grid-template-columns: repeat(2, minmax(0, 1fr)) }
+  .place { min-height: 0 }
+}
