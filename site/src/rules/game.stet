@@ -21,7 +21,7 @@ pub type Refusal =
   | same_snail
   | different_coils
   | has_paired(SnailId)
-  | eggs_in_moss
+  | eggs_in_soil
   | no_free_jar
   | not_hungry
   | no_leaves
@@ -83,7 +83,7 @@ pub fn Game.has_hatched(self, id: ClutchId) -> Bool { @records().clutches[id].co
 pub fn Game.refusal(self, move: Move) -> Refusal? {
   match move {
     :pair(one, other) => @refuse_pairing(one, other)
-    :separate(id) if @broods.get(id)?.place != :moss => :not_there
+    :separate(id) if @broods.get(id)?.place != :soil => :not_there
     :separate(_) if free_jar(@broods) is none => :no_free_jar
     :relabel(id, _) | :feed(id) | :lift(id) if not @is_in_jar(id) => :not_there
     :feed(id) if not @has_hatched(id) or @broods[id].meals == tank.meals_to_grow => :not_hungry
@@ -100,7 +100,7 @@ pub fn Game.refusal(self, move: Move) -> Refusal? {
 }
 
 fn Game.refuse_pairing(self, one: SnailId, other: SnailId) -> Refusal? {
-  // Two snails that coil the same way always mate, if they're free to and the moss is clear.
+  // Two snails that coil the same way always mate, if they're free to and the soil is clear.
   claim (result is none)
     == (@is_in_tank(one)
       and @is_in_tank(other)
@@ -108,14 +108,14 @@ fn Game.refuse_pairing(self, one: SnailId, other: SnailId) -> Refusal? {
       and @records().snails[one].coil == @records().snails[other].coil
       and @pets[one].paired_in != @week
       and @pets[other].paired_in != @week
-      and every brood in @broods { brood.place != :moss })
+      and every brood in @broods { brood.place != :soil })
 
   if not @is_in_tank(one) or not @is_in_tank(other) { return :not_there }
   if one == other { return :same_snail }
   if @records().snails[one].coil != @records().snails[other].coil { return :different_coils }
   if @pets[one].paired_in == @week { return :has_paired(one) }
   if @pets[other].paired_in == @week { return :has_paired(other) }
-  if @broods.any(brood => brood.place == :moss) { return :eggs_in_moss }
+  if @broods.any(brood => brood.place == :soil) { return :eggs_in_soil }
   none
 }
 
@@ -149,7 +149,7 @@ fn Game.pair(edit self, one: SnailId, other: SnailId) {
 }
 
 fn new_brood(id: ClutchId, week: Week) -> Brood {
-  Brood { place: :moss, laid_in: week, label: Label { tape: Tape.all[id % Tape.all.size] } }
+  Brood { place: :soil, laid_in: week, label: Label { tape: Tape.all[id % Tape.all.size] } }
 }
 
 fn Game.lift(edit self, id: ClutchId) {
@@ -166,7 +166,7 @@ fn Game.collect(edit self) {
   @has_collected = true
 }
 
-// Only the jars are warm enough for anything to happen. Eggs in the moss just wait.
+// Only the jars are warm enough for anything to happen. Eggs in the soil just wait.
 fn Game.end_week(edit self) {
   @week += 1
   @leaves = tank.leaves_a_week

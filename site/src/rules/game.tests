@@ -25,20 +25,20 @@ test "Lefty can't pair with any neighbor" {
   expect game.winning_clutch() is none
 }
 
-test "a snail pairs once a week, and only when the moss is clear" {
+test "a snail pairs once a week, and only when the soil is clear" {
   paired: List<Move> = [:collect, :pair(3, 4)]
-  expect after(paired).clutches_in(:moss) == [2, 3]
-  expect after(paired).refusal(:pair(5, 6)) == :eggs_in_moss
+  expect after(paired).clutches_in(:soil) == [2, 3]
+  expect after(paired).refusal(:pair(5, 6)) == :eggs_in_soil
   cleared = paired + [:separate(2), :put_outside(3)]
   expect after(cleared).refusal(:pair(5, 6)) is none
   expect after(cleared).refusal(:pair(5, 4)) == :has_paired(4)
   expect after(cleared + [:next_week]).refusal(:pair(5, 4)) is none
 }
 
-test "eggs hatch in a jar, and wait in the moss" {
+test "eggs hatch in a jar, and wait in the soil" {
   game = after(to_hatching)
   expect game.has_hatched(2) and game.broods[2].hatched_in == 2
-  expect not game.has_hatched(3) and game.clutches_in(:moss) == [3]
+  expect not game.has_hatched(3) and game.clutches_in(:soil) == [3]
 }
 
 test "hatchlings grow up the week after their second leaf" {

@@ -26,7 +26,7 @@ pub fn Tape.next(self) -> Tape { Tape.all[(Int(self) + 1) % Tape.all.size] }
 pub type LabelText = Text where it.char_count() <= longest_label
 pub data Label { text: LabelText = "", tape: Tape = :cream }
 
-pub type Place = moss | jar(Jar) | garden
+pub type Place = soil | jar(Jar) | garden
 
 // How a clutch is being looked after.
 pub data Brood {

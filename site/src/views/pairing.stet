@@ -8,7 +8,7 @@ import ../words
 import ./eggs { Eggs }
 
 pub view Soil() {
-  live laid = keeper.game.clutches_in(:moss)
+  live laid = keeper.game.clutches_in(:soil)
 
   <div class="soil" id="soil" tabindex="-1">
     if not @laid.is_empty() {

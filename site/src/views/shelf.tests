@@ -48,7 +48,7 @@ test "snails leave the jar for the tank until that's full" {
   expect tab.is_disabled("Tank is full: jar 1")
 }
 
-test "eggs wait in the moss until a jar is emptied" {
+test "eggs wait in the soil until a jar is emptied" {
   tab = left_hatching()
   click_all(tab, ["Aster", "Clover", "Pair them"])
   expect tab.is_disabled("No free jar: Aster's eggs")
