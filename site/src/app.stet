@@ -1,5 +1,6 @@
 import widgets/tooltips
 import ./views/calendar { Calendar }
+import ./views/notebook { Notebook }
 import ./views/shelf { Shelf }
 import ./views/snail { Shapes }
 import ./views/tank { Tank }
@@ -10,6 +11,7 @@ view Page() {
     <header><h1>"The Left-Handed Snail"</h1><Calendar/></header>
     <main>
       <div class="bench"><Tank/><Shelf/></div>
+      <Notebook/>
     </main>
     <tooltips.Tooltips/>
   </div>

@@ -1,7 +1,10 @@
 // The page's sentences that depend on the state of the game.
 import ./rules/game { Refusal }
+import ./rules/genes { Gene }
 import ./rules/looks { name_of }
+import ./rules/marks { LeftClue, Mark, TwoLeftsClue }
 import ./rules/odds { Odds, percent }
+import ./rules/records { ClutchId, Records, SnailId }
 
 pub fn refusal(reason: Refusal) -> Text {
   match reason {
@@ -22,4 +25,52 @@ pub fn refusal(reason: Refusal) -> Text {
 
 pub fn chance_of_two_lefts(found: Odds?) -> Text {
   found.map(odds => percent(odds.two_lefts)) else "too tangled to say"
+}
+
+pub fn origin(records: Records, id: SnailId) -> Text {
+  parents = records.parents(id) else return "Found in the garden, so its parents are unknown."
+  genes = if records.snails[id].coil == :left { "two L genes" } else { "an R" }
+  mother = name_of(parents.mother)
+  "Laid by {mother}, fathered by {name_of(parents.father)}. This shell shows that {mother} has {genes}."
+}
+
+// Each gene that's proved, with the reason, and then what it would take to prove the rest.
+pub fn clues(records: Records, id: SnailId, mark: Mark) -> List<(Gene?, Text)> {
+  if mark.two_lefts is some(clue) { return [(:left, two_lefts_clue(records, clue))] }
+  var found = List<(Gene?, Text)>()
+  if mark.right is some(clutch) { found.push((:right, right_clue(records, id, clutch))) }
+  if mark.left is some(clue) { found.push((:left, left_clue(records, id, clue))) }
+  if mark.right is none {
+    found.push((none, "Hatch a clutch that it lays, to see whether it has two L genes."))
+  } else if mark.left is none {
+    found.push((none, "An LL parent or child would prove an L. Nothing can prove a second R."))
+  }
+
+  found
+}
+
+fn two_lefts_clue(records: Records, clue: TwoLeftsClue) -> Text {
+  match clue {
+    :laid_left(clutch) => "Its eggs by {name_of(records.clutches[clutch].father)} hatched left, which takes two L genes."
+    :both_parents => "Both of its parents have only L genes to give, so it has two."
+  }
+}
+
+fn left_clue(records: Records, id: SnailId, clue: LeftClue) -> Text {
+  match clue {
+    :parent(parent) => {
+      role = if records.parents(id)?.mother == parent { "mother" } else { "father" }
+      "Its {role}, {name_of(parent)}, had only L genes to give."
+    }
+    :child(child) => "Its child {name_of(child)} has two L genes, one from each parent."
+  }
+}
+
+fn right_clue(records: Records, id: SnailId, proof_clutch: ClutchId) -> Text {
+  clutch = records.clutches[proof_clutch]
+  if clutch.mother == id {
+    return "Its eggs by {name_of(clutch.father)} hatched right, which takes an R."
+  }
+
+  "Its descendant {name_of(clutch.mother)} laid a right-coiled clutch, with an R that can only have come from here."
 }

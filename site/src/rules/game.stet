@@ -201,3 +201,8 @@ pub fn Game.residents(self) -> List<SnailId> {
 pub fn Game.clutches_in(self, place: tank.Place) -> List<ClutchId> {
   List<ClutchId>.filled_by(@broods.size, id => id).filter(id => @broods[id].place == place)
 }
+
+// The clutches in the soil and in the jars, oldest first.
+pub fn Game.kept_clutches(self) -> List<ClutchId> {
+  List<ClutchId>.filled_by(@broods.size, id => id).filter(id => @broods[id].place != :garden)
+}

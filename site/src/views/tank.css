@@ -54,3 +54,5 @@
 }
 
 .name { font: 700 0.95rem/1.2 var(--font-heading) }
+
+.collect { align-self: center; margin-bottom: 18px; border-style: dashed }

@@ -4,6 +4,7 @@ import ../keeper
 import ../rules/looks { name_of }
 import ../rules/records { SnailId }
 import ../rules/stories { lefty }
+import ../rules/tank { free_spot }
 import ./badges { Beads }
 import ./pairing { Soil }
 import ./scenery { Scenery }
@@ -20,6 +21,11 @@ pub view Tank() {
         <div class="spot">
           if keeper.game.pets.find_where(pet => pet.spot == spot) is some(id) {
             <Resident key={id} id={id}/>
+          } else if free_spot(keeper.game.pets) == spot and keeper.can(:collect) {
+            <button class="chalk small collect" on.click={keeper.play(:collect)}>
+              <Icon name={icons.search}/>
+              "Find a stranger"
+            </button>
           }
         </div>
       }

@@ -1,0 +1,117 @@
+// Where things go on the family chart. Each generation has a row, in which a clutch's tag sits
+// above the snails that were lifted from it.
+import ./game { Game }
+import ./records { ClutchId, Records, SnailId }
+
+pub const snail_width = 70
+pub const tag_width = 122
+const gap = 12
+const row_height = 122
+const tag_to_snail = 44
+const top_margin = 30
+const bottom_margin = 48
+const least_width = 520
+
+pub data Point { x: Int, y: Int }
+
+// These are the centers of the snails and the tags that are shown.
+pub data Layout {
+  snails: Map<SnailId, Point> = Map(),
+  clutches: Map<ClutchId, Point> = Map(),
+  left: Int = 0,
+  width: Int = 0,
+  height: Int = 0,
+}
+
+// A clutch and its young, or a stranger by itself.
+data Group { row: Int, clutch: ClutchId?, snails: List<SnailId> }
+
+fn Group.width(self) -> Int {
+  max(@snails.size * snail_width, if @clutch is none { 0 } else { tag_width }) + gap
+}
+
+// Unless it `shows_all`, the chart has just what's being kept, and the lines that lead to that.
+pub fn lay_out(game: Game, shows_all: Bool) -> Layout {
+  groups = groups_of(game, shows_all)
+  var layout = Layout { width: least_width }
+  for row in 0..=(groups.map(group => group.row).max() else 0) {
+    ordered = groups
+      .filter(group => group.row == row)
+      .sorted_by(group => pull(game.records(), layout, group))
+    layout.add_row(row, ordered)
+  }
+
+  layout.left = -layout.width / 2
+  layout
+}
+
+// Clutches go in the order of their parents, so that few lines cross. Strangers go last.
+fn pull(records: Records, layout: Layout, group: Group) -> Int {
+  clutch = records.clutches[group.clutch else return Int.max_value()]
+  2 * layout.snails[clutch.mother].x + layout.snails[clutch.father].x
+}
+
+fn Layout.add_row(edit self, row: Int, groups: [Group]) {
+  row_width = groups.sum(group => group.width())
+  y = top_margin + row * row_height
+  var x = -row_width / 2
+  for group in groups {
+    middle = x + group.width() / 2
+    if group.clutch is some(id) { @clutches[id] = Point { x: middle, y: y - tag_to_snail } }
+    for i, id in group.snails {
+      @snails[id] = Point { x: middle + (2 * i + 1 - group.snails.size) * snail_width / 2, y }
+    }
+
+    x += group.width()
+  }
+
+  @width = max(@width, row_width + gap)
+  @height = y + bottom_margin
+}
+
+fn groups_of(game: Game, shows_all: Bool) -> List<Group> {
+  records = game.records()
+  rows = generations(records)
+  shown = shown_snails(game, shows_all)
+  var groups = List<Group>()
+  for id, clutch in records.clutches {
+    young = shown.filter(snail => records.snails[snail].clutch == id)
+    is_kept = game.broods[id].place != :garden
+    if is_kept or not young.is_empty() or (shows_all and clutch.coil is not none) {
+      row = max(rows[clutch.mother], rows[clutch.father]) + 1
+      groups.push(Group { row, clutch: id, snails: young })
+    }
+  }
+
+  strangers = shown.filter(id => records.snails[id].clutch is none)
+  groups + strangers.map(id => Group { row: rows[id], clutch: none, snails: [id] })
+}
+
+fn shown_snails(game: Game, shows_all: Bool) -> List<SnailId> {
+  var is_shown = game.pets.map(pet => shows_all or pet.spot is not none)
+  for id, clutch in game.records().clutches {
+    if game.broods[id].place == :garden { continue }
+    (is_shown[clutch.mother], is_shown[clutch.father]) = (true, true)
+  }
+
+  for id in reverse 0..is_shown.size {
+    if is_shown[id] and game.records().parents(id) is some(parents) {
+      (is_shown[parents.mother], is_shown[parents.father]) = (true, true)
+    }
+  }
+
+  List<SnailId>.filled_by(is_shown.size, id => id).filter(id => is_shown[id])
+}
+
+// A stranger joins the generation of the snail that was recorded before it.
+fn generations(records: Records) -> List<Int> {
+  var rows = List<Int>()
+  for id in 0..records.snails.size {
+    rows.push(match records.parents(id) {
+      some(parents) => max(rows[parents.mother], rows[parents.father]) + 1
+      none => rows.last() else 0
+    })
+  }
+
+  rows
+}

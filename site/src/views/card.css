@@ -1,0 +1,35 @@
+.entry { min-height: 212px; padding: 12px 18px 14px; border-top: 1px solid var(--rule); outline: none }
+
+header { display: flex; align-items: center; gap: 12px }
+header > svg { flex: none; width: 84px }
+header > div { flex: 1; min-width: 0 }
+header > button, .gone { flex: none; align-self: start }
+
+h2 { display: flex; flex-wrap: wrap; align-items: center; gap: 2px 10px; margin: 0; font: 700 1.3rem/1.3 var(--font-heading) }
+h2 :global(.coil) { font: 600 0.85rem var(--font-sans); letter-spacing: 0 }
+h3 { margin: 0 0 4px; color: var(--pencil); font: 600 0.7rem var(--font-sans); letter-spacing: 0.07em; text-transform: uppercase }
+.origin, .gone { margin: 0; color: var(--pencil); font-size: 0.85rem; line-height: 1.35 }
+.gone { font-style: italic }
+
+.findings { display: grid; grid-template-columns: minmax(0, 1fr) 146px; gap: 10px 18px; margin-top: 10px }
+.clues { display: grid; gap: 5px; margin: 0; padding: 0 }
+.clues li { display: grid; grid-template-columns: auto 1fr; gap: 8px; margin: 0 }
+.reason { font-size: 0.88rem; line-height: 1.35 }
+
+.chances { display: grid; gap: 3px; margin: 0; color: var(--pencil); font-size: 0.85rem }
+.chances div { display: grid; grid-template-columns: 26px 1fr }
+dt { color: inherit; font-weight: 700 }
+dd { display: flex; align-items: center; gap: 6px; margin: 0; font-style: italic }
+
+.bar {
+  height: 11px;
+  border-left: 1px solid;
+  background: repeating-linear-gradient(120deg, var(--pencil) 0 1px, transparent 1px 4px);
+  transition: width 0.4s;
+}
+
+@media (max-width: 640px) {
+  .entry { padding-inline: 12px }
+  header > svg { width: 56px }
+  .findings { grid-template-columns: 1fr }
+}

@@ -1,0 +1,81 @@
+// One snail's entry in the notebook: what's proved about it and why, and what's only likely.
+import icons { Icon }
+import ../keeper
+import ../rules/looks { name_of }
+import ../rules/odds { Odds, percent }
+import ../rules/records { SnailId }
+import ../rules/stories { lefty }
+import ../words
+import ./badges { Bead, Beads, CoilBadge }
+import ./snail { Snail }
+
+pub view Card(id: SnailId) {
+  snail = keeper.records.snails.get(id) else return
+
+  <article class="entry" aria-label="{name_of(id)}'s entry" tabindex="-1">
+    <header>
+      <svg viewBox="-66 -56 132 80" aria-hidden="true">
+        <Snail coil={snail.coil} look={keeper.all_looks[id]} has_scarf={id == lefty}/>
+      </svg>
+      <div>
+        <h2>{name_of(id)}<Beads mark={keeper.chart[id]}/><CoilBadge coil={snail.coil}/></h2>
+        <p class="origin">{words.origin(keeper.records, id)}</p>
+      </div>
+      if keeper.can(:release(id)) {
+        <button class="small" on.click={keeper.play(:release(id))}>
+          <Icon name={icons.shrub}/>
+          "Release"
+        </button>
+      } else if not keeper.game.is_in_tank(id) {
+        <span class="gone">"In the garden"</span>
+      }
+    </header>
+    <div class="findings">
+      <Ink id={id}/>
+      <Pencil id={id}/>
+    </div>
+  </article>
+}
+
+view Ink(id: SnailId) {
+  mark = keeper.chart.get(id) else return
+
+  <div>
+    <h3>"In ink: proved"</h3>
+    <ul class="clues">
+      for i, (gene, reason) in words.clues(keeper.records, id, mark) key i {
+        <li><Bead gene={gene}/><span class="reason">{reason}</span></li>
+      }
+    </ul>
+  </div>
+}
+
+view Pencil(id: SnailId) {
+  live found: Odds? = if id < keeper.records.snails.size {
+    odds.of_snail(keeper.records, id)
+  } else {
+    none
+  }
+
+  <div>
+    <h3>"In pencil: likely"</h3>
+    if @found is some(chances) {
+      <dl class="chances">
+        <Chance pair="RR" chance={chances.no_left}/>
+        <Chance pair="RL" chance={chances.one_left}/>
+        <Chance pair="LL" chance={chances.two_lefts}/>
+      </dl>
+    } else {
+      <p class="origin">"The family is too tangled to say."</p>
+    }
+  </div>
+}
+
+view Chance(pair: Str, chance: F64) {
+  <div>
+    <dt>{pair}</dt>
+    <dd>
+      <span class="bar" style.width="{(chance * 70.0).round_to(1)}px"></span>{percent(chance)}
+    </dd>
+  </div>
+}

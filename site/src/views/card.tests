@@ -1,0 +1,54 @@
+import test_tabs { BrowserTab, css, open_tab }
+import ../playing { click_all, first_hatching, left_hatching }
+
+with test_tabs
+
+fn reasons(tab: BrowserTab) -> List<Text> { tab.texts(css(".entry .reason")) }
+
+fn chances(tab: BrowserTab) -> List<Text> { tab.texts(css(".entry dd")) }
+
+test "Lefty's shell tells of its mother, and leaves its own genes in doubt" {
+  tab = open_tab("/")
+  expect tab.texts(css(".origin"))
+    == ["Laid by Mabel, fathered by Otto. This shell shows that Mabel has two L genes."]
+  expect reasons(tab) == [
+    "Its mother, Mabel, had only L genes to give.",
+    "Hatch a clutch that it lays, to see whether it has two L genes.",
+  ]
+  expect chances(tab) == ["0%", "86%", "14%"]
+  expect not tab.is_visible("Release")
+}
+
+test "a hatching turns pencil into ink" {
+  tab = first_hatching()
+  tab.click("Aster")
+  expect reasons(tab) == [
+    "Its eggs by Basil hatched right, which takes an R.",
+    "Its father, Mabel, had only L genes to give.",
+  ]
+  expect chances(tab) == ["0%", "100%", "0%"]
+}
+
+test "a left-coiled clutch proves its mother's genes, and not its father's" {
+  tab = left_hatching()
+  tab.click("Dill")
+  expect reasons(tab) == ["Its eggs by Elm hatched left, which takes two L genes."]
+  expect chances(tab) == ["0%", "0%", "100%"]
+  tab.click("Elm")
+  expect tab.texts(css(".entry .clues .bead")) == ["R", "?"]
+  expect chances(tab) == ["33%", "67%", "0%"]
+}
+
+test "a stranger can be found once a week, and released" {
+  tab = open_tab("/")
+  tab.click("Find a stranger")
+  expect tab.texts(css(".origin")) == ["Found in the garden, so its parents are unknown."]
+  expect chances(tab) == ["69%", "28%", "3%"]
+  expect not tab.is_visible("Find a stranger")
+
+  click_all(tab, ["Aster", "Dill", "Release"])
+  expect tab.texts(css(".resident .name")) == ["Lefty", "Aster", "Basil", "Clover"]
+  expect tab.is_visible("In the garden") and tab.is_visible("Now pick a partner for Aster.")
+  tab.click("Next week")
+  expect tab.is_visible("Find a stranger")
+}
