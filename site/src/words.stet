@@ -1,6 +1,6 @@
 // The page's sentences that depend on the state of the game.
 import ./rules/game { Refusal }
-import ./rules/genes { Gene }
+import ./rules/genes { Coil, Gene }
 import ./rules/looks { name_of }
 import ./rules/marks { LeftClue, Mark, TwoLeftsClue }
 import ./rules/odds { Odds, percent }
@@ -73,4 +73,9 @@ fn right_clue(records: Records, id: SnailId, proof_clutch: ClutchId) -> Text {
   }
 
   "Its descendant {name_of(clutch.mother)} laid a right-coiled clutch, with an R that can only have come from here."
+}
+
+// What the chart shows of a snail, for a screen reader.
+pub fn summary(coil: Coil, genes: [Gene?]) -> Text {
+  "coils {coil.word}, genes {genes.map(gene => Text(gene?.letter else "unknown")).join(" and ")}"
 }

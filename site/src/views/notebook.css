@@ -1,4 +1,7 @@
 .notebook {
+  display: grid;
+  grid-template: minmax(0, 1fr) auto / minmax(0, 1fr);
+  height: 700px;
   overflow: hidden;
   border-radius: 6px 16px 16px 6px;
   background: var(--paper);

@@ -1,0 +1,35 @@
+.chart { display: grid; grid-template: minmax(0, 1fr) auto / minmax(0, 1fr); height: 100% }
+.sheet { min-height: 0; margin: 8px 10px 0 }
+.tree { display: block; width: 100%; height: 100% }
+text { fill: var(--ink); text-anchor: middle }
+
+.descent { fill: none; stroke: #b0a283; stroke-width: 1.3 }
+.descent.lit { stroke: var(--ink) }
+.from-mother { stroke-width: 2.2 }
+.from-mother.left { stroke: var(--left) }
+.from-father { stroke-dasharray: 3 4 }
+
+.paper { fill: var(--tape); stroke: #0002 }
+.title { font: italic 600 12.5px var(--font-heading) }
+.verdict { fill: #fff; font: 700 10.5px var(--font-sans) }
+.hatched { fill: var(--pencil) }
+.hatched.left, .gene.left circle { fill: var(--left); stroke: none }
+.hatched.right, .gene.right circle { fill: var(--right); stroke: none }
+
+.member { cursor: pointer; outline: none }
+.plate { fill: var(--paper) }
+.member:hover .plate { fill: #fff }
+.member[aria-current=true] .plate { fill: #fff8d8; stroke: #d9a520; stroke-width: 1.5 }
+.member:focus-visible .plate { stroke: var(--ink); stroke-width: 2 }
+.name { font: 700 13px var(--font-heading) }
+.gone .portrait { opacity: 0.45 }
+.gone .name { fill: var(--pencil); font-style: italic; font-weight: 400 }
+
+.gene circle { fill: none; stroke: var(--pencil); stroke-dasharray: 2 2 }
+.gene text { fill: #fff; font: 700 10px var(--font-sans) }
+.gene.unknown text { fill: var(--pencil) }
+
+.legend { display: flex; align-items: center; gap: 14px; padding: 4px 18px 8px; color: var(--pencil); font-size: 0.8rem }
+.legend label { margin-inline-start: auto; color: inherit; font-size: inherit }
+.sample { display: inline-block; width: 22px; margin-inline-end: 5px; border-top: 2px solid; vertical-align: middle }
+.sample.dashed { border-top: 1px dashed }

@@ -1,0 +1,120 @@
+// The family chart.
+import extra/zoomable { Zoomable }
+import ../keeper
+import ../rules/genes { Gene }
+import ../rules/layout { Layout, Point, lay_out, tag_width }
+import ../rules/looks { name_of }
+import ../rules/records { ClutchId, SnailId }
+import ../words
+import ./snail { Shell }
+
+pub view Chart() {
+  var shows_all = false
+  live plan = lay_out(keeper.game, @shows_all)
+
+  <div class="chart">
+    <div class="sheet">
+      <Zoomable label="The family chart" fills most={4.0}>
+        <svg class="tree" viewBox="{@plan.left} 0 {@plan.width} {@plan.height}">
+          for id, at in @plan.clutches key id { <Descent id={id} at={at} plan={@plan}/> }
+          for id, at in @plan.clutches key id { <Tag id={id} at={at}/> }
+          for id, at in @plan.snails key id { <Member id={id} at={at}/> }
+        </svg>
+      </Zoomable>
+    </div>
+    <div class="legend">
+      <span><i class="sample"></i>"mother"</span>
+      <span><i class="sample dashed"></i>"father"</span>
+      <label><input type="checkbox" checked={edit @shows_all}/>"Show dead ends"</label>
+    </div>
+  </div>
+}
+
+// The lines from a clutch's parents down to its tag, and from there to its young.
+view Descent(id: ClutchId, at: Point, plan: Layout) {
+  clutch = keeper.records.clutches.get(id) else return
+  (mother, father) = (plan.snails[clutch.mother], plan.snails[clutch.father])
+  is_lit = [clutch.mother, clutch.father].has(keeper.subject)
+    or keeper.records.snails[keeper.subject].clutch == id
+
+  <g class="descent" class.lit={is_lit} data-clutch={id}>
+    <path class="from-mother" class.left={clutch.coil == :left} d={curve(mother, at, -5)}/>
+    <path class="from-father" d={curve(father, at, 5)}/>
+    for snail, place in plan.snails key snail {
+      if keeper.records.snails[snail].clutch == id {
+        <path d="M {at.x} {at.y} v 17 H {place.x} V {place.y}"/>
+      }
+    }
+  </g>
+}
+
+// The two parents' lines are nudged apart, so that neither hides the other.
+fn curve(parent: Point, tag: Point, nudge: Int) -> Text {
+  (from_x, from_y) = (parent.x + nudge / 2, parent.y + 34)
+  (to_x, to_y) = (tag.x + nudge, tag.y - 10)
+  "M {from_x} {from_y} C {from_x} {from_y + 26} {to_x} {to_y - 26} {to_x} {to_y}"
+}
+
+view Tag(id: ClutchId, at: Point) {
+  clutch = keeper.records.clutches.get(id) else return
+  label = keeper.game.broods[id].label
+  title = if label.text.is_blank() { "{name_of(clutch.mother)}'s" } else { label.text }
+
+  <g class="clutch tape-{label.tape.name}" transform="translate({at.x} {at.y})">
+    <rect class="paper" x={-tag_width / 2} y="-10" width={tag_width} height="20" rx="3"/>
+    <rect
+      class="hatched {clutch.coil?.name else "eggs"}"
+      x={tag_width / 2 - 34}
+      y="-10"
+      width="34"
+      height="20"
+      rx="3"
+    />
+    // A long label is squeezed to fit its tape.
+    <text
+      class="title"
+      x="-17"
+      y="4"
+      textLength={if title.char_count() > 12 { tag_width - 42 } else { none }}
+      lengthAdjust="spacingAndGlyphs"
+    >
+      {title}
+    </text>
+    <text class="verdict" x={tag_width / 2 - 17} y="3.5">{clutch.coil?.word else "eggs"}</text>
+  </g>
+}
+
+view Member(id: SnailId, at: Point) {
+  snail = keeper.records.snails.get(id) else return
+  genes = keeper.chart[id].genes()
+
+  <g
+    class="member"
+    class.gone={not keeper.game.is_in_tank(id)}
+    transform="translate({at.x} {at.y})"
+    role="button"
+    tabindex="0"
+    aria-label="{name_of(id)} on the chart: {words.summary(snail.coil, genes)}"
+    aria-current={keeper.subject == id}
+    on.click={keeper.inspect(id)}
+    on.keydown.enter={keeper.inspect(id)}
+    on.keydown.space.prevent={keeper.inspect(id)}
+  >
+    <rect class="plate" x="-33" y="-21" width="66" height="55" rx="9"/>
+    <g
+      class="portrait"
+      transform="translate({if snail.coil == :left { -7 } else { -11 }} -1) scale(0.52)"
+    >
+      <Shell coil={snail.coil} look={keeper.all_looks[id]}/>
+    </g>
+    for i, gene in genes key i { <GeneMark gene={gene} y={i * 17 - 9}/> }
+    <text class="name" y="29">{name_of(id)}</text>
+  </g>
+}
+
+view GeneMark(gene: Gene?, y: Int) {
+  <g class="gene {gene?.name else "unknown"}" transform="translate(20 {y})">
+    <circle r="7.6"/>
+    <text y="3.6">{gene?.letter else "?"}</text>
+  </g>
+}

@@ -1,0 +1,77 @@
+import test_tabs { BrowserTab, css, open_tab }
+import ../playing { click_all, first_hatching, left_hatching }
+
+with test_tabs
+
+fn member(name: Str) -> Text { `.member[aria-label^="` + name + ` "]` }
+
+fn entries(tab: BrowserTab) -> List<Text> {
+  tab.texts(css(".member .name"))
+    .map(name => { "{name} {tab.texts(css("{member(name)} .gene")).join("")}" })
+}
+
+fn tags(tab: BrowserTab) -> List<Text> {
+  verdicts = tab.texts(css(".clutch .verdict"))
+  titles = tab.texts(css(".clutch .title"))
+  List.filled_by(titles.size, i => "{titles[i]} {verdicts[i]}")
+}
+
+test "the chart opens with Lefty's parents and both of their clutches" {
+  tab = open_tab("/")
+  expect entries(tab) == ["Mabel LL", "Otto R?", "Lefty ?L", "Aster ?L", "Basil ?L", "Clover ??"]
+  expect tags(tab) == ["Mabel's left", "Otto's right"]
+  expect tab.texts(css(".member.gone .name")) == ["Mabel", "Otto"]
+  expect tab.count(css(`.member .shell-of[transform="scale(-1 1)"]`)) == 1
+  expect tab.attribute(css("{member("Lefty")} .shell-of"), "transform") == "scale(-1 1)"
+}
+
+test "a gene is inked only once its clutch has hatched" {
+  tab = open_tab("/")
+  click_all(tab, ["Aster", "Basil", "Pair them", "Move to a jar: Aster's eggs"])
+  expect entries(tab)[3..5] == ["Aster ?L", "Basil ?L"]
+  tab.click("Next week")
+  expect entries(tab)[3..5] == ["Aster RL", "Basil ?L"]
+  expect tags(tab)[2..] == ["Aster's right", "Basil's eggs"]
+}
+
+// The first number in an attribute such as "translate(12 30)" or "M 12 30 C …".
+fn first_number(tab: BrowserTab, selector: Str, attribute: Str) -> Int {
+  text = tab.attribute(css(selector), attribute) else ""
+  text.replace("translate(", "").words().list().filter_map(word => word.to_int())[0]
+}
+
+test "the solid line comes from the mother, and the dashed one from the father" {
+  tab = left_hatching()
+  (dill, elm) =
+    (first_number(tab, member("Dill"), "transform"), first_number(tab, member("Elm"), "transform"))
+  expect first_number(tab, `[data-clutch="4"] .from-mother.left`, "d") == dill - 2
+  expect first_number(tab, `[data-clutch="4"] .from-father`, "d") == elm + 2
+  expect first_number(tab, `[data-clutch="5"] .from-mother:not(.left)`, "d") == elm - 2
+  expect tags(tab)[4..] == ["Dill's left", "Elm's right"]
+}
+
+test "a jar's label goes on the chart" {
+  tab = first_hatching()
+  tab.type("Label for jar 2", "Spares")
+  expect tags(tab)[2..] == ["Aster's right", "Spares right"]
+}
+
+test "dead ends are hidden until they're asked for, and what they proved stays" {
+  tab = first_hatching()
+  click_all(tab, ["Empty jar 2 into the garden", "Clover", "Release"])
+  expect entries(tab)[3..] == ["Aster RL", "Basil RL"] and tags(tab).size == 3
+  tab.click("Show dead ends")
+  expect entries(tab)[3..] == ["Aster RL", "Basil RL", "Clover ??"] and tags(tab).size == 4
+}
+
+test "a snail on the chart opens its entry, by a click or by the keys" {
+  tab = open_tab("/")
+
+  // Measuring moves this test to Chromium, where the zoomable frame could swallow a click.
+  expect tab.bounding_box(css(member("Mabel"))).width > 40.0
+  tab.click("Mabel on the chart: coils right, genes L and L")
+  expect tab.texts(css(".entry .reason"))
+    == ["Its eggs by Otto hatched left, which takes two L genes."]
+  tab.press_in(css(member("Otto")), "enter")
+  expect tab.attribute(css(".entry"), "aria-label") == "Otto's entry"
+}
