@@ -1,12 +1,17 @@
 // The page's state: the game, what follows from it, and which snails the player has picked.
+import storage
+import extra/undo
 import ./rules/game { Game, Move }
 import ./rules/looks
 import ./rules/marks
 import ./rules/records { SnailId }
 import ./rules/stories { lefty }
 
-pub var game = Game(:siblings, 1)
+// Everyone's first game has the same seed, in which the trait skips a generation as it usually
+// does.
+live saved = storage.slot("game", Game(:siblings, 1), on.outside_change: forget_moves())
 
+pub live game = @saved.value
 pub live records = @game.family.records
 pub live chart = marks.marks(@records)
 pub live all_looks = looks.looks(@records, @game.seed)
@@ -20,6 +25,12 @@ var inspected: SnailId = lefty
 
 // The snail whose entry the notebook is open at.
 pub live subject: SnailId = if @inspected < @records.snails.size { @inspected } else { lefty }
+
+// The moves of this week can be taken back.
+var history = undo.History<Game>.new()
+var last_move: Move? = none
+
+pub live can_undo = @history.can_undo()
 
 pub fn inspect(id: SnailId) { @inspected = id }
 
@@ -36,10 +47,39 @@ pub fn toggle_pick(id: SnailId) {
 pub fn can(move: Move) -> Bool { @game.refusal(move) is none }
 
 pub fn play(move: Move) {
-  @game.play(move) catch _ { return }
+  // The page only offers moves that can be made, so one is refused only if another tab got in
+  // first.
+  before = @saved.change(it => {
+    earlier = copy it
+    it.play(move)
+    earlier
+  }) catch _ {
+    return
+  }
+
+  if not continues_label(move) { @history.record(before) }
+  @last_move = move
   match move {
     :pair(_, _) => @clicked = []
     :lift(_) | :collect => inspect(@game.pets.size - 1)
+    :next_week => forget_moves()
     else => {}
   }
+}
+
+// Writing a label is one step to undo, however many letters it has.
+fn continues_label(move: Move) -> Bool {
+  move is :relabel(id, _) and @last_move is some(:relabel(last_id, _)) and id == last_id
+}
+
+pub fn take_back() {
+  var earlier = copy @game
+  if @history.undo(edit earlier) { @saved.set(earlier) }
+  @last_move = none
+  @clicked = []
+}
+
+fn forget_moves() {
+  @history.clear()
+  @last_move = none
 }

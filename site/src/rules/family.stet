@@ -1,5 +1,6 @@
 // The snails as they really are. Their genes are private to this file, and only show in how their
 // clutches hatch.
+import json { Json }
 import ./genes { Genes, Toss, inherit }
 import ./marks { describes, marks }
 import ./records { Clutch, ClutchId, Records, SnailId, can_mate }
@@ -7,6 +8,8 @@ import ./records { Clutch, ClutchId, Records, SnailId, can_mate }
 pub type Family { pub readonly records: Records, genes: List<Genes> }
   // Each clutch coils as its mother's genes say, and each snail has a gene from each parent.
   claim @records.allow(@genes)
+
+pub Family is Json
 
 pub fn Family.new() -> Family { Family { records: Records(), genes: [] } }
 

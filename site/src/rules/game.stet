@@ -1,4 +1,5 @@
 // A game in progress, and the moves that a keeper can make.
+import json { Json }
 import ./family { Family }
 import ./luck { Seed }
 import ./records { ClutchId, Records, SnailId }
@@ -45,13 +46,22 @@ pub type Game {
   claim @broods.size == @family.records.clutches.size
   // Lefty never leaves the tank.
   claim lefty < @pets.size and @pets[lefty].spot is not none
-  // No two snails share a spot, and no two clutches are ever mixed in a jar.
+  // No two snails share a spot.
+  // allow(slow-guard): The inner loop runs for only the eight snails in the tank.
   claim every i, a in @pets {
-    every j, b in @pets { i == j or a.spot is none or a.spot != b.spot }
+    if a.spot is not none {
+      every j, b in @pets { i == j or a.spot != b.spot }
+    }
   }
+  // No two clutches are ever mixed in a jar.
+  // allow(slow-guard): The inner loop runs for only the four clutches in jars.
   claim every i, a in @broods {
-    every j, b in @broods { i == j or a.jar() is none or a.place != b.place }
+    if a.place is :jar(_) {
+      every j, b in @broods { i == j or a.place != b.place }
+    }
   }
+
+pub Game is Json
 
 pub fn Game.new(story: Story, seed: Seed) -> Game {
   start = stories.opening(story, seed)
@@ -122,6 +132,13 @@ fn Game.refuse_pairing(self, one: SnailId, other: SnailId) -> Refusal? {
 pub fn Game.play(edit self, move: Move) fails Refusal {
   claim fails == ((old self).refusal(move) is not none)
   claim if fails { identical(self, old self) }
+
+  // No new shell is seen until the week ends, so taking a move back can't be used to peek.
+  claim if move != :next_week {
+    every id, clutch in @records().clutches {
+      clutch.coil == (old self).records().clutches.get(id)?.coil
+    }
+  }
 
   if @refusal(move) is some(refusal) { fail refusal }
   match move {

@@ -1,5 +1,6 @@
 // All that a keeper can know: who paired with whom, and which way the shells coiled. There are no
 // genes here, so nothing that's worked out from the records can give one away.
+import json { Json }
 import ./genes { Coil, Genes }
 
 // Snails and clutches are numbered in the order that they were recorded, and are never removed.
@@ -19,6 +20,8 @@ pub type Records { pub readonly snails: List<Snail>, pub readonly clutches: List
   claim every clutch in @clutches { can_mate(@snails, clutch.mother, clutch.father) }
   // A snail coils as the rest of its clutch did, and is younger than its parents.
   claim every id, snail in @snails { fits_clutch(id, snail, @clutches) }
+
+pub Records is Json
 
 pub fn can_mate(snails: [Snail], one: SnailId, other: SnailId) -> Bool {
   one < snails.size

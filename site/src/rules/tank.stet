@@ -39,10 +39,6 @@ pub data Brood {
   headcount: Headcount = clutch_size,
 }
 
-pub fn Brood.jar(self) -> Jar? {
-  if @place is :jar(jar) { jar } else { none }
-}
-
 pub fn free_spot(pets: [Pet]) -> Spot? {
   claim if result is not none {
     every pet in pets { pet.spot != result }

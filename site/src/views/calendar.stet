@@ -20,6 +20,15 @@ pub view Calendar() {
         <g class.eaten={i >= keeper.game.leaves} transform="translate({i * 40} 0)"><Leaf/></g>
       }
     </svg>
+    <button
+      class="chalk icon"
+      aria-label="Undo"
+      data-tip="Take back a move from this week"
+      disabled={not keeper.can_undo}
+      on.click={keeper.take_back()}
+    >
+      <Icon name={icons.undo_2}/>
+    </button>
     <button class="lamp" on.click={keeper.play(:next_week)}>
       "Next week"
       <Icon name={icons.arrow_right}/>

@@ -1,0 +1,78 @@
+import json
+import test_tabs { css, open_tab }
+import ./playing { click_all, first_hatching, left_hatching, pair_into_jars }
+import ./rules/luck { Seed }
+import ./rules/stories { Story }
+import ./rules/wander { wander }
+
+with test_tabs
+
+test "any game reads back as it was saved" (story: Story, seed: Seed) {
+  played = wander(story, seed, 120)
+  expect json.try_decode<Game>(json.encode(played)) == played
+}
+
+test "the game is still there after a reload" {
+  tab = left_hatching()
+  tab.type("Label for jar 3", "At last")
+  tab.reload()
+  expect tab.texts(css(".week")) == ["Week 4"] and tab.value("Label for jar 3") == "At last"
+  expect tab.texts(css("#jar-3 .coil")) == ["coils left"]
+}
+
+test "a saved game that breaks the rules isn't believed" {
+  tab = first_hatching()
+  text = tab.stored(:local, "game") else ""
+  forged =
+    text.replace(`"mother":3,"father":4,"coil":"right"`, `"mother":3,"father":4,"coil":"left"`)
+  expect forged != text
+  tab.store(:local, "game", forged)
+  tab.reload()
+  expect tab.texts(css(".week")) == ["Week 1"]
+}
+
+test "this week's moves can be taken back, but not the week itself" {
+  tab = first_hatching()
+  expect tab.is_disabled("Undo")
+  click_all(tab, ["Feed 0/2: jar 1", "Empty jar 1 into the garden", "Basil", "Release", "Undo"])
+  expect tab.count(css(".resident")) == 4 and tab.count(css("#jar-1 .hatchling")) == 0
+  tab.click("Undo")
+  expect tab.is_visible("Feed 1/2: jar 1")
+  tab.click("Undo")
+  expect tab.is_visible("Feed 0/2: jar 1") and tab.count(css(".eaten")) == 0
+  expect tab.is_disabled("Undo") and tab.texts(css(".week")) == ["Week 2"]
+}
+
+test "each label is one step to undo" {
+  tab = first_hatching()
+  for text in ["H", "Ho", "Hope"] { tab.type("Label for jar 1", text) }
+  tab.type("Label for jar 2", "Spare")
+  tab.click("Undo")
+  expect tab.value("Label for jar 1") == "Hope" and tab.value("Label for jar 2") == ""
+  tab.click("Undo")
+  expect tab.value("Label for jar 1") == "" and tab.is_disabled("Undo")
+}
+
+test "undoing the arrival of a snail that's picked leaves no trace of it" {
+  tab = open_tab("/")
+  click_all(tab, ["Find a stranger", "Dill", "Undo"])
+  expect tab.attribute(css(".entry"), "aria-label") == "Lefty's entry"
+  expect tab.is_visible("Pick two snails to pair them.")
+}
+
+test "two tabs share one game, and neither can undo the other's moves" {
+  (one, other) = (open_tab("/"), open_tab("/"))
+  click_all(one, ["Find a stranger", "Aster", "Clover"])
+  pair_into_jars(other, "Aster", "Basil")
+  expect one.is_disabled("Undo") and not other.is_disabled("Undo")
+  expect one.is_visible("Aster has already paired this week.")
+  expect one.count(css(".shelf .egg")) == 12 and other.count(css(".resident")) == 5
+}
+
+test "the game goes on when it can't be saved" {
+  tab = open_tab("/")
+  tab.set_storage_full(true)
+  pair_into_jars(tab, "Aster", "Basil")
+  tab.click("Next week")
+  expect tab.count(css(".hatchling")) == 12
+}
