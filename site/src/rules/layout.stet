@@ -30,7 +30,8 @@ fn Group.width(self) -> Int {
   max(@snails.size * snail_width, if @clutch is none { 0 } else { tag_width }) + gap
 }
 
-// Unless it `shows_all`, the chart has just what's being kept, and the lines that lead to that.
+// Unless it `shows_all`, the chart has just what's being kept and the clutches that hatched left,
+// with the lines that lead to those.
 pub fn lay_out(game: Game, shows_all: Bool) -> Layout {
   groups = groups_of(game, shows_all)
   var layout = Layout { width: least_width }
@@ -76,8 +77,7 @@ fn groups_of(game: Game, shows_all: Bool) -> List<Group> {
   var groups = List<Group>()
   for id, clutch in records.clutches {
     young = shown.filter(snail => records.snails[snail].clutch == id)
-    is_kept = game.broods[id].place != :garden
-    if is_kept or not young.is_empty() or (shows_all and clutch.coil is not none) {
+    if is_notable(game, id) or not young.is_empty() or (shows_all and clutch.coil is not none) {
       row = max(rows[clutch.mother], rows[clutch.father]) + 1
       groups.push(Group { row, clutch: id, snails: young })
     }
@@ -87,10 +87,14 @@ fn groups_of(game: Game, shows_all: Bool) -> List<Group> {
   groups + strangers.map(id => Group { row: rows[id], clutch: none, snails: [id] })
 }
 
+fn is_notable(game: Game, id: ClutchId) -> Bool {
+  game.broods[id].place != :garden or game.records().clutches[id].coil == :left
+}
+
 fn shown_snails(game: Game, shows_all: Bool) -> List<SnailId> {
   var is_shown = game.pets.map(pet => shows_all or pet.spot is not none)
   for id, clutch in game.records().clutches {
-    if game.broods[id].place == :garden { continue }
+    if not is_notable(game, id) { continue }
     (is_shown[clutch.mother], is_shown[clutch.father]) = (true, true)
   }
 

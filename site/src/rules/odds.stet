@@ -14,6 +14,11 @@ pub data Odds { no_left: F64, one_left: F64, two_lefts: F64 }
 // The chance that the snail passes an L to any one of its young.
 pub fn Odds.passes_left(self) -> F64 { @two_lefts + @one_left / 2.0 }
 
+// The odds for a stranger, of whom nothing is known.
+pub const in_garden = odds_of(garden_weights)
+
+const garden_weights: List<F64> = draw(1.0 / F64(garden_rarity), 1.0 / F64(garden_rarity))
+
 // This is none if the family is too inbred to work out quickly.
 pub fn of_snail(records: Records, id: SnailId) -> Odds? { solve(facts(records), id) }
 
@@ -24,7 +29,10 @@ pub fn of_young(records: Records, parents: Parents) -> Odds? {
 }
 
 fn solve(take tables: List<Weights>, id: SnailId) -> Odds? {
-  weights = try weigh(tables, id, most_tangled)
+  odds_of(try weigh(tables, id, most_tangled))
+}
+
+fn odds_of(weights: [F64]) -> Odds {
   total = weights.sum()
   Odds { no_left: weights[0] / total, one_left: weights[1] / total, two_lefts: weights[2] / total }
 }
@@ -34,10 +42,7 @@ fn facts(records: Records) -> List<Weights> {
   for id in 0..records.snails.size {
     tables.push(match records.parents(id) {
       some(parents) => inheritance(id, parents)
-      none => Weights {
-        snails: [id],
-        values: draw(1.0 / F64(garden_rarity), 1.0 / F64(garden_rarity)),
-      }
+      none => Weights { snails: [id], values: garden_weights }
     })
   }
 

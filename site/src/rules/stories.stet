@@ -1,15 +1,15 @@
 // The three tanks, and how each begins. In all of them, Lefty's mother had two L genes, and the
-// same pairing gave a second, right-coiled clutch. They differ in who is left of that clutch.
+// same pairing gave a second, right-coiled clutch. Each has an L among Lefty's neighbors.
 import random
 import ./family { Family }
-import ./genes { both_left }
+import ./genes { Coil, both_left }
 import ./luck { Seed }
 import ./records { ClutchId, SnailId }
 
-pub table Story | title: Str         | blurb: Str {
-  siblings      | "The other clutch" | "Two snails from Lefty's parents' other clutch share the tank."
-  lone_sibling  | "One thread"       | "Only one of Lefty's kin is left, among strangers."
-  cousins       | "Distant cousins"  | "The kin are two generations away, and nobody is a sure carrier."
+pub table Story | title: Str          | blurb: Str {
+  siblings      | "The other clutch"  | "Two snails from Lefty's parents' other clutch share the tank."
+  lone_sibling  | "One thread"        | "Only one of Lefty's kin is left, among strangers."
+  grandparents  | "Four grandparents" | "A snail once laid left, and got away. All that you have is her grandparents."
 }
 
 pub fn Story.next(self) -> Story? { Story.all.get(Int(self) + 1) }
@@ -32,23 +32,27 @@ pub fn opening(story: Story, seed: Seed) -> Opening {
 
 type Past { family: Family, seed: Seed }
 
-// Gives Lefty's neighbors, or none if a clutch hatched left that the story says hatched right.
+// Gives Lefty's neighbors, or none if a clutch didn't hatch as the story says.
 fn Past.tell(edit self, story: Story) -> List<SnailId>? {
-  mother = @family.adopt(both_left)
-  (leftys_clutch, other_clutch) = @family.mate(mother, @find_stranger())
-  @family.hatch(leftys_clutch)
-  _ = @raise(leftys_clutch)
-
-  sibling = @raise(try @hatch_right(other_clutch))
+  (hers, his) = try @pair(@family.adopt(both_left), @find_stranger(), (:left, :right))
+  _ = @raise(hers)
   match story {
-    :siblings => [sibling, @raise(other_clutch), @find_stranger()]
-    :lone_sibling => [sibling, @find_stranger(), @find_stranger()]
-    :cousins => {
-      nephews = try @pair_with_stranger(sibling)
-      grandnephews = try @pair_with_stranger(@raise(nephews))
-      [@raise(grandnephews), @raise(grandnephews), @raise(grandnephews), @find_stranger()]
-    }
+    :siblings => [@raise(his), @raise(his), @find_stranger()]
+    :lone_sibling => [@raise(his), @find_stranger(), @find_stranger()]
+    :grandparents => @tell_of_grandparents(his)
   }
+}
+
+// The snail that got away had an L from each side, so each couple has a carrier in it.
+fn Past.tell_of_grandparents(edit self, kin: ClutchId) -> List<SnailId>? {
+  (first, _) = try @pair(@raise(kin), @find_stranger(), (:right, :right))
+  (second, _) = try @pair(@raise(kin), @find_stranger(), (:right, :right))
+  elders: List<SnailId> = [@raise(first), @raise(first), @raise(second), @raise(second)]
+  (one_side, _) = try @pair(elders[0], elders[2], (:right, :right))
+  (other_side, _) = try @pair(elders[1], elders[3], (:right, :right))
+  (clutch, _) = try @pair(@raise(one_side), @raise(other_side), (:right, :right))
+  _ = try @pair(@raise(clutch), @find_stranger(), (:left, :right))
+  elders
 }
 
 fn Past.find_stranger(edit self) -> SnailId {
@@ -60,12 +64,16 @@ fn Past.raise(edit self, clutch: ClutchId) -> SnailId {
   @family.raise(clutch, hers, his)
 }
 
-fn Past.pair_with_stranger(edit self, mother: SnailId) -> ClutchId? {
-  (clutch, _) = @family.mate(mother, @find_stranger())
-  @hatch_right(clutch)
-}
-
-fn Past.hatch_right(edit self, clutch: ClutchId) -> ClutchId? {
-  @family.hatch(clutch)
-  if @family.records.clutches[clutch].coil == :right { clutch } else { none }
+fn Past.pair(
+  edit self,
+  one: SnailId,
+  other: SnailId,
+  coils: (Coil, Coil),
+) -> (ClutchId, ClutchId)? {
+  (first, second) = @family.mate(one, other)
+  @family.hatch(first)
+  @family.hatch(second)
+  clutches = @family.records.clutches
+  if clutches[first].coil != coils.0 or clutches[second].coil != coils.1 { return none }
+  (first, second)
 }

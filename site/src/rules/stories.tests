@@ -16,4 +16,4 @@ test "each tank has as many sure carriers as its blurb says" (seed: Seed) {
   expect Story.all.map(story => sure_carriers(story, seed)) == [2, 1, 0]
 }
 
-expect Story.all.map(story => story.next()) == [:lone_sibling, :cousins, none]
+expect Story.all.map(story => story.next()) == [:lone_sibling, :grandparents, none]

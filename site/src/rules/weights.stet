@@ -10,35 +10,50 @@ pub data Weights { snails: List<SnailId>, values: List<F64> }
 // Multiplies the tables, and sums out every snail but one. It gives up, with none, rather than
 // build a table over more than `most_snails`.
 pub fn weigh(take tables: List<Weights>, wanted: SnailId, most_snails: Int) -> List<F64>? {
-  for snail in try order_of_removal(tables, wanted, most_snails) {
-    merged = multiply(tables.filter(it => it.snails.has(snail)), snail)
-    tables.retain(it => not it.snails.has(snail))
-    tables.push(sum_out_first(merged))
+  order = try order_of_removal(tables, wanted, most_snails)
+  var turns = List.filled(order.size + 1, order.size)
+  for turn, snail in order { turns[snail] = turn }
+
+  // Each table waits in the pile for whichever of its snails is removed first.
+  var piles = List.filled(order.size + 1, List<Weights>())
+  for weights in take tables { add_to_pile(edit piles, turns, weights) }
+  for turn, snail in order {
+    add_to_pile(edit piles, turns, sum_out_first(multiply(piles[turn], snail)))
   }
 
-  multiply(tables, wanted).values
+  multiply(piles[order.size], wanted).values
 }
 
-// Takes the snail with the fewest links each time, which keeps the tables small.
+// A table with no snails left in it would scale every answer alike, so it's dropped.
+fn add_to_pile(edit piles: List<List<Weights>>, turns: [Int], take weights: Weights) {
+  turn = weights.snails.map(snail => turns[snail]).min() else return
+  piles[turn].push(weights)
+}
+
+// Lists every snail but `wanted`. It takes the one with the fewest links each time, which keeps the
+// tables small.
 fn order_of_removal(tables: [Weights], wanted: SnailId, most_snails: Int) -> List<SnailId>? {
-  var links = Map<SnailId, Set<SnailId>>(), order = List<SnailId>()
+  count = (tables.flat_map(it => it.snails).max() else wanted) + 1
+  var links = List.filled(count, List<SnailId>()), order = List<SnailId>()
+  var waiting = List<SnailId>.filled_by(count, id => id).filter(id => id != wanted)
   for weights in tables { link_all(edit links, weights.snails) }
-  loop {
-    others = links.keys().filter(snail => snail != wanted)
-    next = others.min_by(snail => links[snail].size) else return order
-    linked = (links.swap_remove(next) else panic("it's one of the keys")).keys()
-    if linked.size > most_snails { return none }
-    rest = linked.filter(snail => snail != next)
+  while waiting.find_min_by(snail => links[snail].size) is some(at) {
+    next = waiting.swap_remove(at)
+    if links[next].size > most_snails { return none }
+    rest = links[next].filter(snail => snail != next)
     link_all(edit links, rest)
-    for snail in rest { links[snail].swap_remove(next) }
+    for snail in rest { links[snail].retain(other => other != next) }
     order.push(next)
   }
+
+  order
 }
 
-fn link_all(edit links: Map<SnailId, Set<SnailId>>, snails: [SnailId]) {
+fn link_all(edit links: List<List<SnailId>>, snails: [SnailId]) {
   for snail in snails {
-    edit linked = links.get_or_insert(snail, Set())
-    for other in snails { linked.add(other) }
+    for other in snails {
+      if not links[snail].has(other) { links[snail].push(other) }
+    }
   }
 }
 

@@ -1,0 +1,142 @@
+// What an old hand would do next. It goes by the odds, and so knows no more than the player does.
+import ./game { Game, Move }
+import ./odds { Odds }
+import ./records { ClutchId, Parents, SnailId }
+import ./stories { lefty }
+import ./tank
+
+// A snail that's less likely than this to have two L genes isn't worth a jar to find out.
+const worth_testing = 0.05
+
+// Two scores that are closer than this differ only by rounding.
+const margin = 0.001
+
+// A snail, or a clutch, with the odds for its genes.
+data Prospect { id: Size, odds: Odds? }
+
+// An L to pass on is good, and a chance of laying left at once is better.
+fn Prospect.score(self) -> F64 {
+  @odds.map(it => it.passes_left() + 2.0 * it.two_lefts) else 0.0
+}
+
+fn Prospect.beats(self, other: Prospect) -> Bool { @score() > other.score() + margin }
+
+fn Prospect.is_worth_testing(self) -> Bool { (@odds?.two_lefts else 0.0) >= worth_testing }
+
+// Each list has its most promising first.
+data Survey { neighbors: List<Prospect>, jars: List<Prospect>, hatched: List<Prospect> }
+
+// The move is never one that would be refused.
+pub fn advise(game: Game) -> Move {
+  claim game.refusal(result) is none
+
+  seen = survey(game)
+  ideas = [
+    court(game),
+    raise_mate(game, seen),
+    clear_soil(game, seen),
+    raise_best(game, seen),
+    seek_stranger(game, seen),
+    pair_best(game, seen),
+  ]
+  for idea in ideas {
+    if idea is some(move) and game.refusal(move) is none { return move }
+  }
+
+  :next_week
+}
+
+fn survey(game: Game) -> Survey {
+  neighbors = game.residents().filter(id => id != lefty).map(id => snail_prospect(game, id))
+  best_fed_first =
+    game.kept_clutches().filter(id => game.is_in_jar(id)).sorted_by(id => -game.broods[id].meals)
+  jars = best_first(best_fed_first.map(id => clutch_prospect(game, id)))
+  Survey {
+    neighbors: best_first(neighbors),
+    jars,
+    hatched: jars.filter(it => game.has_hatched(it.id)),
+  }
+}
+
+fn snail_prospect(game: Game, id: SnailId) -> Prospect {
+  Prospect { id, odds: odds.of_snail(game.records(), id) }
+}
+
+fn clutch_prospect(game: Game, id: ClutchId) -> Prospect {
+  clutch = game.records().clutches[id]
+  Prospect {
+    id,
+    odds: odds.of_young(game.records(), Parents { mother: clutch.mother, father: clutch.father }),
+  }
+}
+
+fn best_first(prospects: [Prospect]) -> List<Prospect> {
+  prospects.sorted_by(it => -(it.score() / margin).round())
+}
+
+fn court(game: Game) -> Move? {
+  snails = game.records().snails
+  mate = try game.residents().first_where(id => id != lefty and snails[id].coil == :left)
+  if game.clutches_in(:soil).first() is some(eggs) { return :put_outside(eggs) }
+  :pair(lefty, mate)
+}
+
+// Once a clutch has hatched left, nothing else matters.
+fn raise_mate(game: Game, seen: Survey) -> Move? {
+  clutches = game.records().clutches
+  lucky = try game.kept_clutches().first_where(id => clutches[id].coil == :left)
+  if game.refusal(:lift(lucky)) == :tank_is_full { return :release(try seen.neighbors.last()?.id) }
+  [Move.lift(lucky), :feed(lucky), :next_week].first_where(move => game.refusal(move) is none)
+}
+
+// A clutch is worth a jar if it tests its mother, or else if no jar has anything as good.
+fn clear_soil(game: Game, seen: Survey) -> Move? {
+  eggs = clutch_prospect(game, try game.clutches_in(:soil).first())
+  mother = snail_prospect(game, game.records().clutches[eggs.id].mother)
+  if not mother.is_worth_testing() and not seen.jars.all(jar => eggs.beats(jar)) {
+    return :put_outside(eggs.id)
+  }
+
+  if game.refusal(:separate(eggs.id)) is none { return :separate(eggs.id) }
+  :put_outside(try seen.hatched.last()?.id)
+}
+
+fn raise_best(game: Game, seen: Survey) -> Move? {
+  best = try seen.hatched.first()
+  if not game.broods[best.id].is_grown { return :feed(best.id) }
+  if game.refusal(:lift(best.id)) is none { return :lift(best.id) }
+
+  // Filling the tank from one clutch would stake everything on its two parents.
+  if seen.neighbors.count(it => not best.beats(it)) >= 4 { return none }
+  worst = try seen.neighbors.last()
+  :release(worst.id)
+}
+
+// When the line has run thin, a snail from the garden is a better bet than what's in the tank.
+fn seek_stranger(game: Game, seen: Survey) -> Move? {
+  stranger = Prospect { id: game.pets.size, odds: odds.in_garden }
+  if game.has_collected or seen.neighbors.count(it => not stranger.beats(it)) >= 3 { return none }
+  if game.refusal(:collect) is none { :collect } else { :release(try seen.neighbors.last()?.id) }
+}
+
+// The likeliest snail is tested with the next likeliest. If none is worth it, the couple whose
+// young look best is paired, so long as they look better than what's in the jars.
+fn pair_best(game: Game, seen: Survey) -> Move? {
+  free = seen.neighbors.filter(it => game.pets[it.id].paired_in != game.week)
+  [one, other, ..] = free else return none
+  jars_of_eggs = seen.jars.size - seen.hatched.size
+  if jars_of_eggs > tank.jar_count - 2 { return none }
+  if one.is_worth_testing() and other.is_worth_testing() { return :pair(one.id, other.id) }
+
+  matches = free[1..].map(partner => Prospect {
+    id: partner.id,
+    odds: odds.of_young(game.records(), Parents { mother: one.id, father: partner.id }),
+  })
+
+  best = try best_first(matches).first()
+  if one.is_worth_testing() or seen.jars.all(jar => best.beats(jar)) {
+    :pair(one.id, best.id)
+  } else {
+    none
+  }
+}
