@@ -1,5 +1,6 @@
 import widgets/tooltips
 import ./views/calendar { Calendar }
+import ./views/note { Note }
 import ./views/notebook { Notebook }
 import ./views/shelf { Shelf }
 import ./views/snail { Shapes }
@@ -9,6 +10,7 @@ view Page() {
   <div class="page light">
     <Shapes/>
     <header><h1>"The Left-Handed Snail"</h1><Calendar/></header>
+    <Note/>
     <main>
       <div class="bench"><Tank/><Shelf/></div>
       <Notebook/>

@@ -15,6 +15,7 @@ pub table Story | title: Str          | blurb: Str {
 pub fn Story.next(self) -> Story? { Story.all.get(Int(self) + 1) }
 
 // Lefty is recorded just after its two parents.
+pub const leftys_mother: SnailId = 0
 pub const lefty: SnailId = 2
 
 pub data Opening { family: Family, neighbors: List<SnailId> }

@@ -8,7 +8,7 @@ import ./snail { Snail }
 // Two hatchlings sit on the earth, and the rest on twigs.
 const perches = [(46, 96), (114, 96), (54, 69), (118, 69), (46, 42), (106, 42)]
 
-pub view Glass(children: view()) {
+pub view Glass(number: Int, children: view()) {
   <svg viewBox="0 0 160 146" aria-hidden="true">
     <path
       class="glass"
@@ -17,7 +17,8 @@ pub view Glass(children: view()) {
     children()
     <path class="shine" d="M 20 46 Q 20 36 28 32 M 20 56 V 84"/>
     <rect class="lid" x="25" y="4" width="110" height="13" rx="4"/>
-    <path class="holes" d="M 40 10.5 H 124"/>
+    <path class="holes" d="M 40 10.5 H 62 M 100 10.5 H 122"/>
+    <text class="stamp" x="80" y="14.5">{number}</text>
   </svg>
 }
 

@@ -15,24 +15,25 @@ pub view Shelf() {
     for jar in 0..jar_count {
       <div class="place" role="group" aria-label="Jar {jar + 1}" id="jar-{jar + 1}" tabindex="-1">
         if keeper.game.clutches_in(:jar(jar)) is [id] {
-          <FullJar key={id} id={id} title="jar {jar + 1}"/>
+          <FullJar key={id} id={id} number={jar + 1}/>
         } else {
-          <div class="stand vacant"><div class="vessel"><Glass></Glass></div></div>
-          <p class="family dim">"Empty jar"</p>
+          <div class="stand vacant"><div class="vessel"><Glass number={jar + 1}></Glass></div></div>
+          <p class="family dim">"Jar {jar + 1} is empty"</p>
         }
       </div>
     }
   </section>
 }
 
-view FullJar(id: ClutchId, title: Str) {
+view FullJar(id: ClutchId, number: Int) {
+  title = "jar {number}"
   brood = keeper.game.broods.get(id) else return
   clutch = keeper.records.clutches[id]
   parents = [keeper.all_looks[clutch.mother], keeper.all_looks[clutch.father]]
 
   <div class="stand" class.lucky={clutch.coil == :left}>
     <div class="vessel">
-      <Glass><Contents brood={brood} coil={clutch.coil} parents={parents}/></Glass>
+      <Glass number={number}><Contents brood={brood} coil={clutch.coil} parents={parents}/></Glass>
       <Sticker label={brood.label} title={title} on.write={keeper.play(:relabel(id, value))}/>
     </div>
   </div>

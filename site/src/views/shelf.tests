@@ -9,7 +9,7 @@ test "eggs keep their secret until the next week" {
   tab = open_tab("/")
   pair_into_jars(tab, "Aster", "Basil")
   expect tab.texts(css(".family"))
-    == ["Aster's by Basil", "Basil's by Aster", "Empty jar", "Empty jar"]
+    == ["Aster's by Basil", "Basil's by Aster", "Jar 3 is empty", "Jar 4 is empty"]
   expect tab.texts(css(".outlook")) == ["Hatches next week", "Hatches next week"]
   expect tab.count(css(".shelf .egg")) == 12 and tab.count(css(".hatchling")) == 0
   tab.click("Next week")

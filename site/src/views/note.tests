@@ -1,0 +1,39 @@
+import test_tabs { BrowserTab, css, open_tab }
+import ../playing { click_all, first_hatching, grow, left_hatching }
+
+with test_tabs
+
+fn hint(tab: BrowserTab) -> Text { tab.texts(css(".hint")).join("") }
+
+test "the news says what each hatching proves" {
+  expect first_hatching().texts(css(".news"))
+    == ["Aster's and Basil's eggs hatched right, so each has an R."]
+}
+
+test "a left-coiled hatching leads the news, for one week" {
+  tab = left_hatching()
+  expect tab.texts(css(".news")) == [
+    "Dill's eggs hatched left! So Dill has two L genes. Elm's eggs hatched right, so Elm has an R.",
+  ]
+  expect hint(tab) == "Feed jar 3 (Dill's). Any of them would suit Lefty."
+  tab.click("Next week")
+  expect tab.texts(css(".news"))[0].starts_with("Nothing hatched this week")
+}
+
+test "the hints lead through the first week, and can be turned off" {
+  tab = open_tab("/")
+  expect hint(tab).starts_with("Pair Aster with Basil. Lefty's mother fathered Aster")
+  click_all(tab, ["Aster", "Basil", "Pair them"])
+  expect hint(tab).starts_with("Move Aster's eggs to a jar.")
+  click_all(tab, ["Move to a jar: Aster's eggs", "Move to a jar: Basil's eggs"])
+  expect hint(tab).ends_with("Go on to next week.")
+  tab.click("Hints")
+  expect hint(tab) == ""
+}
+
+test "the last hint pairs Lefty" {
+  tab = left_hatching()
+  grow(tab, 3)
+  tab.click("Lift one out: jar 3")
+  expect hint(tab) == "Pair Lefty with Fern. Their shells match!"
+}
