@@ -42,3 +42,5 @@ button.lamp:focus-visible, button.chalk:focus-visible { outline: 2px solid #fff;
 .tape-sky { --tape: #b7dcf5 }
 .tape-lilac { --tape: #dfc6f2 }
 .tape-lemon { --tape: #f7ec86 }
+
+dialog { background: var(--paper); color: var(--ink) }

@@ -1,5 +1,9 @@
+import widgets/dialog
 import widgets/tooltips
+import ./keeper
 import ./views/calendar { Calendar }
+import ./views/chooser { Chooser }
+import ./views/ending { Ending }
 import ./views/note { Note }
 import ./views/notebook { Notebook }
 import ./views/shelf { Shelf }
@@ -9,12 +13,14 @@ import ./views/tank { Tank }
 view Page() {
   <div class="page light">
     <Shapes/>
-    <header><h1>"The Left-Handed Snail"</h1><Calendar/></header>
-    <Note/>
+    <header><h1>"The Left-Handed Snail"</h1><Chooser/><Calendar/></header>
+    <Note key={keeper.game.story}/>
     <main>
       <div class="bench"><Tank/><Shelf/></div>
-      <Notebook/>
+      <Notebook key={keeper.game.seed}/>
     </main>
+    if keeper.celebrated is some(clutch) { <Ending clutch={clutch}/> }
+    <dialog.ConfirmDialog/>
     <tooltips.Tooltips/>
   </div>
 }

@@ -3,9 +3,11 @@ import storage
 import extra/undo
 import ./rules/game { Game, Move }
 import ./rules/looks
+import ./rules/luck { Seed }
 import ./rules/marks
 import ./rules/records { SnailId }
-import ./rules/stories { lefty }
+import ./rules/stories { Story, lefty }
+import ./trophies
 
 // Everyone's first game has the same seed, in which the trait skips a generation as it usually
 // does.
@@ -32,6 +34,21 @@ var last_move: Move? = none
 
 pub live can_undo = @history.can_undo()
 
+var is_celebrating = false
+
+// The clutch that has just won the game, until the player has seen the ending.
+pub live celebrated = if @is_celebrating { @game.winning_clutch() } else { none }
+
+pub fn end_celebration() { @is_celebrating = false }
+
+pub fn start(story: Story) {
+  @saved.set(Game(story, Seed.wrap(Random.below(1 << 32))))
+  forget_moves()
+  end_celebration()
+  @clicked = []
+  inspect(lefty)
+}
+
 pub fn inspect(id: SnailId) { @inspected = id }
 
 // A third snail takes the second's place, so that several partners can be tried for the first.
@@ -55,6 +72,11 @@ pub fn play(move: Move) {
     earlier
   }) catch _ {
     return
+  }
+
+  if before.winning_clutch() is none and @game.winning_clutch() is not none {
+    @is_celebrating = true
+    trophies.record_win(@game.story, @game.week)
   }
 
   if not continues_label(move) { @history.record(before) }

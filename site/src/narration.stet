@@ -1,5 +1,6 @@
 // What the keeper's note says: the week's news, and the adviser's next move.
-import ./rules/game { Game, Move }
+import ./rules/advice { advise }
+import ./rules/game { Game }
 import ./rules/genes { Coil }
 import ./rules/looks { name_of }
 import ./rules/odds
@@ -10,12 +11,19 @@ const premise: Text =
   "Lefty coils left, and can't pair with any right-coiling neighbor. Breed it a mate. "
     + "A shell follows its mother's genes, so you need a mother with two L genes."
 
+const epilogue =
+  "Lefty has a mate. Keep breeding to see how their young coil, or choose another tank."
+
 pub fn news(game: Game) -> Text {
   if game.week == 1 {
     return if game.story == :siblings { premise } else { game.story.blurb }
   }
 
   reports = [Coil.left, Coil.right].filter_map(coil => hatching(game, coil))
+  if game.winning_clutch() is some(id) and game.broods[id].laid_in == game.week {
+    return "Lefty has paired at last."
+  }
+
   if not reports.is_empty() { return reports.join(" ") }
   if game.kept_clutches().any(id => game.broods[id].is_grown) {
     return "Nothing hatched this week, but there are young snails big enough for the tank."
@@ -46,8 +54,9 @@ fn joined(items: [Text]) -> Text? {
   if items.size == 1 { last } else { "{items[..items.size - 1].join(", ")} and {last}" }
 }
 
-pub fn hint(game: Game, move: Move) -> Text {
-  match move {
+pub fn hint(game: Game) -> Text {
+  if game.winning_clutch() is not none { return epilogue }
+  match advise(game) {
     :pair(one, other) => pairing_hint(game, one, other)
     :separate(id) =>
       "Move {mother_of(game, id)}'s eggs to a jar. They won't hatch in the cold soil."

@@ -32,3 +32,11 @@ pub fn left_hatching() -> BrowserTab {
   tab.click("Next week")
   tab
 }
+
+// Week 5, just after Lefty has paired with Fern, who is from Dill's clutch.
+pub fn win() -> BrowserTab {
+  tab = left_hatching()
+  grow(tab, 3)
+  click_all(tab, ["Lift one out: jar 3", "Lefty", "Fern", "Pair them"])
+  tab
+}

@@ -2,7 +2,6 @@
 import icons { Icon }
 import ../keeper
 import ../narration
-import ../rules/advice { advise }
 
 pub view Note() {
   // Hints start out on only in the first tank.
@@ -18,7 +17,7 @@ pub view Note() {
 }
 
 view Hint() {
-  live text = narration.hint(keeper.game, advise(keeper.game))
+  live text = narration.hint(keeper.game)
 
   <p class="hint"><Icon name={icons.lightbulb}/><span>{@text}</span></p>
 }

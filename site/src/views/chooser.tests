@@ -1,0 +1,22 @@
+import test_tabs { css, open_tab }
+import ../playing { click_all, first_hatching }
+
+with test_tabs
+
+test "an untouched tank is left without a question" {
+  tab = open_tab("/")
+  click_all(tab, ["Aster", "Tanks: The other clutch", "Start: Four grandparents"])
+  expect tab.count(css("dialog")) == 0 and tab.is_visible("Pick two snails to pair them.")
+  expect tab.texts(css(".resident .beads")) == ["? L", "R ?", "R ?", "R ?", "R ?"]
+
+  // The chart shows Mabel's clutch, and that of the snail who got away.
+  expect tab.count(css(".clutch .hatched.left")) == 2
+}
+
+test "a game that's under way is only thrown away if the player agrees" {
+  tab = first_hatching()
+  click_all(tab, ["Tanks: The other clutch", "Start over: The other clutch", "Cancel"])
+  expect tab.texts(css(".week")) == ["Week 2"]
+  click_all(tab, ["Start over: The other clutch", "Leave it"])
+  expect tab.texts(css(".week")) == ["Week 1"] and tab.count(css(".hatchling")) == 0
+}
