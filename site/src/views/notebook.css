@@ -1,10 +1,13 @@
 .notebook {
   display: grid;
-  grid-template: minmax(0, 1fr) auto / minmax(0, 1fr);
-  height: 700px;
+  grid-template: auto minmax(0, 1fr) auto / minmax(0, 1fr);
+  height: max(690px, 100dvh - 150px);
   overflow: hidden;
   border-radius: 6px 16px 16px 6px;
   background: var(--paper);
   color: var(--ink);
   box-shadow: inset 7px 0 8px -6px #6b552c80, 0 14px 40px #0008;
 }
+
+.notebook :global([role=tablist]) { padding: 4px 18px 0 }
+.open-leaf { margin: 0; padding: 0; overflow-y: auto }

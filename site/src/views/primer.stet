@@ -1,0 +1,72 @@
+// The rules, with two make-believe snails to try them on.
+import ../rules/genes { Genes, outcomes }
+import ../rules/looks { Look }
+import ../rules/tank
+import ./badges { Bead, CoilBadge }
+import ./snail { Shell }
+
+table Pair    | letters: Str | genes: Genes {
+  both_right  | "RR"         | Genes { from_mother: :right, from_father: :right }
+  one_of_each | "RL"         | Genes { from_mother: :right, from_father: :left }
+  both_left   | "LL"         | Genes { from_mother: :left, from_father: :left }
+}
+
+pub view Primer() {
+  var pip = Pair.both_left
+  var dot = Pair.one_of_each
+
+  <div class="primer">
+    <p>
+      "A snail gets one gene from each parent, but "
+      <strong>"its shell follows its mother's pair."</strong>
+      " If she has an R, all her eggs coil right. If she has two L genes, they all coil left. "
+      "Each partner is the mother of one clutch. Try it with these two:"
+    </p>
+    <div class="couple">
+      <Parent name="Pip" pair={edit @pip} partner={@dot}/>
+      <Parent name="Dot" pair={edit @dot} partner={@pip}/>
+    </div>
+    <ul>
+      <li>"Only snails that coil the same way will mate, and each once a week."</li>
+      <li>
+        "Eggs hatch the week after they go in a jar. Eggs that are put outside prove nothing."
+      </li>
+      <li>
+        "Hatchlings can join the tank the week after they've had {tank.meals_to_grow} leaves. "
+        "You get {tank.leaves_a_week} leaves a week."
+      </li>
+      <li>"A colored gene is proved. The percentages are only odds."</li>
+    </ul>
+  </div>
+}
+
+view Parent(name: Str, edit pair: Pair, partner: Pair) {
+  live coil = @pair.genes.coil_of_young()
+
+  <div class="parent" role="group" aria-label="{name} as mother">
+    <div class="choice">
+      <strong>{name}</strong>
+      <div class="segmented">
+        for option in Pair.all {
+          <button
+            class="small"
+            aria-label="{name} has {option.letters}"
+            aria-pressed={@pair == option}
+            on.click={@pair = option}
+          >
+            {option.letters}
+          </button>
+        }
+      </div>
+    </div>
+    <div class="young">
+      for i, egg in outcomes(@pair.genes, partner.genes) key i {
+        <div>
+          <svg viewBox="-40 -36 80 72" aria-hidden="true"><Shell coil={@coil} look={Look {}}/></svg>
+          <span class="pair"><Bead gene={egg.from_mother}/><Bead gene={egg.from_father}/></span>
+        </div>
+      }
+    </div>
+    <p class="verdict">"{name}'s clutch " <CoilBadge coil={@coil}/></p>
+  </div>
+}
