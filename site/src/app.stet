@@ -1,4 +1,5 @@
 import widgets/dialog
+import widgets/toasts
 import widgets/tooltips
 import ./keeper
 import ./views/calendar { Calendar }
@@ -21,6 +22,7 @@ view Page() {
     </main>
     if keeper.celebrated is some(clutch) { <Ending clutch={clutch}/> }
     <dialog.ConfirmDialog/>
+    <toasts.ToastList/>
     <tooltips.Tooltips/>
   </div>
 }

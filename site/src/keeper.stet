@@ -1,6 +1,7 @@
 // The page's state: the game, what follows from it, and which snails the player has picked.
 import storage
 import extra/undo
+import ./rules/discoveries
 import ./rules/game { Game, Move }
 import ./rules/looks
 import ./rules/luck { Seed }
@@ -79,6 +80,7 @@ pub fn play(move: Move) {
     trophies.record_win(@game.story, @game.week)
   }
 
+  trophies.record_discoveries(discoveries.found_in(@game, @chart))
   if not continues_label(move) { @history.record(before) }
   @last_move = move
   match move {

@@ -1,16 +1,28 @@
 // What the player has achieved, which lasts from one game to the next.
 import json { Json }
 import storage
+import widgets/toasts
+import ./rules/discoveries { Discovery }
 import ./rules/stories { Story }
 import ./rules/tank { Week }
 
-data Trophies is Json { best_weeks: Map<Story, Week> = Map() }
+data Trophies is Json { best_weeks: Map<Story, Week> = Map(), discovered: List<Discovery> = [] }
 
 live saved = storage.slot("trophies", Trophies {})
+
+pub live discovered = @saved.value.discovered
 
 // The earliest week in which this tank has been won.
 pub fn best_week(story: Story) -> Week? { @saved.value.best_weeks.get(story) }
 
 pub fn record_win(story: Story, week: Week) {
   @saved.change(it => it.best_weeks[story] = min(week, it.best_weeks.get(story) else week))
+}
+
+// Announces those that are new.
+pub fn record_discoveries(found: [Discovery]) {
+  for discovery in found.filter(it => not @discovered.has(it)) {
+    @saved.change(it => if not it.discovered.has(discovery) { it.discovered.push(discovery) })
+    toasts.show("Discovery: {discovery.title}", kind: :success)
+  }
 }

@@ -18,6 +18,7 @@ pub data Clutch { mother: SnailId, father: SnailId, coil: Coil? = none }
 pub type Records { pub readonly snails: List<Snail>, pub readonly clutches: List<Clutch> }
   // Every clutch has two different parents, which coil the same way.
   claim every clutch in @clutches { can_mate(@snails, clutch.mother, clutch.father) }
+  claim @clutches.size % 2 == 0
   // A snail coils as the rest of its clutch did, and is younger than its parents.
   claim every id, snail in @snails { fits_clutch(id, snail, @clutches) }
 
@@ -73,6 +74,9 @@ pub fn Records.parents(self, id: SnailId) -> Parents? {
   clutch = @clutches[try @snails[id].clutch]
   Parents { mother: clutch.mother, father: clutch.father }
 }
+
+// The other clutch of the same pairing. They're recorded two at a time.
+pub fn Records.twin_of(self, id: ClutchId) -> Clutch { @clutches[id ^ 1] }
 
 pub fn Records.is_parent(self, parent: SnailId, child: SnailId) -> Bool {
   parents = @parents(child) else return false

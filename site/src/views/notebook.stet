@@ -1,13 +1,17 @@
 // The keeper's notebook.
 import widgets/tabs
 import ../keeper
+import ../rules/discoveries { Discovery }
+import ../trophies
 import ./card { Card }
 import ./chart { Chart }
+import ./finds { Finds }
 import ./primer { Primer }
 
 table Leaf | title: Str {
   chart    | "Family chart"
   primer   | "How it works"
+  finds    | "Discoveries"
 }
 
 pub view Notebook() {
@@ -21,12 +25,18 @@ pub view Notebook() {
       selected={@open}
       on.select={@open = value}
     >
-      view label(leaf) { {leaf.title} }
+      view label(leaf) {
+        {leaf.title}
+        if leaf == :finds {
+          <small class="tally">"{trophies.discovered.size}/{Discovery.all.size}"</small>
+        }
+      }
     </tabs.Tabs>
     <tabs.Panel id="leaves" class="open-leaf">
       match @open {
         :chart => <Chart/>
         :primer => <Primer/>
+        :finds => <Finds/>
       }
     </tabs.Panel>
     <Card id={keeper.subject}/>

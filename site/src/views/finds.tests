@@ -1,0 +1,41 @@
+import test_tabs { BrowserTab, css, open_tab }
+import ../playing { click_all, first_hatching, left_hatching, win }
+
+with test_tabs
+
+fn found(tab: BrowserTab) -> List<Text> {
+  tab.click(css("[role=tab]:last-child"))
+  tab.texts(css(".found h3"))
+}
+
+test "what happened before the game isn't the player's discovery" {
+  tab = open_tab("/")
+  click_all(tab, ["Tanks: The other clutch", "Start: Four grandparents", "Next week"])
+  expect found(tab) == [] and tab.texts(css(".tally")) == ["0/6"]
+}
+
+test "a discovery is announced once, and outlasts its game" {
+  tab = first_hatching()
+  tab.click("Feed 0/2: jar 1")
+  expect tab.texts(css(".toast")) == ["Discovery: A hidden carrier ×"]
+  click_all(tab, ["Tanks: The other clutch", "Start: One thread", "Leave it"])
+  tab.reload()
+  expect found(tab) == ["A hidden carrier"] and tab.texts(css(".tally")) == ["1/6"]
+}
+
+test "a left-coiled clutch beside its right-coiled twin is two discoveries" {
+  expect found(left_hatching())
+    == ["A hidden carrier", "A generation late", "One pairing, two coils"]
+}
+
+test "there's more to find after the ending" {
+  tab = win()
+  click_all(tab, [
+    "Stay and find out",
+    "Empty jar 1 into the garden",
+    "Empty jar 2 into the garden",
+  ])
+  expect found(tab)[3..] == ["A mate at last"]
+  click_all(tab, ["Move to a jar: Lefty's eggs", "Move to a jar: Fern's eggs", "Next week"])
+  expect found(tab)[3..] == ["A mate at last", "Back to the right"]
+}
