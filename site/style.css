@@ -6,7 +6,7 @@
 :root {
   color-scheme: light;
   --font-heading: "Iowan Old Style", "Palatino Linotype", Palatino, Georgia, "Liberation Serif", serif;
-  --shed: #17221d;
+  --shed: #1a2721;
   --chalk: #f1ead6;
   --dim-chalk: #b9c2b0;
   --paper: #faf4e4;
@@ -20,11 +20,7 @@
   --right-text: #2b6a8f;
 }
 
-body {
-  min-height: 100dvh;
-  background: radial-gradient(90% 70% at 28% 25%, #27392f, var(--shed)) fixed;
-  color: var(--chalk);
-}
+html, body { background: var(--shed) }
 
 /* On the dark of the shed, the main buttons are lit like the lamp, and the rest are in chalk. */
 button.lamp { border-color: transparent; background: var(--lamp); color: #2c2104; font-weight: 650 }
@@ -44,3 +40,6 @@ button.lamp:focus-visible, button.chalk:focus-visible { outline: 2px solid #fff;
 .tape-lemon { --tape: #f7ec86 }
 
 dialog { background: var(--paper); color: var(--ink) }
+dialog :is(h2, h3) { font-family: var(--font-heading); font-weight: 700 }
+.toast { border-color: transparent; background: var(--ink); color: var(--lamp); font-weight: 600 }
+.toast button { color: var(--chalk) }

@@ -1,4 +1,5 @@
 import test_tabs { css, open_tab }
+import ./playing { click_all, left_hatching }
 
 with test_tabs
 
@@ -8,4 +9,14 @@ test "the tank opens with Lefty as the mirror image of its neighbors" {
   expect tab.texts(css(".resident .beads")) == ["? L", "? L", "? L", "? ?"]
   expect tab.count(css(`.resident .snail[transform="scale(-1 1)"]`)) == 1
   expect tab.attribute(css(".resident .snail:has(.scarf)"), "transform") == "scale(-1 1)"
+}
+
+test "the page fits a phone, even with a full tank and full jars" {
+  tab = left_hatching()
+  tab.resize(360, 740)
+  expect not tab.overflows_horizontally(css("html"))
+  click_all(tab, ["Lift one out: jar 1", "Lift one out: jar 1", "Fern", "Gorse"])
+  expect not tab.overflows_horizontally(css("html"))
+  tab.click("Pair them")
+  expect not tab.overflows_horizontally(css("html"))
 }

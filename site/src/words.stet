@@ -41,7 +41,7 @@ pub fn clues(records: Records, id: SnailId, mark: Mark) -> List<(Gene?, Text)> {
   if mark.right is some(clutch) { found.push((:right, right_clue(records, id, clutch))) }
   if mark.left is some(clue) { found.push((:left, left_clue(records, id, clue))) }
   if mark.right is none {
-    found.push((none, "Hatch a clutch that it lays, to see whether it has two L genes."))
+    found.push((none, "Its own eggs would show whether it has two L genes."))
   } else if mark.left is none {
     found.push((none, "An LL parent or child would prove an L. Nothing can prove a second R."))
   }

@@ -10,7 +10,7 @@ const row_height = 122
 const tag_to_snail = 44
 const top_margin = 30
 const bottom_margin = 48
-const least_width = 520
+const least_width = 440
 
 pub data Point { x: Int, y: Int }
 

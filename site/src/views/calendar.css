@@ -3,3 +3,8 @@
 .lettuce { flex: none; width: 62px }
 .lettuce g { transition: opacity 0.3s }
 .eaten { opacity: 0.15 }
+
+@media (max-width: 640px) {
+  .calendar { width: 100%; gap: 8px }
+  .lettuce { margin-inline-end: auto }
+}

@@ -1,4 +1,4 @@
-.entry { min-height: 212px; padding: 12px 18px 14px; border-top: 1px solid var(--rule); outline: none }
+.entry { min-height: 190px; padding: 12px 18px 14px; border-top: 1px solid var(--rule); outline: none }
 
 header { display: flex; align-items: center; gap: 12px }
 header > svg { flex: none; width: 84px }

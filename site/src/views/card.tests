@@ -13,7 +13,7 @@ test "Lefty's shell tells of its mother, and leaves its own genes in doubt" {
     == ["Laid by Mabel, fathered by Otto. This shell shows that Mabel has two L genes."]
   expect reasons(tab) == [
     "Its mother, Mabel, had only L genes to give.",
-    "Hatch a clutch that it lays, to see whether it has two L genes.",
+    "Its own eggs would show whether it has two L genes.",
   ]
   expect chances(tab) == ["0%", "86%", "14%"]
   expect not tab.is_visible("Release")

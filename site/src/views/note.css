@@ -1,6 +1,12 @@
-.note { display: flex; align-items: start; justify-content: space-between; gap: 20px; min-height: 62px; padding-bottom: 10px }
+.note { display: flex; align-items: start; justify-content: space-between; gap: 20px; min-height: 62px; padding-bottom: 10px; color: var(--chalk) }
 p { margin: 0 }
 .news { font: italic 1.1rem/1.35 var(--font-heading) }
 .hint { display: grid; grid-template-columns: auto 1fr; gap: 6px; margin-top: 3px; color: var(--lamp); font-size: 0.95rem; line-height: 1.35 }
 .hint :global(svg) { margin-top: 2px }
 label { flex: none; color: var(--dim-chalk) }
+
+@media (max-width: 640px) {
+  .note { display: grid; gap: 4px; min-height: 124px; align-content: space-between }
+  .news { font-size: 1rem }
+  .hint { font-size: 0.88rem }
+}

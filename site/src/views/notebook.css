@@ -1,7 +1,8 @@
 .notebook {
   display: grid;
   grid-template: auto minmax(0, 1fr) auto / minmax(0, 1fr);
-  height: max(690px, 100dvh - 150px);
+  height: 0;
+  min-height: 100%;
   overflow: hidden;
   border-radius: 6px 16px 16px 6px;
   background: var(--paper);
@@ -11,3 +12,7 @@
 
 .notebook :global([role=tablist]) { padding: 4px 18px 0 }
 .open-leaf { margin: 0; padding: 0; overflow-y: auto }
+
+@media (max-width: 1020px) {
+  .notebook { height: 760px }
+}

@@ -50,7 +50,7 @@ view Forecast(one: SnailId, other: SnailId) {
   <dl>
     <LeftChance mother={one}/>
     <LeftChance mother={other}/>
-    <div><dt>"Each egg inherits LL"</dt><dd>{words.chance_of_two_lefts(@young)}</dd></div>
+    <div><dt>"Each egg's own genes are LL"</dt><dd>{words.chance_of_two_lefts(@young)}</dd></div>
   </dl>
 }
 

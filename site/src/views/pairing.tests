@@ -26,7 +26,7 @@ test "the forecast gives each mother's chance, and each egg's" {
   tab.click("Aster")
   tab.click("Clover")
   expect tab.texts(css(".forecast dt"))
-    == ["Aster's eggs coil left", "Clover's eggs coil left", "Each egg inherits LL"]
+    == ["Aster's eggs coil left", "Clover's eggs coil left", "Each egg's own genes are LL"]
   expect tab.texts(css(".forecast dd")) == ["14%", "3%", "10%"]
 }
 

@@ -6,8 +6,8 @@
   gap: 14px 0;
 }
 
-.place { min-height: 246px; outline: none; text-align: center }
-.stand { border-bottom: 9px solid #7a5636; box-shadow: 0 8px 8px -5px #000a }
+.place { min-height: 242px; outline: none; text-align: center }
+.stand { border-bottom: 9px solid #7a5636 }
 .lucky { background: radial-gradient(closest-side, #ff8a6a66, transparent) }
 .vessel { position: relative; width: min(92%, 166px); margin: 0 auto }
 .vacant .vessel { opacity: 0.55 }

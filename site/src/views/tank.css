@@ -9,7 +9,7 @@
   position: relative;
   display: grid;
   grid-template: repeat(2, 1fr) / repeat(4, minmax(0, 1fr));
-  height: 320px;
+  height: clamp(240px, 100dvh - 500px, 400px);
   background: radial-gradient(120% 130% at 45% 0%, #5d9a72 0%, #2c5c45 50%, #17382c 100%);
 }
 
@@ -30,7 +30,7 @@
   animation: appear 0.5s;
 }
 
-.resident > svg { align-self: end; width: min(100%, 160px); height: auto; overflow: visible }
+.resident > svg { align-self: end; width: min(100%, 180px); height: auto; max-height: 92%; overflow: visible }
 .resident:hover .tag { background: #fff }
 .resident:focus-visible { outline: 2px solid #fff; outline-offset: -4px }
 .resident[aria-pressed=true] { background: radial-gradient(closest-side, #ffe9a0b0, transparent) }
@@ -46,13 +46,28 @@
   align-items: center;
   gap: 6px;
   margin-top: 3px;
-  padding: 3px 8px;
+  padding: 3px 8px 3px 6px;
+  border-left: 7px solid var(--tape, var(--paper));
   border-radius: 7px;
   background: var(--paper);
   color: var(--ink);
   box-shadow: 0 2px 5px #0006;
 }
 
+.odds { color: var(--pencil); font-size: 0.75rem; font-style: italic; white-space: nowrap }
 .name { font: 700 0.95rem/1.2 var(--font-heading) }
 
 .collect { align-self: center; margin-bottom: 18px; border-style: dashed }
+
+@media (min-width: 1021px) and (max-width: 1240px) {
+  .odds { display: none }
+}
+
+@media (max-width: 640px) {
+  .glass { height: 250px }
+  .resident { grid-template-rows: 69% 31% }
+  .tag { flex-direction: column; gap: 0; margin-top: 0; padding: 1px 6px 3px 4px; font-size: 0.8rem }
+  .odds { display: none }
+  .name { font-size: 0.82rem }
+  .collect { flex-direction: column; gap: 2px; height: auto; margin-inline: 4px; padding: 6px; white-space: normal; line-height: 1.1 }
+}
