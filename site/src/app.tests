@@ -20,3 +20,10 @@ test "the page fits a phone, even with a full tank and full jars" {
   tab.click("Pair them")
   expect not tab.overflows_horizontally(css("html"))
 }
+
+test "a name tag has its clutch's color, and odds only while they're in doubt" {
+  tab = left_hatching()
+  tab.click("Lift one out: jar 1")
+  expect tab.texts(css(".tag.tape-sky")) == ["Dill L L", "Elm R ?", "Fern ? ? LL 25%"]
+  expect tab.texts(css(".tag.tape-none")) == ["Clover ? ? LL 3%"]
+}

@@ -6,6 +6,7 @@ import ./rules/game { Game, Move }
 import ./rules/looks
 import ./rules/luck { Seed }
 import ./rules/marks
+import ./rules/odds
 import ./rules/records { SnailId }
 import ./rules/stories { Story, lefty }
 import ./trophies
@@ -18,6 +19,14 @@ pub live game = @saved.value
 pub live records = @game.family.records
 pub live chart = marks.marks(@records)
 pub live all_looks = looks.looks(@records, @game.seed)
+
+live residents = @game.residents()
+
+// A snail is missing from this if the family is too tangled for its odds to be worked out.
+pub live odds_in_tank = Map.of(
+  @residents.filter_map(id => odds.of_snail(@records, id).map(found => (id, found))),
+  entry => entry,
+)
 
 var clicked: List<SnailId> = []
 

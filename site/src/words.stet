@@ -12,7 +12,7 @@ pub fn refusal(reason: Refusal) -> Text {
     :same_snail => "It takes two."
     :different_coils => "Their shells are mirror images, so they can't mate."
     :has_paired(id) => "{name_of(id)} has already paired this week."
-    :eggs_in_soil => "There are still eggs in the soil."
+    :eggs_in_soil => "Clear these eggs from the soil before the next pairing."
     :no_free_jar => "Every jar is taken."
     :not_hungry => "That clutch isn't hungry."
     :no_leaves => "No lettuce until next week."

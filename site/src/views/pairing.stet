@@ -13,12 +13,27 @@ pub view Soil() {
   <div class="soil" id="soil" tabindex="-1">
     if not @laid.is_empty() {
       <Nest clutches={@laid}/>
+      if keeper.picked.size == 2 {
+        <p class="refusal" role="status">{words.refusal(:eggs_in_soil)}</p>
+      }
     } else if keeper.picked is [one, other] {
       <Couple one={one} other={other}/>
     } else if keeper.picked is [one] {
-      <p class="prompt">"Now pick a partner for {name_of(one)}."</p>
+      <Single id={one}/>
     } else {
       <p class="prompt">"Pick two snails to pair them."</p>
+    }
+  </div>
+}
+
+view Single(id: SnailId) {
+  <div class="couple">
+    <p class="prompt">"Now pick a partner for {name_of(id)}."</p>
+    if keeper.can(:release(id)) {
+      <button class="chalk" on.click={keeper.play(:release(id))}>
+        <Icon name={icons.shrub}/>
+        "Release {name_of(id)}"
+      </button>
     }
   </div>
 }
@@ -55,11 +70,9 @@ view Forecast(one: SnailId, other: SnailId) {
 }
 
 view LeftChance(mother: SnailId) {
-  live found = odds.of_snail(keeper.records, mother)
-
   <div>
     <dt>"{name_of(mother)}'s eggs coil left"</dt>
-    <dd>{words.chance_of_two_lefts(@found)}</dd>
+    <dd>{words.chance_of_two_lefts(keeper.odds_in_tank.get(mother))}</dd>
   </div>
 }
 

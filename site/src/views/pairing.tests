@@ -1,4 +1,5 @@
 import test_tabs { css, open_tab }
+import ../playing { click_all }
 
 with test_tabs
 
@@ -41,4 +42,19 @@ test "one pairing leaves two clutches, with the parents swapped" {
   tab.click("Clover")
   tab.click("Basil")
   expect tab.is_visible("Basil has already paired this week.") and tab.is_disabled("Pair them")
+}
+
+test "a second couple is told why it has to wait" {
+  tab = open_tab("/")
+  click_all(tab, ["Find a stranger", "Aster", "Basil", "Pair them", "Clover", "Dill"])
+  expect tab.is_visible("Clear these eggs from the soil before the next pairing.")
+  click_all(tab, ["Put outside: Aster's eggs", "Put outside: Basil's eggs"])
+  expect not tab.is_disabled("Pair them")
+}
+
+test "a snail that's picked can be released, unless it's Lefty" {
+  tab = open_tab("/")
+  click_all(tab, ["Clover", "Release Clover", "Lefty"])
+  expect tab.texts(css(".resident .name")) == ["Lefty", "Aster", "Basil"]
+  expect tab.count(css(".soil button")) == 0
 }

@@ -2,9 +2,11 @@
 import icons { Icon }
 import ../keeper
 import ../rules/looks { name_of }
+import ../rules/odds { percent }
 import ../rules/records { SnailId }
 import ../rules/stories { lefty }
 import ../rules/tank { free_spot }
+import ../words
 import ./badges { Beads }
 import ./pairing { Soil }
 import ./scenery { Scenery }
@@ -40,6 +42,7 @@ view Resident(id: SnailId) {
   <button
     class="resident plain"
     aria-label={name_of(id)}
+    aria-description={words.summary(snail.coil, keeper.chart[id].genes())}
     aria-pressed={keeper.picked.has(id)}
     style.--stir="{2100 + id * 370 % 1300}ms"
     on.click={keeper.toggle_pick(id)}
@@ -47,12 +50,24 @@ view Resident(id: SnailId) {
     <svg viewBox="-66 -56 132 80" aria-hidden="true">
       <Snail coil={snail.coil} look={keeper.all_looks[id]} has_scarf={id == lefty}/>
     </svg>
-    <span class="tag">
-      <span class="name">{name_of(id)}</span>
-      <Beads mark={keeper.chart[id]}/>
-      if keeper.game.pets[id].paired_in == keeper.game.week {
-        <span class="paired"><Icon name={icons.heart}/></span>
-      }
-    </span>
+    <NameTag id={id}/>
   </button>
+}
+
+// The tag is edged with the color of the label on the snail's clutch.
+view NameTag(id: SnailId) {
+  snail = keeper.records.snails.get(id) else return
+  tape = snail.clutch.map(clutch => keeper.game.broods[clutch].label.tape)
+
+  <span class="tag tape-{tape?.name else "none"}">
+    <span class="name">{name_of(id)}</span>
+    <Beads mark={keeper.chart[id]}/>
+    if keeper.odds_in_tank.get(id)?.two_lefts is some(chance) and 0.0 < chance < 1.0 {
+      <span class="odds">"LL {percent(chance)}"</span>
+    }
+
+    if keeper.game.pets[id].paired_in == keeper.game.week {
+      <span class="paired"><Icon name={icons.heart}/></span>
+    }
+  </span>
 }
