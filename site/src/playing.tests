@@ -1,6 +1,8 @@
 // Ways through the first tank, for page tests. Aster and Basil each have an R and an L there, and
 // the first four to be lifted from their clutch are Dill (LL), Elm, Fern (LL) and Gorse.
+import json
 import test_tabs { BrowserTab, open_tab }
+import ./rules/game { Game, Move }
 
 pub fn click_all(tab: BrowserTab, targets: [Text]) {
   for target in targets { tab.click(target) }
@@ -38,5 +40,30 @@ pub fn win() -> BrowserTab {
   tab = left_hatching()
   grow(tab, 3)
   click_all(tab, ["Lift one out: jar 3", "Lefty", "Fern", "Pair them"])
+  tab
+}
+
+// Opens the page on a game in which two snails of each generation have been paired for the next.
+pub fn deep_family(generations: Int) -> BrowserTab {
+  var game = Game(:siblings, 1), couple: (Size, Size) = (3, 4)
+  for _ in 0..generations {
+    (clutch, snail) = (game.broods.size, game.pets.size)
+    moves: List<Move> = [:pair(couple.0, couple.1), :separate(clutch), :put_outside(clutch + 1)]
+      + [:next_week, :feed(clutch), :feed(clutch), :next_week, :lift(clutch), :lift(clutch)]
+      + [:put_outside(clutch), :release(couple.0), :release(couple.1)]
+    for move in moves {
+      game.play(move) catch _ { panic("a move was refused") }
+    }
+
+    couple = (snail, snail + 1)
+  }
+
+  open_saved(game)
+}
+
+pub fn open_saved(game: Game) -> BrowserTab {
+  tab = open_tab("/")
+  tab.store(:local, "game", json.encode(game))
+  tab.reload()
   tab
 }

@@ -1,5 +1,5 @@
 // The family chart.
-import extra/zoomable { Zoomable }
+import extra/zoomable { Zoom, Zoomable }
 import ../keeper
 import ../rules/genes { Gene }
 import ../rules/layout { Layout, Point, lay_out, tag_width }
@@ -8,13 +8,26 @@ import ../rules/records { ClutchId, SnailId }
 import ../words
 import ./snail { Shell }
 
+// These are in the chart's units. The frame is about 0.8 times as tall as it's wide.
+const tallest_whole = 700
+const readable_height = 560.0
+const frame_shape = 0.8
+
 pub view Chart() {
   var shows_all = false
   live plan = lay_out(keeper.game, @shows_all)
+  live height = @plan.height
+  var zoom = Zoom()
+
+  task follow_newest {
+    restart on @height
+
+    @zoom = starting_zoom(@plan)
+  }
 
   <div class="chart">
     <div class="sheet">
-      <Zoomable label="The family chart" fills most={4.0}>
+      <Zoomable label="The family chart" fills most={8.0} zoom={edit @zoom}>
         <svg class="tree" viewBox="{@plan.left} 0 {@plan.width} {@plan.height}">
           for id, at in @plan.clutches key id { <Descent id={id} at={at} plan={@plan}/> }
           for id, at in @plan.clutches key id { <Tag id={id} at={at}/> }
@@ -28,6 +41,15 @@ pub view Chart() {
       <label><input type="checkbox" checked={edit @shows_all}/>"Show dead ends"</label>
     </div>
   </div>
+}
+
+// A tall chart would be too small to read, so it opens on its last generations, as far in as it
+// can go without losing its sides.
+fn starting_zoom(plan: Layout) -> Zoom {
+  if plan.height <= tallest_whole { return Zoom() }
+  shown_height = max(F64(plan.width) * frame_shape, readable_height)
+  scale = max(F64(plan.height) / shown_height, 1.0)
+  Zoom(scale: scale, y: 1.0 - 0.5 / scale)
 }
 
 // The lines from a clutch's parents down to its tag, and from there to its young.
