@@ -33,8 +33,10 @@ fn solve(take tables: List<Weights>, id: SnailId) -> Odds? {
 }
 
 fn odds_of(weights: [F64]) -> Odds {
-  total = weights.sum()
-  Odds { no_left: weights[0] / total, one_left: weights[1] / total, two_lefts: weights[2] / total }
+  // A chance can come so near to 1 that it would be rounded to it.
+  limit = if weights.count(weight => weight > 0.0) > 1 { 1.0 - 1e-12 } else { 1.0 }
+  chances = weights.map(weight => min(weight / weights.sum(), limit))
+  Odds { no_left: chances[0], one_left: chances[1], two_lefts: chances[2] }
 }
 
 fn facts(records: Records) -> List<Weights> {
@@ -56,12 +58,14 @@ fn facts(records: Records) -> List<Weights> {
 }
 
 fn inheritance(child: SnailId, parents: Parents) -> Weights {
-  passes_left = [0.0, 0.5, 1.0]
-  Weights {
-    snails: [child, parents.mother, parents.father],
-    values: passes_left.flat_map(his => passes_left.flat_map(hers => draw(hers, his))),
-  }
+  Weights { snails: [child, parents.mother, parents.father], values: mendel_weights }
 }
+
+// The chance that a parent passes on an L, by how many it has.
+const passing_chances = [0.0, 0.5, 1.0]
+
+const mendel_weights: List<F64> =
+  passing_chances.flat_map(his => { passing_chances.flat_map(hers => draw(hers, his)) })
 
 // The chances of 0, 1 and 2 L genes, given the chance that each of the two is an L.
 fn draw(first: F64, second: F64) -> List<F64> {

@@ -81,3 +81,16 @@ test "the pencil is sure of just what the ink is" (founders: [Genes; 3], steps: 
     expect (odds.no_left == 0.0) == (mark.left is not none or mark.two_lefts is not none)
   }
 }
+
+// Each generation's mother lays left, which makes its partner ever likelier to have two L genes.
+test "a long run of luck doesn't round up to certainty" {
+  var family = breed([both_left, both_left], []), couple: (Size, Size) = (0, 1)
+  for _ in 0..80 {
+    (clutch, _) = family.mate(couple.0, couple.1)
+    family.hatch(clutch)
+    couple = (family.raise(clutch, :first, :first), family.raise(clutch, :first, :first))
+  }
+
+  expect marks(family.records)[couple.1].two_lefts is none
+  expect shown(of_snail(family.records, couple.1)) == ["0%", "<1%", ">99%"]
+}
