@@ -14,6 +14,8 @@ const premise: Text =
 const epilogue =
   "Lefty has a mate. Keep breeding to see how their young coil, or choose another tank."
 
+pub const cold_trail = "The L may have been lost. Strangers can bring it back, but starting the tank over is likely to be quicker."
+
 pub fn news(game: Game) -> Text {
   if game.week == 1 {
     return if game.story == :siblings { premise } else { game.story.blurb }

@@ -8,6 +8,9 @@ import ./tank
 // A snail that's less likely than this to have two L genes isn't worth a jar to find out.
 const worth_testing = 0.05
 
+// A stranger passes on an L one time in six.
+const cold_trail = 0.22
+
 // Two scores that are closer than this differ only by rounding.
 const margin = 0.001
 
@@ -44,6 +47,13 @@ pub fn advise(game: Game) -> Move {
   }
 
   :next_week
+}
+
+// Whether nothing that's being kept is much likelier than a stranger to pass on an L.
+pub fn has_gone_cold(game: Game) -> Bool {
+  snails = game.residents().filter(id => id != lefty).map(id => snail_prospect(game, id))
+  clutches = game.kept_clutches().map(id => clutch_prospect(game, id))
+  (snails + clutches).all(it => it.odds is some(known) and known.passes_left() < cold_trail)
 }
 
 fn survey(game: Game) -> Survey {

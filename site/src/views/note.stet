@@ -2,14 +2,17 @@
 import icons { Icon }
 import ../keeper
 import ../narration
+import ../rules/advice { has_gone_cold }
 
 pub view Note() {
   // Hints start out on only in the first tank.
   var wants_hints = keeper.game.story == :siblings
+  live is_cold = keeper.game.winning_clutch() is none and has_gone_cold(keeper.game)
 
   <section class="note" aria-label="The keeper's note">
     <div aria-live="polite">
       <p class="news">{narration.news(keeper.game)}</p>
+      if @is_cold { <p class="cold">{narration.cold_trail}</p> }
       if @wants_hints { <Hint/> }
     </div>
     <label><input type="checkbox" role="switch" checked={edit @wants_hints}/>"Hints"</label>

@@ -37,3 +37,12 @@ test "the last hint pairs Lefty" {
   tab.click("Lift one out: jar 3")
   expect hint(tab) == "Pair Lefty with Fern. Their shells match!"
 }
+
+test "the note warns when the last carrier has gone, and not while its eggs are kept" {
+  tab = open_tab("/")
+  click_all(tab, ["Aster", "Basil", "Pair them", "Aster", "Release", "Basil", "Release"])
+  tab.click("Put outside: Aster's eggs")
+  expect tab.count(css(".cold")) == 0
+  tab.click("Put outside: Basil's eggs")
+  expect tab.count(css(".cold")) == 1
+}
