@@ -27,3 +27,10 @@ test "a name tag has its clutch's color, and odds only while they're in doubt" {
   expect tab.texts(css(".tag.tape-sky")) == ["Dill L L", "Elm R ?", "Fern ? ? LL 25%"]
   expect tab.texts(css(".tag.tape-none")) == ["Clover ? ? LL 3%"]
 }
+
+test "a run of random clicks doesn't break the page, or lose Lefty" {
+  set_time_limit(120s)
+  tab = left_hatching()
+  tab.run_random_steps(80)
+  expect tab.count(css(".resident .scarf")) == 1
+}

@@ -23,7 +23,12 @@ dl div { display: flex; flex-direction: column-reverse }
 dt { color: var(--dim-chalk); font-size: 0.8rem; font-weight: 400 }
 dd { margin: 0; color: var(--lamp); font: italic 700 1.2rem/1.2 var(--font-heading) }
 
-.nest { display: grid; grid-template-columns: repeat(auto-fill, minmax(min(100%, 290px), 1fr)); gap: 10px; margin: 0; padding: 0 }
+.nest { display: grid; gap: 10px; margin: 0; padding: 0 }
 .nest li { display: flex; align-items: center; gap: 12px; margin: 0 }
 .nest svg { flex: none; width: 62px; overflow: visible; animation: appear 0.5s both }
 .choices { display: flex; gap: 6px; margin-top: 4px }
+
+@media (min-width: 641px) {
+  .nest { grid-template-columns: 1fr 1fr }
+  .second { grid-column: 2 }
+}

@@ -88,7 +88,8 @@ view Laid(id: ClutchId) {
 
   caption = if keeper.can(:separate(id)) { "Move to a jar" } else { "No free jar" }
 
-  <li>
+  // Each clutch keeps to its side, so that the second doesn't slide under the pointer.
+  <li class.second={id % 2 == 1}>
     <svg viewBox="-34 -36 68 44" aria-hidden="true"><Eggs/></svg>
     <div>
       <h2>"{mother}'s eggs " <small>"by {name_of(clutch.father)}"</small></h2>
@@ -104,7 +105,8 @@ view Laid(id: ClutchId) {
         <button
           class="chalk small"
           aria-label="Put outside: {mother}'s eggs"
-          on.click={keeper.play(:put_outside(id))}
+          // This may appear under the second half of a double click on Pair them.
+          on.click={if event.click_count < 2 { keeper.play(:put_outside(id)) }}
         >
           "Put outside"
         </button>

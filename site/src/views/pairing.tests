@@ -58,3 +58,14 @@ test "a snail that's picked can be released, unless it's Lefty" {
   expect tab.texts(css(".resident .name")) == ["Lefty", "Aster", "Basil"]
   expect tab.count(css(".soil button")) == 0
 }
+
+test "a double click throws out no more than one clutch" {
+  tab = open_tab("/")
+  tab.resize(1440, 900)
+  click_all(tab, ["Aster", "Basil"])
+  tab.double_click("Pair them")
+  before = tab.bounding_box("Put outside: Basil's eggs")
+  tab.double_click("Put outside: Aster's eggs")
+  expect tab.texts(css(".nest h2")) == ["Basil's eggs by Aster"]
+  expect tab.bounding_box("Put outside: Basil's eggs").x == before.x
+}
