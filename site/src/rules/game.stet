@@ -2,7 +2,7 @@
 import json { Json }
 import ./family { Family }
 import ./luck { Seed }
-import ./records { ClutchId, Records, SnailId }
+import ./records { Clutch, ClutchId, Records, SnailId }
 import ./stories { Story, lefty }
 import ./tank { Brood, Label, Leaves, Pet, Spot, Tape, Week, free_jar, free_spot }
 
@@ -132,6 +132,12 @@ fn Game.refuse_pairing(self, one: SnailId, other: SnailId) -> Refusal? {
 pub fn Game.play(edit self, move: Move) fails Refusal {
   claim fails == ((old self).refusal(move) is not none)
   claim if fails { identical(self, old self) }
+
+  claim if succeeds and move is :pair(one, other) {
+    @records().clutches
+      == (old self).records().clutches
+        + [Clutch { mother: one, father: other }, Clutch { mother: other, father: one }]
+  }
 
   // No new shell is seen until the week ends, so taking a move back can't be used to peek.
   claim if move != :next_week {

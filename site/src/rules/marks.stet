@@ -44,6 +44,11 @@ pub spec fn describes(written: [Gene?; 2], real: Genes) -> Bool {
 pub fn marks(records: Records) -> List<Mark> {
   claim result.size == records.snails.size
 
+  // The chart doesn't play safe by staying blank: a left-coiled clutch always marks its mother.
+  claim every clutch in records.clutches {
+    if clutch.coil == :left { result[clutch.mother].two_lefts is not none }
+  }
+
   // A mark is true whatever the genes really are, so long as they fit the records.
   claim every genes: List<Genes> {
     if records.allow(genes) {
@@ -74,6 +79,10 @@ spec fn have_two_lefts(flags: [Bool], genes: [Genes]) -> Bool {
 fn pass_down(records: Records, start: [Bool]) -> List<Bool> {
   require start.size == records.snails.size
   claim result.size == start.size
+  claim every id, flag in start {
+    if flag { result[id] }
+  }
+
   claim every genes: List<Genes> {
     if records.allow(genes) and have_two_lefts(start, genes) { have_two_lefts(result, genes) }
   }

@@ -71,6 +71,9 @@ pub fn Records.add_young(edit self, id: ClutchId) -> SnailId {
 }
 
 pub fn Records.parents(self, id: SnailId) -> Parents? {
+  require id < @snails.size
+  claim never panics
+
   clutch = @clutches[try @snails[id].clutch]
   Parents { mother: clutch.mother, father: clutch.father }
 }
