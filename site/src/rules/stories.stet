@@ -8,8 +8,8 @@ import ./records { ClutchId, SnailId }
 
 pub table Story | title: Str          | blurb: Str {
   siblings      | "The other clutch"  | "Two snails from Lefty's parents' other clutch share the tank."
-  lone_sibling  | "One thread"        | "Only one of Lefty's kin is left, among strangers."
-  grandparents  | "Four grandparents" | "A snail once laid left, and got away. All that you have is her grandparents."
+  lone_sibling  | "One thread"        | "Only one of Lefty's kin remains, among strangers."
+  grandparents  | "Four grandparents" | "A snail once laid left, and got away. All that you have is its grandparents."
 }
 
 pub fn Story.next(self) -> Story? { Story.all.get(Int(self) + 1) }

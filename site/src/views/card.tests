@@ -27,6 +27,9 @@ test "a hatching turns pencil into ink" {
     "Its father, Mabel, had only L genes to give.",
   ]
   expect chances(tab) == ["0%", "100%", "0%"]
+  bars =
+    [1, 2].map(row => tab.attribute(css(".chances div:nth-child({row}) .bar"), "style") else "")
+  expect bars[0].contains("width: 0px") and bars[1].contains("width: 70px")
 }
 
 test "a left-coiled clutch proves its mother's genes, and not its father's" {

@@ -85,3 +85,11 @@ test "a tall chart opens on its newest snails, at a size that can be read" {
   expect newest.width > 35.0
   expect frame.y < newest.y and newest.y + newest.height < frame.y + frame.height
 }
+
+test "each clutch has a line down to its own young" {
+  tab = left_hatching()
+  lines = [0, 1, 2, 3].map(id => tab.count(css(`[data-clutch="` + "{id}" + `"] path:not([class])`)))
+  expect lines == [1, 2, 2, 0]
+  to_lefty = tab.attribute(css(`[data-clutch="0"] path:not([class])`), "d") else ""
+  expect to_lefty.contains("H {first_number(tab, member("Lefty"), "transform")} V")
+}

@@ -31,3 +31,11 @@ test "the next tank starts afresh, and the win is remembered" {
   expect tab.texts(css(".tanks li:first-child .badge")) == ["Best: a mate in week 5"]
   expect tab.count(css(".tanks .badge")) == 1
 }
+
+test "a slower win doesn't replace the best" {
+  tab = win()
+  click_all(tab, ["Stay and find out", "Undo", "Next week", "Lefty", "Fern", "Pair them"])
+  expect tab.texts(css(".ending p"))[0].starts_with("Lefty met Fern in week 6.")
+  click_all(tab, ["Stay and find out", "Tanks: The other clutch"])
+  expect tab.texts(css(".tanks .badge")) == ["Best: a mate in week 5"]
+}

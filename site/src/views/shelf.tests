@@ -22,6 +22,9 @@ test "a right-coiled snail lays a left-coiled clutch, while its partner's coils 
   tab = left_hatching()
   expect tab.texts(css("#jar-3 .coil")) == ["coils left"]
   expect tab.texts(css("#jar-4 .coil")) == ["coils right"]
+
+  // Elm carries an L with a chance of 2 in 3, and Dill always passes one on.
+  expect tab.texts(css(".outlook .chance"))[2..] == ["LL: 33%", "LL: 33%"]
   expect tab.count(css("#jar-3 {left_snail}")) == 6 and tab.count(css("#jar-4 {left_snail}")) == 0
   expect tab.count(css(".resident {left_snail}")) == 1
   expect tab.texts(css(".resident[aria-label=Dill] .beads")) == ["L L"]
@@ -35,6 +38,7 @@ test "the lettuce runs out, and comes back with the week" {
   tab.click("Feed 0/2: jar 2")
   expect tab.is_disabled("Growing: jar 1") and tab.is_disabled("No lettuce: jar 2")
   expect tab.count(css(".eaten")) == 3
+  expect tab.count(css("#jar-1 .leaf")) == 2 and tab.count(css("#jar-2 .leaf")) == 1
   tab.click("Next week")
   expect tab.texts(css(".care .lamp")) == ["Lift one out", "Feed 1/2"]
   expect tab.count(css(".eaten")) == 0
