@@ -33,7 +33,7 @@
   background: none;
   box-shadow: none;
   color: inherit;
-  font: italic 600 0.9rem var(--font-heading);
+  font: italic 600 0.82rem var(--font-heading);
 }
 
 .sticker input::placeholder { color: #5c5442; font-weight: 400 }
