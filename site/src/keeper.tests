@@ -20,6 +20,20 @@ test "the game is still there after a reload" {
   expect tab.texts(css("#jar-3 .coil")) == ["coils left"]
 }
 
+// The first release wrote this, with a clutch in each kind of place.
+const first_release_save: Str = embed "first_release_save.json"
+
+test "a game that the first release saved still opens" {
+  tab = open_tab("/")
+  tab.store(:local, "game", first_release_save)
+  tab.reload()
+  expect tab.texts(css(".week")) == ["Week 4"] and tab.value("Label for jar 3") == "At last"
+  expect tab.texts(css(".resident .name")) == ["Lefty", "Dill", "Aster", "Elm", "Fern", "Clover"]
+  expect tab.texts(css(".family"))
+    == ["Aster's by Basil", "Jar 2 is empty", "Dill's by Elm", "Elm's by Dill"]
+  expect tab.texts(css(".nest h2")) == ["Clover's eggs by Aster"]
+}
+
 test "a saved game that breaks the rules isn't believed" {
   tab = first_hatching()
   text = tab.stored(:local, "game") else ""
