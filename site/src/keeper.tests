@@ -34,15 +34,24 @@ test "a game that the first release saved still opens" {
   expect tab.texts(css(".nest h2")) == ["Clover's eggs by Aster"]
 }
 
-test "a saved game that breaks the rules isn't believed" {
+// Changes the saved text of a game in its second week, and gives the week that the page opens on.
+fn week_after_forging(real: Str, forgery: Str) -> List<Text> {
   tab = first_hatching()
   text = tab.stored(:local, "game") else ""
-  forged =
-    text.replace(`"mother":3,"father":4,"coil":"right"`, `"mother":3,"father":4,"coil":"left"`)
-  expect forged != text
-  tab.store(:local, "game", forged)
+  expect text.contains(real)
+  tab.store(:local, "game", text.replace(real, forgery))
   tab.reload()
-  expect tab.texts(css(".week")) == ["Week 1"]
+  tab.texts(css(".week"))
+}
+
+test "a saved game that breaks the rules isn't believed" {
+  clutch = `"mother":3,"father":4,"coil":`
+  expect week_after_forging(clutch + `"right"`, clutch + `"left"`) == ["Week 1"]
+}
+
+test "a saved game isn't believed if a pairing's two clutches have different parents" {
+  expect week_after_forging(`"mother":4,"father":3`, `"mother":4,"father":5`) == ["Week 1"]
+  expect week_after_forging(`"mother":4,"father":3`, `"mother":3,"father":4`) == ["Week 1"]
 }
 
 test "this week's moves can be taken back, but not the week itself" {

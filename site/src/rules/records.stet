@@ -18,7 +18,11 @@ pub data Clutch { mother: SnailId, father: SnailId, coil: Coil? = none }
 pub type Records { pub readonly snails: List<Snail>, pub readonly clutches: List<Clutch> }
   // Every clutch has two different parents, which coil the same way.
   claim every clutch in @clutches { can_mate(@snails, clutch.mother, clutch.father) }
+  // Clutches come in twos, from the same couple, and each of the couple is the mother of one.
   claim @clutches.size % 2 == 0
+  claim every id in 0..@clutches.size {
+    if id % 2 == 1 { are_twins(@clutches[id - 1], @clutches[id]) }
+  }
   // A snail coils as the rest of its clutch did, and is younger than its parents.
   claim every id, snail in @snails { fits_clutch(id, snail, @clutches) }
 
@@ -29,6 +33,10 @@ pub fn can_mate(snails: [Snail], one: SnailId, other: SnailId) -> Bool {
     and other < snails.size
     and one != other
     and snails[one].coil == snails[other].coil
+}
+
+fn are_twins(one: Clutch, other: Clutch) -> Bool {
+  one.mother == other.father and one.father == other.mother
 }
 
 fn fits_clutch(id: Int, snail: Snail, clutches: [Clutch]) -> Bool {
@@ -79,7 +87,12 @@ pub fn Records.parents(self, id: SnailId) -> Parents? {
 }
 
 // The other clutch of the same pairing. They're recorded two at a time.
-pub fn Records.twin_of(self, id: ClutchId) -> Clutch { @clutches[id ^ 1] }
+pub fn Records.twin_of(self, id: ClutchId) -> Clutch {
+  require id < @clutches.size
+  claim result.mother == @clutches[id].father and result.father == @clutches[id].mother
+
+  @clutches[id ^ 1]
+}
 
 pub fn Records.is_parent(self, parent: SnailId, child: SnailId) -> Bool {
   parents = @parents(child) else return false
