@@ -8,8 +8,27 @@ import ./records { Clutch, ClutchId, Records, SnailId, can_mate }
 pub type Family { pub readonly records: Records, genes: List<Genes> }
   // Each clutch coils as its mother's genes say, and each snail has a gene from each parent.
   claim @records.allow(@genes)
+  claim every method { @carries_on(old self) }
 
 pub Family is Json
+
+// Claims in other files may speak of the genes, though their code can't read them.
+pub spec fn Family.true_genes(self) -> [Genes] { @genes }
+
+// Whether the past still stands. Each snail keeps its genes, its shell and its clutch, and each
+// clutch keeps its parents and any coil that it hatched with.
+pub spec fn Family.carries_on(self, earlier: Family) -> Bool {
+  (snails, clutches) = (@records.snails, @records.clutches)
+  earlier.genes.size <= @genes.size
+    and earlier.records.clutches.size <= clutches.size
+    and (every id, genes in earlier.genes { @genes[id] == genes })
+    and (every id, snail in earlier.records.snails { snails[id] == snail })
+    and every id, clutch in earlier.records.clutches {
+      clutches[id].mother == clutch.mother
+        and clutches[id].father == clutch.father
+        and (clutch.coil is none or clutches[id].coil == clutch.coil)
+    }
+}
 
 pub fn Family.new() -> Family { Family { records: Records(), genes: [] } }
 

@@ -60,6 +60,10 @@ pub type Game {
       every j, b in @broods { i == j or a.place != b.place }
     }
   }
+  // No move rewrites the past, or changes the luck that's still to come.
+  claim every pub method {
+    @family.carries_on(old @family) and @seed == old @seed and @story == old @story
+  }
 
 pub Game is Json
 
