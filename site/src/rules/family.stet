@@ -3,7 +3,7 @@
 import json { Json }
 import ./genes { Genes, Toss, inherit }
 import ./marks { describes, marks }
-import ./records { Clutch, ClutchId, Records, SnailId, can_mate }
+import ./records { Clutch, ClutchId, Records, Snail, SnailId, can_mate }
 
 pub type Family { pub readonly records: Records, genes: List<Genes> }
   // Each clutch coils as its mother's genes say, and each snail has a gene from each parent.
@@ -33,6 +33,8 @@ pub spec fn Family.carries_on(self, earlier: Family) -> Bool {
 pub fn Family.new() -> Family { Family { records: Records(), genes: [] } }
 
 pub fn Family.adopt(edit self, genes: Genes) -> SnailId {
+  claim result == old @genes.size and @has_adopted(old self, genes)
+
   @genes.push(genes)
   @records.add_stranger()
 }
@@ -42,12 +44,21 @@ pub fn Family.mate(edit self, one: SnailId, other: SnailId) -> (ClutchId, Clutch
   claim @records.clutches
     == old @records.clutches
       + [Clutch { mother: one, father: other }, Clutch { mother: other, father: one }]
+  claim result.0 == old @records.clutches.size and result.1 == result.0 + 1
+  claim @records.snails == old @records.snails and @genes == old @genes
 
   @records.add_pairing(one, other)
 }
 
 pub fn Family.hatch(edit self, id: ClutchId) {
   require id < @records.clutches.size and @records.clutches[id].coil is none
+  claim @records.clutches.size == old @records.clutches.size
+  claim @records.clutches[id].coil is not none
+  claim every other, clutch in old @records.clutches {
+    other == id or @records.clutches[other] == clutch
+  }
+
+  claim @records.snails == old @records.snails and @genes == old @genes
 
   mother = @records.clutches[id].mother
   @records.add_hatching(id, @genes[mother].coil_of_young())
@@ -56,10 +67,29 @@ pub fn Family.hatch(edit self, id: ClutchId) {
 // Picks one snail out of a clutch that has hatched.
 pub fn Family.raise(edit self, id: ClutchId, mother_toss: Toss, father_toss: Toss) -> SnailId {
   require id < @records.clutches.size and @records.clutches[id].coil is not none
+  claim result == old @genes.size and @has_raised(old self, id, mother_toss, father_toss)
 
   clutch = @records.clutches[id]
   @genes.push(inherit(@genes[clutch.mother], @genes[clutch.father], mother_toss, father_toss))
   @records.add_young(id)
+}
+
+// Whether the one change since `earlier` is a new snail from this clutch, with the genes that these
+// tosses take from the clutch's own mother and father.
+pub spec fn Family.has_raised(self, earlier: Family, id: ClutchId, hers: Toss, his: Toss) -> Bool {
+  clutch = earlier.records.clutches.get(id) else return false
+  coil = clutch.coil else return false
+  genes = inherit(earlier.genes[clutch.mother], earlier.genes[clutch.father], hers, his)
+  @genes == earlier.genes + [genes]
+    and @records.snails == earlier.records.snails + [Snail { coil, clutch: id }]
+    and @records.clutches == earlier.records.clutches
+}
+
+// Whether the one change since `earlier` is a new snail from the garden, with these genes.
+pub spec fn Family.has_adopted(self, earlier: Family, genes: Genes) -> Bool {
+  @genes == earlier.genes + [genes]
+    and @records.snails == earlier.records.snails + [Snail { coil: :right, clutch: none }]
+    and @records.clutches == earlier.records.clutches
 }
 
 // The rule of the brief, said of the snails themselves and not of their clutches.

@@ -143,6 +143,20 @@ pub fn Game.play(edit self, move: Move) fails Refusal {
         + [Clutch { mother: one, father: other }, Clutch { mother: other, father: one }]
   }
 
+  // A new snail comes from the jar that it was lifted out of, or else from the garden. Its genes
+  // are a draw of its own, which is the same if the move is taken back and made again.
+  spec newcomer = old @pets.size
+  claim if succeeds {
+    match move {
+      :lift(id) => {
+        (hers, his) = luck.tosses(@seed, newcomer)
+        (old self).is_in_jar(id) and @family.has_raised(old @family, id, hers, his)
+      }
+      :collect => @family.has_adopted(old @family, luck.garden_genes(@seed, newcomer))
+      else => @records().snails == (old self).records().snails
+    }
+  }
+
   // No new shell is seen until the week ends, so taking a move back can't be used to peek.
   claim if move != :next_week {
     every id, clutch in @records().clutches {

@@ -41,6 +41,12 @@ pub fn Genes.could_come_from(self, mother: Genes, father: Genes) -> Bool {
 pub fn inherit(mother: Genes, father: Genes, mother_toss: Toss, father_toss: Toss) -> Genes {
   claim result.could_come_from(mother, father)
 
+  // Each parent's gene goes by that parent's own toss.
+  claim result.from_mother
+    == if mother_toss == :first { mother.from_mother } else { mother.from_father }
+  claim result.from_father
+    == if father_toss == :first { father.from_mother } else { father.from_father }
+
   Genes { from_mother: mother.pass_on(mother_toss), from_father: father.pass_on(father_toss) }
 }
 

@@ -57,10 +57,17 @@ fn Past.tell_of_grandparents(edit self, kin: ClutchId) -> List<SnailId>? {
 }
 
 fn Past.find_stranger(edit self) -> SnailId {
+  claim result == old @family.records.snails.size and @seed == old @seed
+  claim @family.has_adopted(old @family, luck.garden_genes(@seed, result))
+
   @family.adopt(luck.garden_genes(@seed, @family.records.snails.size))
 }
 
 fn Past.raise(edit self, clutch: ClutchId) -> SnailId {
+  claim result == old @family.records.snails.size and @seed == old @seed
+  spec drawn = luck.tosses(old @seed, old @family.records.snails.size)
+  claim @family.has_raised(old @family, clutch, drawn.0, drawn.1)
+
   (hers, his) = luck.tosses(@seed, @family.records.snails.size)
   @family.raise(clutch, hers, his)
 }
