@@ -164,6 +164,13 @@ pub fn Game.play(edit self, move: Move) fails Refusal {
     }
   }
 
+  // Only a clutch that's seen may mark the chart, so those in the jars hatch, and no others do.
+  claim if move == :next_week {
+    @broods.size == old @broods.size and every id, brood in old @broods {
+      @has_hatched(id) == ((old self).has_hatched(id) or brood.place is :jar(_))
+    }
+  }
+
   if @refusal(move) is some(refusal) { fail refusal }
   match move {
     :pair(one, other) => @pair(one, other)

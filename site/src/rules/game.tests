@@ -1,3 +1,5 @@
+import ./marks { marks }
+
 // In the first tank, Lefty is snail 2, its kin are 3 and 4, and 5 is a stranger. Clutches 0 and 1
 // are from before the game.
 fn after(moves: [Move]) -> Game {
@@ -39,6 +41,13 @@ test "eggs hatch in a jar, and wait in the soil" {
   game = after(to_hatching)
   expect game.has_hatched(2) and game.broods[2].hatched_in == 2
   expect not game.has_hatched(3) and game.clutches_in(:soil) == [3]
+}
+
+test "eggs that are put outside never hatch, and so prove nothing" {
+  outside: List<Move> = [:pair(3, 4), :separate(2), :put_outside(2), :put_outside(3)]
+  game = after(outside + [:next_week, :next_week])
+  expect not game.has_hatched(2) and not game.has_hatched(3)
+  expect marks(game.records()) == marks(after([]).records())
 }
 
 test "hatchlings grow up the week after their second leaf" {
