@@ -1,6 +1,7 @@
 import json
 import test_tabs { css, open_tab }
 import ./playing { click_all, first_hatching, left_hatching, pair_into_jars }
+import ./rules/family { Family }
 import ./rules/luck { Seed }
 import ./rules/stories { Story }
 import ./rules/wander { wander }
@@ -52,6 +53,17 @@ test "a saved game that breaks the rules isn't believed" {
 test "a saved game isn't believed if a pairing's two clutches have different parents" {
   expect week_after_forging(`"mother":4,"father":3`, `"mother":4,"father":5`) == ["Week 1"]
   expect week_after_forging(`"mother":4,"father":3`, `"mother":3,"father":4`) == ["Week 1"]
+}
+
+// With an R for Mabel and a right-coiled clutch, this family keeps every rule of inheritance.
+test "a saved game isn't believed if Lefty coils right" {
+  start = Game(:siblings, 1)
+  real = json.encode(start.family)
+  forgery = real
+    .replace(`"coil":"left"`, `"coil":"right"`)
+    .replace(`"genes":[{"from_mother":"left"`, `"genes":[{"from_mother":"right"`)
+  expect json.try_decode<Family>(forgery) is not none
+  expect json.try_decode<Game>(json.encode(start).replace(real, forgery)) is none
 }
 
 test "this week's moves can be taken back, but not the week itself" {

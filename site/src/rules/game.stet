@@ -44,8 +44,9 @@ pub type Game {
 }
   claim @pets.size == @family.records.snails.size
   claim @broods.size == @family.records.clutches.size
-  // Lefty never leaves the tank.
+  // Lefty never leaves the tank, and coils left.
   claim lefty < @pets.size and @pets[lefty].spot is not none
+  claim @family.records.snails[lefty].coil == :left
   // No two snails share a spot.
   // allow(slow-guard): The inner loop runs for only the eight snails in the tank.
   claim every i, a in @pets {
@@ -68,10 +69,17 @@ pub type Game {
 pub Game is Json
 
 pub fn Game.new(story: Story, seed: Seed) -> Game {
+  claim result.story == story and result.seed == seed and result.week == 1
+
+  // Lefty starts with no mate, and with a neighbor that has an L to breed one from.
+  claim stories.is_lefty_alone(result.records())
+  claim any id, genes in result.family.true_genes() {
+    id != lefty and result.is_in_tank(id) and genes.has(:left)
+  }
+
   start = stories.opening(story, seed)
   residents = [lefty] + start.neighbors
   records = start.family.records
-  if records.snails.size <= lefty { panic("every story has Lefty in it") }
   Game {
     story,
     seed,
@@ -234,8 +242,11 @@ fn Game.advance(edit self, id: ClutchId) {
 
 // The first clutch that Lefty laid, which means that the game has been won.
 pub fn Game.winning_clutch(self) -> ClutchId? {
+  claim (result is none)
+    == every clutch in @records().clutches { clutch.mother != lefty and clutch.father != lefty }
   claim if result is some(id) {
-    @records().snails[@records().clutches[id].father].coil == @records().snails[lefty].coil
+    clutch = @records().clutches[id]
+    clutch.mother == lefty and @records().snails[clutch.father].coil == :left
   }
 
   @records().clutches.find_where(clutch => clutch.mother == lefty)
