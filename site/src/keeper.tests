@@ -55,6 +55,21 @@ test "a saved game isn't believed if a pairing's two clutches have different par
   expect week_after_forging(`"mother":4,"father":3`, `"mother":3,"father":4`) == ["Week 1"]
 }
 
+test "a saved game isn't believed if a clutch couldn't have been kept like that" {
+  (real, forgery) = each(
+    // Eggs in the soil, and eggs that were put outside, are said to have hatched.
+    (`"mother":5,"father":3`, `"mother":5,"father":3,"coil":"right"`),
+    (`"mother":3,"father":5`, `"mother":3,"father":5,"coil":"right"`),
+    // Hatchlings have grown on one leaf, or are from a week that's still to come.
+    (`"meals":1,"is_grown":false`, `"meals":1,"is_grown":true`),
+    (`"week":4`, `"week":3`),
+    // A jar is taken by a clutch with no snails left.
+    (`"headcount":4`, `"headcount":0`),
+  )
+  expect first_release_save.contains(real) and json.try_decode<Game>(first_release_save) is not none
+  expect json.try_decode<Game>(first_release_save.replace(real, forgery)) is none
+}
+
 // With an R for Mabel and a right-coiled clutch, this family keeps every rule of inheritance.
 test "a saved game isn't believed if Lefty coils right" {
   start = Game(:siblings, 1)

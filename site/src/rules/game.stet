@@ -1,5 +1,6 @@
 // A game in progress, and the moves that a keeper can make.
 import json { Json }
+import ./care
 import ./family { Family }
 import ./luck { Seed }
 import ./records { Clutch, ClutchId, Records, SnailId }
@@ -61,6 +62,11 @@ pub type Game {
       every j, b in @broods { i == j or a.place != b.place }
     }
   }
+  // Each clutch's care agrees with the records and the calendar.
+  claim @week >= 1
+  claim every id, brood in @broods {
+    brood.is_possible(@family.records.clutches[id].coil is not none, @week)
+  }
   // No move rewrites the past, or changes the luck that's still to come.
   claim every pub method {
     @family.carries_on(old @family) and @seed == old @seed and @story == old @story
@@ -103,6 +109,8 @@ pub fn Game.has_hatched(self, id: ClutchId) -> Bool { @records().clutches[id].co
 
 // Why a move can't be made now, or none if it can.
 pub fn Game.refusal(self, move: Move) -> Refusal? {
+  claim (result is none) == care.allows(self, move)
+
   match move {
     :pair(one, other) => @refuse_pairing(one, other)
     :separate(id) if @broods.get(id)?.place != :soil => :not_there
@@ -122,16 +130,6 @@ pub fn Game.refusal(self, move: Move) -> Refusal? {
 }
 
 fn Game.refuse_pairing(self, one: SnailId, other: SnailId) -> Refusal? {
-  // Two snails that coil the same way always mate, if they're free to and the soil is clear.
-  claim (result is none)
-    == (@is_in_tank(one)
-      and @is_in_tank(other)
-      and one != other
-      and @records().snails[one].coil == @records().snails[other].coil
-      and @pets[one].paired_in != @week
-      and @pets[other].paired_in != @week
-      and every brood in @broods { brood.place != :soil })
-
   if not @is_in_tank(one) or not @is_in_tank(other) { return :not_there }
   if one == other { return :same_snail }
   if @records().snails[one].coil != @records().snails[other].coil { return :different_coils }
@@ -142,8 +140,13 @@ fn Game.refuse_pairing(self, one: SnailId, other: SnailId) -> Refusal? {
 }
 
 pub fn Game.play(edit self, move: Move) fails Refusal {
+  claim never panics except [week_after]
+  claim succeeds == care.allows(old self, move)
   claim fails == ((old self).refusal(move) is not none)
   claim if fails { identical(self, old self) }
+  claim if succeeds { care.keeps_calendar(old self, self, move) }
+  claim if succeeds { care.keeps_pets(old self, self, move) }
+  claim if succeeds { care.keeps_broods(old self, self, move) }
 
   claim if succeeds and move is :pair(one, other) {
     @records().clutches
@@ -224,13 +227,17 @@ fn Game.collect(edit self) {
 
 // Only the jars are warm enough for anything to happen. Eggs in the soil just wait.
 fn Game.end_week(edit self) {
-  @week += 1
+  @week = week_after(@week)
   @leaves = tank.leaves_a_week
   @has_collected = false
   for id in 0..@broods.size { @advance(id) }
 }
 
+fn week_after(week: Week) -> Week { week + 1 }
+
 fn Game.advance(edit self, id: ClutchId) {
+  proved require id < @broods.size and @broods[id].laid_in < @week
+
   if not @is_in_jar(id) { return }
   if @has_hatched(id) {
     @broods[id].is_grown = @broods[id].meals == tank.meals_to_grow

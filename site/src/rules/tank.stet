@@ -39,9 +39,28 @@ pub data Brood {
   headcount: Headcount = clutch_size,
 }
 
+// Whether a clutch could have been looked after like this, by this week.
+pub fn Brood.is_possible(self, has_hatched: Bool, week: Week) -> Bool {
+  is_from_story = @laid_in == 0 and @place == :garden
+  fits_stage = if has_hatched {
+    @place != :soil and (is_from_story or @laid_in < @hatched_in <= week)
+  } else {
+    @hatched_in == 0 and @meals == 0 and @headcount == clutch_size
+  }
+
+  fits_stage
+    and @laid_in <= week
+    and (@meals == meals_to_grow or not @is_grown)
+    and (@headcount > 0 or @place == :garden)
+}
+
 pub fn free_spot(pets: [Pet]) -> Spot? {
   claim if result is not none {
     every pet in pets { pet.spot != result }
+  }
+
+  claim (result is none) == every spot in 0..spot_count {
+    any pet in pets { pet.spot == spot }
   }
 
   for spot in 0..spot_count {
@@ -54,6 +73,10 @@ pub fn free_spot(pets: [Pet]) -> Spot? {
 pub fn free_jar(broods: [Brood]) -> Jar? {
   claim if result is some(jar) {
     every brood in broods { brood.place != :jar(jar) }
+  }
+
+  claim (result is none) == every jar in 0..jar_count {
+    any brood in broods { brood.place == :jar(jar) }
   }
 
   for jar in 0..jar_count {
