@@ -29,6 +29,11 @@ pub fn Mark.genes(self) -> [Gene?; 2] {
     if @is_true_of(real) { describes(result, real) }
   }
 
+  // Nothing that has a clue is left out.
+  claim result[0]
+    == if @two_lefts is not none { :left } else if @right is not none { :right } else { none }
+  claim result[1] == if @two_lefts is not none or @left is not none { :left } else { none }
+
   if @two_lefts is not none { return [:left, :left] }
   [@right.map(_ => Gene.right), @left.map(_ => Gene.left)]
 }
@@ -42,7 +47,11 @@ pub spec fn describes(written: [Gene?; 2], real: Genes) -> Bool {
 
 // Gives a mark for each snail.
 pub fn marks(records: Records) -> List<Mark> {
+  claim never panics
   claim result.size == records.snails.size
+  claim every id, mark in result {
+    has_true_clues(records, result.map(it => it.two_lefts is not none), id, mark)
+  }
 
   // The chart doesn't play safe by staying blank: a left-coiled clutch always marks its mother.
   claim every clutch in records.clutches {
@@ -58,7 +67,35 @@ pub fn marks(records: Records) -> List<Mark> {
 
   certain =
     pass_down(records, List.filled_by(records.snails.size, id => has_laid_left(records, id)))
-  List.filled_by(records.snails.size, id => mark_of(records, certain, id))
+  chart = List.filled_by(records.snails.size, id => mark_of(records, certain, id))
+  prove chart.map(it => it.two_lefts is not none) == certain
+  chart
+}
+
+// Whether the clutches and relatives that a mark names are what the notebook says that they are.
+spec fn has_true_clues(records: Records, certain: [Bool], id: SnailId, mark: Mark) -> Bool {
+  require id < certain.size == records.snails.size
+
+  parents = records.parents(id)
+  two_lefts_holds = match mark.two_lefts {
+    none => true
+    some(:laid_left(clutch)) =>
+      records.clutches.get(clutch)?.mother == id and records.clutches[clutch].coil == :left
+    some(:both_parents) => has_flagged_parents(records, certain, id)
+  }
+
+  left_holds = match mark.left {
+    none => true
+    some(:parent(parent)) =>
+      (parents?.mother == parent or parents?.father == parent) and certain[parent]
+    some(:child(child)) => certain.get(child) == true
+      and records.parents(child) is some(its)
+      and (its.mother == id or its.father == id)
+  }
+
+  right_holds = mark.right is none
+    or (mark.right is some(clutch) and records.clutches.get(clutch)?.coil == :right)
+  two_lefts_holds and left_holds and right_holds
 }
 
 fn left_clutch_of(records: Records, id: SnailId) -> ClutchId? {
@@ -74,13 +111,19 @@ spec fn have_two_lefts(flags: [Bool], genes: [Genes]) -> Bool {
   }
 }
 
+spec fn has_flagged_parents(records: Records, flags: [Bool], id: SnailId) -> Bool {
+  require id < flags.size == records.snails.size
+
+  records.parents(id) is some(parents) and flags[parents.mother] and flags[parents.father]
+}
+
 // Starts from some snails with two L genes, and adds those who have two such parents. One pass is
 // enough, since parents are recorded before their young.
 fn pass_down(records: Records, start: [Bool]) -> List<Bool> {
   require start.size == records.snails.size
   claim result.size == start.size
   claim every id, flag in start {
-    if flag { result[id] }
+    result[id] == (flag or has_flagged_parents(records, result, id))
   }
 
   claim every genes: List<Genes> {
@@ -89,6 +132,10 @@ fn pass_down(records: Records, start: [Bool]) -> List<Bool> {
 
   var flags = start.list()
   for id in 0..flags.size {
+    invariant every other, flag in start {
+      flags[other] == (flag or (other < id and has_flagged_parents(records, flags, other)))
+    }
+
     parents = records.parents(id) else continue
     if flags[parents.mother] and flags[parents.father] { flags[id] = true }
   }
@@ -101,6 +148,13 @@ fn mark_of(records: Records, certain: [Bool], id: SnailId) -> Mark {
   require id < certain.size == records.snails.size
   claim every genes: List<Genes> {
     if records.allow(genes) and have_two_lefts(certain, genes) { result.is_true_of(genes[id]) }
+  }
+
+  claim (result.two_lefts is not none) == certain[id]
+  claim if not certain[id]
+      or has_laid_left(records, id)
+      or has_flagged_parents(records, certain, id) {
+    has_true_clues(records, certain, id, result)
   }
 
   if not certain[id] {

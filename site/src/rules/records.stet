@@ -1,7 +1,7 @@
 // All that a keeper can know: who paired with whom, and which way the shells coiled. There are no
 // genes here, so nothing that's worked out from the records can give one away.
 import json { Json }
-import ./genes { Coil, Genes }
+import ./genes { Coil, Genes, both_left }
 
 // Snails and clutches are numbered in the order that they were recorded, and are never removed.
 pub type SnailId = Size
@@ -81,6 +81,11 @@ pub fn Records.add_young(edit self, id: ClutchId) -> SnailId {
 pub fn Records.parents(self, id: SnailId) -> Parents? {
   require id < @snails.size
   claim never panics
+  claim match @snails[id].clutch {
+    some(from) => result
+      == Parents { mother: @clutches[from].mother, father: @clutches[from].father }
+    none => result is none
+  }
 
   clutch = @clutches[try @snails[id].clutch]
   Parents { mother: clutch.mother, father: clutch.father }
@@ -101,6 +106,20 @@ pub fn Records.is_parent(self, parent: SnailId, child: SnailId) -> Bool {
 
 // Whether snails with these genes, one pair for each, could have left these records.
 pub fn Records.allow(self, genes: [Genes]) -> Bool {
+  // The chart's proofs go over the genes that this allows, so here are the brief's rules in full.
+  claim result
+    == (genes.size == @snails.size
+      and (every clutch in @clutches {
+        if clutch.coil is some(coil) { (coil == :left) == (genes[clutch.mother] == both_left) }
+      })
+      and every id, snail in @snails {
+        if snail.clutch is some(from) {
+          (mother, father) = (genes[@clutches[from].mother], genes[@clutches[from].father])
+          [mother.from_mother, mother.from_father].has(genes[id].from_mother)
+            and [father.from_mother, father.from_father].has(genes[id].from_father)
+        }
+      })
+
   genes.size == @snails.size
     and @clutches.all(clutch => follows_mother(clutch, genes))
     and every id in 0..genes.size { follows_parents(id, @parents(id), genes) }
