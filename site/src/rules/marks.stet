@@ -65,8 +65,7 @@ pub fn marks(records: Records) -> List<Mark> {
     }
   }
 
-  certain =
-    pass_down(records, List.filled_by(records.snails.size, id => has_laid_left(records, id)))
+  certain = certain_of(records)
   chart = List.filled_by(records.snails.size, id => mark_of(records, certain, id))
   prove chart.map(it => it.two_lefts is not none) == certain
   chart
@@ -98,6 +97,11 @@ spec fn has_true_clues(records: Records, certain: [Bool], id: SnailId, mark: Mar
   two_lefts_holds and left_holds and right_holds
 }
 
+// Flags the snails that are proved to have two L genes.
+fn certain_of(records: Records) -> List<Bool> {
+  pass_down(records, List.filled_by(records.snails.size, id => has_laid_left(records, id)))
+}
+
 fn left_clutch_of(records: Records, id: SnailId) -> ClutchId? {
   records.clutches.find_where(clutch => clutch.mother == id and clutch.coil == :left)
 }
@@ -115,6 +119,14 @@ spec fn has_flagged_parents(records: Records, flags: [Bool], id: SnailId) -> Boo
   require id < flags.size == records.snails.size
 
   records.parents(id) is some(parents) and flags[parents.mother] and flags[parents.father]
+}
+
+// Whether a parent or a child of this snail is flagged.
+spec fn has_flagged_kin(records: Records, flags: [Bool], id: SnailId) -> Bool {
+  require id < flags.size == records.snails.size
+
+  (records.parents(id) is some(parents) and (flags[parents.mother] or flags[parents.father]))
+    or any child, flag in flags { flag and records.is_parent(id, child) }
 }
 
 // Starts from some snails with two L genes, and adds those who have two such parents. One pass is
@@ -175,6 +187,8 @@ fn left_clue(records: Records, certain: [Bool], id: SnailId) -> LeftClue? {
     }
   }
 
+  claim (result is none) == not has_flagged_kin(records, certain, id)
+
   if records.parents(id) is some(parents) {
     if certain[parents.mother] { return :parent(parents.mother) }
     if certain[parents.father] { return :parent(parents.father) }
@@ -200,8 +214,114 @@ fn right_clue(records: Records, certain: [Bool], id: SnailId) -> ClutchId? {
   own = records.clutches.find_where(clutch => clutch.mother == id and clutch.coil == :right)
   if own is not none { return own }
 
+  would_follow = suppose(records, certain, id)
+  records.clutches.find_where(clutch => would_follow[clutch.mother] and clutch.coil == :right)
+}
+
+// Flags the snails that would be sure to have two L genes, if this one did.
+fn suppose(records: Records, certain: [Bool], id: SnailId) -> List<Bool> {
+  require id < certain.size == records.snails.size
+
   var supposed = certain.list()
   supposed[id] = true
-  would_follow = pass_down(records, supposed)
-  records.clutches.find_where(clutch => would_follow[clutch.mother] and clutch.coil == :right)
+  pass_down(records, supposed)
+}
+
+// The chart leaves out nothing that the clutches prove. For each gene that it doesn't write,
+// there's a way to give out genes that fits the records, in which the snail doesn't have that gene.
+// `real` only shows that the records are possible.
+pub proof fn marks_all_that_is_proved(records: Records, real: List<Genes>, id: SnailId) {
+  require records.allow(real) and id < records.snails.size
+
+  spec mark = marks(records)[id]
+
+  // This is also why two R genes are never written.
+  claim if mark.two_lefts is none {
+    any genes: List<Genes> {
+      records.allow(genes) and genes[id].has(:right) and genes[id].has(:left)
+    }
+  }
+
+  claim if mark.two_lefts is none and mark.left is none {
+    any genes: List<Genes> { records.allow(genes) and not genes[id].has(:left) }
+  }
+
+  claim if mark.right is none {
+    any genes: List<Genes> { records.allow(genes) and not genes[id].has(:right) }
+  }
+
+  certain = certain_of(records)
+  prove mark == mark_of(records, certain, id)
+  prove have_two_lefts(certain, real)
+  prove could_be_all(records, certain)
+  if certain[id] { return }
+
+  witness_fits(records, certain, none)
+  if mark.left is none { witness_fits(records, certain, id) }
+  if mark.right is none { witness_fits(records, suppose(records, certain, id), none) }
+}
+
+// Whether the flagged snails could be all that have two L genes.
+spec fn could_be_all(records: Records, flags: [Bool]) -> Bool {
+  flags.size == records.snails.size
+    and (every id in 0..flags.size {
+      if has_flagged_parents(records, flags, id) { flags[id] }
+    })
+    and every clutch in records.clutches {
+      if clutch.coil is some(coil) { flags[clutch.mother] == (coil == :left) }
+    }
+}
+
+// Gives the flagged snails two L genes, `bare` two R genes, and every other snail one of each.
+spec fn witness(records: Records, flags: [Bool], bare: SnailId?, id: SnailId) -> Genes {
+  require id < flags.size == records.snails.size
+
+  if flags[id] { return both_left }
+  if id == bare { return Genes { from_mother: :right, from_father: :right } }
+  if records.parents(id) is some(parents) and (flags[parents.mother] or parents.father == bare) {
+    Genes { from_mother: :left, from_father: :right }
+  } else {
+    Genes { from_mother: :right, from_father: :left }
+  }
+}
+
+spec fn witnesses(records: Records, flags: [Bool], bare: SnailId?) -> List<Genes> {
+  require flags.size == records.snails.size
+
+  List.filled_by(flags.size, id => witness(records, flags, bare, id))
+}
+
+proof fn witness_fits(records: Records, flags: [Bool], bare: SnailId?) {
+  require could_be_all(records, flags)
+  require if bare is some(id) {
+    id < flags.size and not flags[id] and not has_flagged_kin(records, flags, id)
+  }
+
+  claim records.allow(witnesses(records, flags, bare))
+
+  genes = witnesses(records, flags, bare)
+  prove genes.size == flags.size
+  prove every id in 0..flags.size { genes[id] == witness(records, flags, bare, id) }
+  prove every id in 0..flags.size { (genes[id] == both_left) == flags[id] }
+  prove every id in 0..flags.size {
+    if records.parents(id) is some(parents) {
+      genes[id].could_come_from(genes[parents.mother], genes[parents.father])
+    }
+  } by {
+    witness_is_inherited(records, flags, bare, id)
+  }
+}
+
+proof fn witness_is_inherited(records: Records, flags: [Bool], bare: SnailId?, id: SnailId) {
+  require could_be_all(records, flags) and id < flags.size
+  require if bare is some(it) {
+    it < flags.size and not flags[it] and not has_flagged_kin(records, flags, it)
+  }
+
+  claim if records.parents(id) is some(parents) {
+    witness(records, flags, bare, id).could_come_from(
+      witness(records, flags, bare, parents.mother),
+      witness(records, flags, bare, parents.father),
+    )
+  }
 }
