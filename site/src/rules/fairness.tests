@@ -17,7 +17,7 @@ fn genes_after(seed: Seed, moves: [Move]) -> List<Genes> {
 }
 
 // Whether a count is within four standard deviations of what its chance gives.
-fn is_near(count: Int, tries: Int, chance: F64) -> Bool {
+pub fn is_near(count: Int, tries: Int, chance: F64) -> Bool {
   expected = F64(tries) * chance
   (F64(count) - expected).abs() <= 4.0 * (expected * (1.0 - chance)).sqrt() + 1e-6
 }
