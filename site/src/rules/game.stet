@@ -71,6 +71,15 @@ pub type Game {
   claim every pub method {
     @family.carries_on(old @family) and @seed == old @seed and @story == old @story
   }
+  // Only a clutch that's seen may mark the chart, so those in the jars hatch, and no others do.
+  // They wait for the week to end, so taking a move back can't be used to peek.
+  claim every pub method {
+    every id, clutch in @family.records.clutches {
+      had_hatched = (old @family).records.clutches.get(id)?.coil is not none
+      was_in_jar = (old @broods).get(id)?.place is some(:jar(_))
+      (clutch.coil is not none) == (had_hatched or (was_in_jar and @week != old @week))
+    }
+  }
 
 pub Game is Json
 
@@ -165,20 +174,6 @@ pub fn Game.play(edit self, move: Move) fails Refusal {
       }
       :collect => @family.has_adopted(old @family, luck.garden_genes(@seed, newcomer))
       else => @records().snails == (old self).records().snails
-    }
-  }
-
-  // No new shell is seen until the week ends, so taking a move back can't be used to peek.
-  claim if move != :next_week {
-    every id, clutch in @records().clutches {
-      clutch.coil == (old self).records().clutches.get(id)?.coil
-    }
-  }
-
-  // Only a clutch that's seen may mark the chart, so those in the jars hatch, and no others do.
-  claim if move == :next_week {
-    @broods.size == old @broods.size and every id, brood in old @broods {
-      @has_hatched(id) == ((old self).has_hatched(id) or brood.place is :jar(_))
     }
   }
 
