@@ -1,8 +1,11 @@
 // Ways through the first tank, for page tests. Aster and Basil each have an R and an L there, and
 // the first four to be lifted from their clutch are Dill (LL), Elm, Fern (LL) and Gorse.
 import json
+import random
 import test_tabs { BrowserTab, open_tab }
 import ./rules/game { Game, Move }
+import ./rules/luck { Seed }
+import ./rules/stories { lefty }
 
 pub fn click_all(tab: BrowserTab, targets: [Text]) {
   for target in targets { tab.click(target) }
@@ -66,4 +69,23 @@ pub fn open_saved(game: Game) -> BrowserTab {
   tab.store(:local, "game", json.encode(game))
   tab.reload()
   tab
+}
+
+// A game in which a full tank has been interbred at random, one new snail at a time.
+pub fn inbred_game(seed: Seed, rounds: Int) -> Game {
+  var game = Game(:siblings, seed), rng = random.new(seed)
+  for _ in 0..rounds {
+    neighbors = game.residents().filter(id => id != lefty)
+    [one, other] = rng.sample(neighbors, 2) else panic("there are always two neighbors")
+    clutch = game.broods.size
+    var moves: List<Move> = [:pair(one, other), :separate(clutch), :put_outside(clutch + 1)]
+      + [:next_week, :feed(clutch), :feed(clutch), :next_week]
+    if neighbors.size == 7 { moves.push(:release(neighbors[0])) }
+    if game.refusal(moves[0]) is not none { continue }
+    for move in moves + [:lift(clutch), :put_outside(clutch)] {
+      game.play(move) catch _ { panic("a move was refused") }
+    }
+  }
+
+  game
 }

@@ -16,3 +16,15 @@ test "a snail that never laid is explained by the right relative" {
   expect reasons_for_otto(:right)[0]
     == "Its descendant Lefty laid a right-coiled clutch, with an R that can only have come from here."
 }
+
+test "a snail with two such parents is told why it has two L genes" {
+  var records = Records()
+  (hers, his) = records.add_pairing(records.add_stranger(), records.add_stranger())
+  records.add_hatching(hers, :left)
+  records.add_hatching(his, :left)
+  child = records.add_young(hers)
+  expect clues(records, child, marks(records)[child])
+    == [(:left, "Both of its parents have only L genes to give, so it has two.")]
+}
+
+expect chance_of_two_lefts(none) == "too tangled to say"

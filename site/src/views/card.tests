@@ -1,5 +1,5 @@
 import test_tabs { BrowserTab, css, open_tab }
-import ../playing { click_all, first_hatching, left_hatching }
+import ../playing { click_all, first_hatching, inbred_game, left_hatching, open_saved }
 
 with test_tabs
 
@@ -54,4 +54,13 @@ test "a stranger can be found once a week, and released" {
   expect tab.is_visible("In the garden") and tab.is_visible("Now pick a partner for Aster.")
   tab.click("Next week")
   expect tab.is_visible("Find a stranger")
+}
+
+test "a snail whose family is too tangled gets no odds, and the page says why" {
+  game = inbred_game(5, 160)
+  tangled = game.residents().first_where(id => odds.of_snail(game.records(), id) is none)
+    else panic("this game should be too tangled for one snail's odds")
+  tab = open_saved(game)
+  tab.click(name_of(tangled))
+  expect tab.is_visible("The family is too tangled to say.") and chances(tab) == []
 }

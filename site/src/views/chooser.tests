@@ -1,5 +1,7 @@
+import json
 import test_tabs { css, open_tab }
 import ../playing { click_all, first_hatching }
+import ../rules/game { Game }
 
 with test_tabs
 
@@ -19,4 +21,15 @@ test "a game that's under way is only thrown away if the player agrees" {
   expect tab.texts(css(".week")) == ["Week 2"]
   click_all(tab, ["Start over: The other clutch", "Leave it"])
   expect tab.texts(css(".week")) == ["Week 1"] and tab.count(css(".hatchling")) == 0
+}
+
+test "each game after the first has a seed of its own" {
+  tab = open_tab("/")
+  var seeds = Set.of([u32(1)])
+  for _ in 0..3 {
+    click_all(tab, ["Tanks: The other clutch", "Start over: The other clutch"])
+    seeds.add(json.decode<Game>(tab.stored(:local, "game") else "").seed)
+  }
+
+  expect seeds.size == 4
 }
