@@ -1,4 +1,5 @@
 import ./marks { marks }
+import ./records { Parents }
 
 // In the first tank, Lefty is snail 2, its kin are 3 and 4, and 5 is a stranger. Clutches 0 and 1
 // are from before the game.
@@ -73,6 +74,15 @@ test "the tank holds eight, and a jar is free again when its sixth snail is out"
   game = after(full + [:release(3), :release(4), :lift(2), :lift(2)])
   expect game.residents() == [2, 5, 6, 7, 8, 9, 10, 11]
   expect game.clutches_in(:jar(0)) == []
+}
+
+test "a lifted snail has the parents of its own jar, and not those of the other clutch" {
+  round: List<Move> = [:pair(3, 4), :separate(2), :separate(3), :next_week]
+  hatched = round + [:pair(3, 4), :separate(4), :separate(5), :next_week]
+  (clutch, mother, father) = each((2, 3, 4), (3, 4, 3), (4, 3, 4), (5, 4, 3))
+  game = after(hatched + [:feed(clutch), :feed(clutch), :next_week, :lift(clutch)])
+  expect game.records().snails[6].clutch == clutch
+  expect game.records().parents(6) == Parents { mother, father }
 }
 
 test "there are four jars" {
