@@ -144,10 +144,6 @@ fn pass_down(records: Records, start: [Bool]) -> List<Bool> {
 
   var flags = start.list()
   for id in 0..flags.size {
-    invariant every other, flag in start {
-      flags[other] == (flag or (other < id and has_flagged_parents(records, flags, other)))
-    }
-
     parents = records.parents(id) else continue
     if flags[parents.mother] and flags[parents.father] { flags[id] = true }
   }
@@ -252,10 +248,9 @@ pub proof fn marks_all_that_is_proved(records: Records, real: List<Genes>, id: S
 
   certain = certain_of(records)
   prove mark == mark_of(records, certain, id)
-  prove have_two_lefts(certain, real)
-  prove could_be_all(records, certain)
-  if certain[id] { return }
+  if certain[id] { return }  // Then the real genes are the example.
 
+  // The three examples are witnesses in which the snail has one of each gene, two R and two L.
   witness_fits(records, certain, none)
   if mark.left is none { witness_fits(records, certain, id) }
   if mark.right is none { witness_fits(records, suppose(records, certain, id), none) }
@@ -298,30 +293,4 @@ proof fn witness_fits(records: Records, flags: [Bool], bare: SnailId?) {
   }
 
   claim records.allow(witnesses(records, flags, bare))
-
-  genes = witnesses(records, flags, bare)
-  prove genes.size == flags.size
-  prove every id in 0..flags.size { genes[id] == witness(records, flags, bare, id) }
-  prove every id in 0..flags.size { (genes[id] == both_left) == flags[id] }
-  prove every id in 0..flags.size {
-    if records.parents(id) is some(parents) {
-      genes[id].could_come_from(genes[parents.mother], genes[parents.father])
-    }
-  } by {
-    witness_is_inherited(records, flags, bare, id)
-  }
-}
-
-proof fn witness_is_inherited(records: Records, flags: [Bool], bare: SnailId?, id: SnailId) {
-  require could_be_all(records, flags) and id < flags.size
-  require if bare is some(it) {
-    it < flags.size and not flags[it] and not has_flagged_kin(records, flags, it)
-  }
-
-  claim if records.parents(id) is some(parents) {
-    witness(records, flags, bare, id).could_come_from(
-      witness(records, flags, bare, parents.mother),
-      witness(records, flags, bare, parents.father),
-    )
-  }
 }

@@ -86,7 +86,7 @@ fn Past.tell_of_grandparents(edit self, kin: ClutchId) -> List<SnailId>? {
   // Its L is traced back through its mother to one of her parents.
   spec genes = @family.true_genes()
   prove genes[runaway] == both_left
-  prove genes[mother].has(:left)
+  prove genes[mother].has(:left)  // One of the runaway's two came from her.
   prove genes[elders[0]].has(:left) or genes[elders[2]].has(:left)
   elders
 }
