@@ -27,26 +27,54 @@ taken back until the week ends, and the game is saved in the browser.
 These are proved for every game that can be played.
 
 - **A snail's coil follows its mother's gene pair.** It's left exactly when she has two L genes.
-- **Its own genes come from both parents,** one from each.
+- **Its own genes come from both parents,** one from each, and each by that parent's own toss. A
+  lifted snail's parents are those of the jar that it was lifted from. Each new snail, lifted or
+  found, has its own draw from the game's seed, so making a move again gives the same genes.
 - **Only snails that coil the same way mate.** Two such snails in the tank always will, if neither
   has paired this week and the soil is clear. That gives two clutches, with the parents swapped.
 - **The chart marks a gene only when the clutches prove it.** A mark is true of every way to give out
-  genes that fits the recorded hatchings, and so of the real snails. The mother of a left-coiled
-  clutch is always marked.
-- Two clutches never share a jar, and Lefty never leaves the tank.
-- A move that's refused changes nothing. No clutch hatches until the week ends, so Undo can't be used
-  to peek at one.
+  genes that fits the recorded hatchings, and so of the real snails. The clutch or the relative that
+  it names as its clue is one of the right kind.
+- **The chart marks everything that they prove.** For each gene that it leaves out, there's a way to
+  give out genes that fits the hatchings, in which the snail doesn't have it.
+- **Only observed clutches count.** When a week ends, the eggs in the jars hatch. Eggs in the soil or
+  the garden don't, and nothing hatches during the week.
+- No move changes a snail's genes, shell or parents, or a clutch's parents, or its coil once it has
+  hatched.
+- Lefty coils left, and never leaves the tank. Each tank starts with no other left-coiled snail, and
+  with a neighbor that has an L. The game is won exactly when Lefty has paired.
+- There are three leaves and one stranger a week, and hatchlings grow up when a week ends after their
+  second leaf. Two clutches never share a jar, and a label stays with its clutch. A snail keeps its
+  spot until it's released.
+- A move is made exactly when the rules in rules/care.stet allow it, and one that's refused changes
+  nothing. No move panics, short of ending the four billionth week.
 
-A hint is never a move that would be refused, which is checked on every call. A saved game is checked
-against the rules of inheritance as it's read, and the first tank opens instead if it breaks one.
+The proofs stop at site/src/rules. They don't say what the page draws, or that a button makes the move
+that it names. They say which draw each gene comes from, but not that the draws are fair, or that the
+draws for a new tank ever come to an end. The compiler also checks that the page only asks for a draw
+of genes in a move or a new game.
+
+These are checked as the page runs.
+
+- A hint is never a move that would be refused. Each is tried before it's given.
+- A saved game is checked as it's read, and the first tank opens instead if it fails. It has to keep
+  the rules of inheritance and mating, with two matching clutches for each pairing. Lefty has to be
+  in the tank and coil left, and each clutch's care has to fit its hatching. A forgery that keeps all
+  of those is believed, even if its seed would have given other genes.
 
 These are only tested.
 
-- The chart marks *everything* that the clutches prove, and the odds are exact. Both are compared
-  with a list of all the genes that a small family could have.
-- Each gene is passed on half of the time, and each tank begins as its story says.
-- The clue that's given for a mark, the hints, the discoveries, feeding, Undo, and all that the page
-  draws. Page tests read those back.
+- The odds are exact. They're compared with a list of all the genes that a small family could have.
+- The dice are fair. Real genes are counted over hundreds of games, in lifted snails, in strangers
+  and in each new tank, and compared with the odds.
+- The hints, the news, the colors and the page's words don't give away a hidden gene. Games with the
+  same records and different genes are compared.
+- Undo can't go back past the end of a week, or over another tab's move. With the rule that nothing
+  hatches during the week, that's what keeps it from being used to peek.
+- The rest of each tank's story, the wording of the clues, and that a clue which names a descendant's
+  clutch does name a descendant's.
+- The hints, the discoveries, saving, and all that the page draws. Page tests read those back, some
+  in games that were played at random, and one opens a game that the first release saved.
 
 ## What I decided
 
@@ -64,6 +92,7 @@ These are only tested.
 
 site/src/rules has no vars or views. Start with genes, records, family and marks, and then game. The
 hidden genes are private to family.stet, so the chart, the odds and the hints work from the records.
+care.stet is never run, and has the rules that the claims hold each move to.
 keeper.stet and trophies.stet have the page's state, and views/ draws it.
 
 The page uses Stet's look, icons, dialog, tabs, toasts, tooltips, extra/zoomable and extra/undo. The
