@@ -119,6 +119,15 @@ test "two tabs share one game, and neither can undo the other's moves" {
   expect one.count(css(".shelf .egg")) == 12 and other.count(css(".resident")) == 5
 }
 
+test "Undo in a tab that missed another's moves doesn't wipe them out" {
+  tab = open_tab("/")
+  tab.click("Find a stranger")
+  later = json.encode(wander(:siblings, 1, 40))
+  tab.store(:local, "game", later, is_heard: false)
+  tab.click("Undo")
+  expect tab.stored(:local, "game") == later and tab.is_disabled("Undo")
+}
+
 test "the game goes on when it can't be saved" {
   tab = open_tab("/")
   tab.set_storage_full(true)
