@@ -71,6 +71,10 @@ pub fn open_saved(game: Game) -> BrowserTab {
   tab
 }
 
+pub fn saved_game(tab: BrowserTab) -> Game {
+  json.try_decode<Game>(tab.stored(:local, "game") else "") else panic("a game has been saved")
+}
+
 // A game in which a full tank has been interbred at random, one new snail at a time.
 pub fn inbred_game(seed: Seed, rounds: Int) -> Game {
   var game = Game(:siblings, seed), rng = random.new(seed)

@@ -5,7 +5,11 @@ import ./luck { Seed }
 import ./stories { Story }
 
 pub fn wander(story: Story, seed: Seed, tries: Int) -> Game {
-  var game = Game(story, seed), rng = random.new(seed)
+  wander_on(Game(story, seed), seed, tries)
+}
+
+pub fn wander_on(take game: Game, seed: Seed, tries: Int) -> Game {
+  var rng = random.new(seed)
   for _ in 0..tries {
     // Many of the moves are refused, which leaves the game as it was.
     game.play(any_move(game, edit rng)) catch _ {}
