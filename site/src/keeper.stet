@@ -107,10 +107,25 @@ fn continues_label(move: Move) -> Bool {
 
 pub fn take_back() {
   var earlier = copy @game
-  if @history.undo(edit earlier) { @saved.set(earlier) }
+  if @history.undo(edit earlier) { _ = replace_game(@game, earlier) }
   @last_move = none
   @clicked = []
 }
+
+// Saves `next` only if `seen` is still the saved game. If another tab has moved on without this one
+// hearing of it, the page catches up instead.
+fn replace_game(take seen: Game, take next: Game) -> Bool {
+  @saved.change(it => {
+    if it != seen { fail Overtaken {} }
+    it = copy next
+  }) catch _ {
+    return false
+  }
+
+  true
+}
+
+type Overtaken {}
 
 fn forget_moves() {
   @history.clear()
