@@ -1,6 +1,6 @@
 import json
 import test_tabs { css, open_tab }
-import ../playing { click_all, first_hatching }
+import ../playing { click_all, first_hatching, pair_into_jars, win }
 import ../rules/game { Game }
 
 with test_tabs
@@ -21,6 +21,21 @@ test "a game that's under way is only thrown away if the player agrees" {
   expect tab.texts(css(".week")) == ["Week 2"]
   click_all(tab, ["Start over: The other clutch", "Leave it"])
   expect tab.texts(css(".week")) == ["Week 1"] and tab.count(css(".hatchling")) == 0
+}
+
+test "the first week's work isn't thrown away unasked after a reload" {
+  tab = open_tab("/")
+  pair_into_jars(tab, "Aster", "Basil")
+  tab.type("Label for jar 1", "Hopefuls")
+  tab.reload()
+  click_all(tab, ["Tanks: The other clutch", "Start: One thread"])
+  expect tab.value("Label for jar 1") == "Hopefuls" and tab.is_visible("Leave it")
+}
+
+test "a family that's still being bred after the ending isn't thrown away unasked" {
+  tab = win()
+  click_all(tab, ["Stay and find out", "Next week", "Tanks: The other clutch", "Start: One thread"])
+  expect tab.texts(css(".week")) == ["Week 6"] and tab.is_visible("Leave it")
 }
 
 test "each game after the first has a seed of its own" {
