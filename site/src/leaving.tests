@@ -1,0 +1,61 @@
+// However a game was played, and wherever, it's kept until the player agrees to leave it.
+import json
+import test_tabs { BrowserTab, css, open_tab }
+import ./playing { click_all, first_hatching, saved_game, win }
+import ./rules/game { Game, Move }
+import ./rules/stories { Story }
+import ./rules/wander { wander }
+
+with test_tabs
+
+// Each kind of first move, and then a long game that has been won.
+fn played_games() -> List<Game> {
+  won = wander(:siblings, 15, 400)
+  expect won.winning_clutch() is not none
+  first_moves: List<Move> = [:collect, :release(5), :pair(3, 4), :next_week]
+  [won] + first_moves.map(move => {
+    var game = Game(:siblings, 7)
+    game.play(move) catch _ { panic("a move was refused") }
+    game
+  })
+}
+
+// The last button on each way to a new tank.
+table Exit | button: Str {
+  chooser  | "Start: One thread"
+  question | "Leave it"
+  ending   | "Next tank: One thread"
+}
+
+fn open_at(exit: Exit) -> BrowserTab {
+  if exit == :ending { return win() }
+  tab = if exit == :question { first_hatching() } else { open_tab("/") }
+  tab.click("Tanks: The other clutch")
+  if exit == :question { tab.click(Exit.chooser.button) }
+  tab
+}
+
+test "a game that the player hasn't been asked about is never replaced" {
+  (exit, is_heard) = (each(Exit.chooser, Exit.question, Exit.ending), each(true, false))
+  game = played_games()[each(0..5)]
+  tab = open_at(exit)
+  tab.store(:local, "game", json.encode(game), is_heard: is_heard)
+  if exit == :ending and tab.count(css(".ending")) == 0 {
+    click_all(tab, ["Tanks: The other clutch", Exit.chooser.button])
+  } else {
+    tab.click(exit.button)
+  }
+
+  expect saved_game(tab) == game
+  tab.click("Leave it")
+  expect saved_game(tab).story == :lone_sibling and tab.count(css("dialog")) == 0
+}
+
+test "a tank in which nothing has been done is left without a question" {
+  tab = open_tab("/")
+  game = Game(each(Story.siblings, Story.lone_sibling, Story.grandparents), 7)
+  tab.store(:local, "game", json.encode(game))
+  click_all(tab, ["Find a stranger", "Undo", "Tanks: {game.story.title}"])
+  tab.click("Start over: {game.story.title}")
+  expect saved_game(tab).seed != 7 and tab.count(css("dialog")) == 0
+}
