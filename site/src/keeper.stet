@@ -1,6 +1,7 @@
 // The page's state: the game, what follows from it, and which snails the player has picked.
 import storage
 import extra/undo
+import widgets/dialog
 import ./rules/discoveries
 import ./rules/game { Game, Move }
 import ./rules/looks
@@ -44,19 +45,39 @@ var last_move: Move? = none
 
 pub live can_undo = @history.can_undo()
 
-var is_celebrating = false
+// The game as it was when it was won here, until the player has seen the ending.
+var just_won: Game? = none
 
-// The clutch that has just won the game, until the player has seen the ending.
-pub live celebrated = if @is_celebrating { @game.winning_clutch() } else { none }
+// The clutch that the ending is about. There's none once another tab has played on.
+pub live celebrated = if @just_won == @game { @game.winning_clutch() } else { none }
 
-pub fn end_celebration() { @is_celebrating = false }
+pub fn end_celebration() { @just_won = none }
 
-pub fn start(story: Story) {
-  @saved.set(Game(story, Seed.wrap(Random.below(1 << 32))))
+// Returns false if the player would rather stay. The ending offers that choice itself, so there's
+// no second question there.
+pub fn start(story: Story) -> Bool {
+  fresh = Game(story, Seed.wrap(Random.below(1 << 32)))
+  loop {
+    seen = copy @game
+    is_untouched = seen == Game(seen.story, seen.seed)
+    if not is_untouched and @just_won != seen and not await confirm_leaving() { return false }
+    if replace_game(seen, fresh) { break }
+  }
+
   forget_moves()
   end_celebration()
   @clicked = []
   inspect(lefty)
+  true
+}
+
+fn confirm_leaving() -> Bool {
+  await dialog.confirm(
+    "Leave this tank?",
+    detail: "Its snails and its chart will be gone.",
+    accept: "Leave it",
+    is_destructive: true,
+  )
 }
 
 pub fn inspect(id: SnailId) { @inspected = id }
@@ -85,7 +106,7 @@ pub fn play(move: Move) {
   }
 
   if before.winning_clutch() is none and @game.winning_clutch() is not none {
-    @is_celebrating = true
+    @just_won = @game
     trophies.record_win(@game.story, @game.week)
   }
 

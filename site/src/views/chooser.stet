@@ -11,11 +11,7 @@ pub view Chooser() {
   action start(story: Story) {
     skip if running
 
-    is_under_way =
-      keeper.game.winning_clutch() is none and (keeper.game.week > 1 or keeper.can_undo)
-    if is_under_way and not await confirm_leaving() { return }
-    keeper.start(story)
-    @is_open = false
+    if await keeper.start(story) { @is_open = false }
   }
 
   <button class="chalk" aria-label="Tanks: {keeper.game.story.title}" on.click={@is_open = true}>
@@ -32,15 +28,6 @@ pub view Chooser() {
       <footer><button on.click={@is_open = false}>"Back to my snails"</button></footer>
     </dialog.Dialog>
   }
-}
-
-fn confirm_leaving() -> Bool {
-  await dialog.confirm(
-    "Leave this tank?",
-    detail: "Its snails and its chart will be gone.",
-    accept: "Leave it",
-    is_destructive: true,
-  )
 }
 
 view Choice(story: Story, on.start) {

@@ -3,7 +3,7 @@ import widgets/dialog
 import ../keeper
 import ../rules/looks { name_of }
 import ../rules/records { ClutchId, SnailId }
-import ../rules/stories { lefty }
+import ../rules/stories { Story, lefty }
 import ./snail { Snail }
 
 pub view Ending(clutch: ClutchId) {
@@ -23,13 +23,20 @@ pub view Ending(clutch: ClutchId) {
     </p>
     <footer>
       if keeper.game.story.next() is some(story) {
-        <button on.click={keeper.start(story)}>"Next tank: {story.title}"</button>
+        <button on.click={move_on(story)}>"Next tank: {story.title}"</button>
       }
       <button class="primary" autofocus on.click={keeper.end_celebration()}>
         "Stay and find out"
       </button>
     </footer>
   </dialog.Dialog>
+}
+
+// This is outside the view, which goes if it turns out that another tab has played on.
+action move_on(story: Story) {
+  skip if running
+
+  _ = await keeper.start(story)
 }
 
 view Portrait(mate: SnailId) {
