@@ -103,6 +103,18 @@ test "each label is one step to undo" {
   expect tab.value("Label for jar 1") == "" and tab.is_disabled("Undo")
 }
 
+test "undoing a label's color, or a second writing, leaves the words that it had" {
+  tab = first_hatching()
+  tab.type("Label for jar 1", "Hopefuls")
+  click_all(tab, ["Change the color of jar 1's label", "Undo"])
+  expect tab.value("Label for jar 1") == "Hopefuls" and tab.count(css("#jar-1 .tape-sky")) == 1
+  tab.type("Label for jar 1", "Best")
+  tab.click("Aster")
+  tab.type("Label for jar 1", "x")
+  tab.click("Undo")
+  expect tab.value("Label for jar 1") == "Best"
+}
+
 test "undoing the arrival of a snail that's picked leaves no trace of it" {
   tab = open_tab("/")
   click_all(tab, ["Find a stranger", "Dill", "Undo"])
