@@ -8,7 +8,7 @@ import ./rules/looks
 import ./rules/luck { Seed }
 import ./rules/marks
 import ./rules/odds
-import ./rules/records { SnailId }
+import ./rules/records { ClutchId, SnailId }
 import ./rules/stories { Story, lefty }
 import ./trophies
 
@@ -41,7 +41,9 @@ pub live subject: SnailId = if @inspected < @records.snails.size { @inspected } 
 
 // The moves of this week can be taken back.
 var history = undo.History<Game>.new()
-var last_move: Move? = none
+
+// Typing in a label is one step to undo, however many letters it has, until the field is left.
+var typing_in: ClutchId? = none
 
 pub live can_undo = @history.can_undo()
 
@@ -111,8 +113,9 @@ pub fn play(move: Move) {
   }
 
   trophies.record_discoveries(discoveries.found_in(@game, @chart))
-  if not continues_label(move) { @history.record(before) }
-  @last_move = move
+  typed_in = label_typed_in(before, move)
+  if typed_in is none or typed_in != @typing_in { @history.record(before) }
+  @typing_in = typed_in
   match move {
     :pair(_, _) => @clicked = []
     :lift(_) | :collect => inspect(@game.pets.size - 1)
@@ -121,15 +124,17 @@ pub fn play(move: Move) {
   }
 }
 
-// Writing a label is one step to undo, however many letters it has.
-fn continues_label(move: Move) -> Bool {
-  move is :relabel(id, _) and @last_move is some(:relabel(last_id, _)) and id == last_id
+fn label_typed_in(before: Game, move: Move) -> ClutchId? {
+  :relabel(id, label) = move else return none
+  if label.tape == before.broods[id].label.tape { id } else { none }
 }
+
+pub fn end_typing() { @typing_in = none }
 
 pub fn take_back() {
   var earlier = copy @game
   if @history.undo(edit earlier) { _ = replace_game(@game, earlier) }
-  @last_move = none
+  end_typing()
   @clicked = []
 }
 
@@ -150,5 +155,5 @@ type Overtaken {}
 
 fn forget_moves() {
   @history.clear()
-  @last_move = none
+  end_typing()
 }

@@ -62,6 +62,7 @@ view Sticker(label: Label, title: Str, on.write: Label) {
       maxlength={longest_label}
       value={label.text}
       on.input={on.write(Label { ..label, text: LabelText.of(value) else return })}
+      on.blur={keeper.end_typing()}
     />
     <button
       class="plain"
