@@ -58,12 +58,12 @@ pub fn end_celebration() { @just_won = none }
 // Returns false if the player would rather stay. The ending offers that choice itself, so there's
 // no second question there.
 pub fn start(story: Story) -> Bool {
-  fresh = Game(story, Seed.wrap(Random.below(1 << 32)))
+  seed = Seed.wrap(Random.below(1 << 32))
   loop {
     seen = copy @game
     is_untouched = seen == Game(seen.story, seen.seed)
     if not is_untouched and @just_won != seen and not await confirm_leaving() { return false }
-    if replace_game(seen, fresh) { break }
+    if replace_game(seen, Game(story, seed)) { break }
   }
 
   forget_moves()
