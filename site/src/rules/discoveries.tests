@@ -16,6 +16,15 @@ test "two left-coiled snails with no R between them breed true" {
   expect found_in(game, marks(game.records())) == [:carrier, :late, :true_line]
 }
 
+// In this seed Aster (3) has two L genes, so one came from Otto (1), who is known to have an R.
+test "a carrier counts even if the player never paired it" {
+  var game = Game(:siblings, 15)
+  for move in [Move.pair(3, 5), :separate(2), :next_week] { game.play(move) }
+  chart = marks(game.records())
+  expect chart[1].genes() == [:right, :left]
+  expect found_in(game, chart) == [:carrier, :late]
+}
+
 // Pairs two snails, and grows up the first of their clutches.
 fn raising(mother: Size, father: Size, clutch: ClutchId) -> List<Move> {
   [
