@@ -1,7 +1,8 @@
 // Things worth noticing about coiling. Each is found from the clutches that the player has hatched.
 import ./game { Game }
-import ./marks { Mark }
-import ./records { ClutchId }
+import ./genes { Coil }
+import ./marks { Mark, marks }
+import ./stories { Story }
 
 pub table Discovery | title: Str                | goal: Str                                 | lesson: Str {
   carrier           | "A hidden carrier"        | "Prove that a snail has one R and one L." | "An L can ride along unseen for generations."
@@ -13,23 +14,36 @@ pub table Discovery | title: Str                | goal: Str                     
 }
 
 pub fn found_in(game: Game, chart: [Mark]) -> List<Discovery> {
-  Discovery.all.filter(discovery => {
-    any id in 0..game.broods.size {
-      game.broods[id].laid_in > 0 and shows(game, chart, id, discovery)
-    }
+  Discovery.all.filter(discovery => match discovery {
+    :carrier => count_carriers(chart) > carriers_at_start[Int(game.story)]
+    :late => has_bred(game, it => it.mother == :right and it.young == :left)
+    :two_coils => has_bred(game, it => it.young == :left and it.twin == :right)
+    :mate => game.winning_clutch() is not none
+    :throwback => has_bred(game, it => it.mother == :left and it.young == :right)
+    :true_line =>
+      has_bred(game, it => it.mother == :left and it.young == :left and it.twin == :left)
   })
 }
 
-fn shows(game: Game, chart: [Mark], id: ClutchId, discovery: Discovery) -> Bool {
-  clutch = game.records().clutches[id]
-  mother = game.records().snails[clutch.mother]
-  twin = game.records().twin_of(id)
-  match discovery {
-    :carrier => chart[clutch.mother].left is not none and chart[clutch.mother].right is not none
-    :late => mother.coil == :right and clutch.coil == :left
-    :two_coils => clutch.coil == :left and twin.coil == :right
-    :mate => game.winning_clutch() == id
-    :throwback => mother.coil == :left and clutch.coil == :right
-    :true_line => mother.coil == :left and clutch.coil == :left and twin.coil == :left
+// How a mother coils, and her clutch, and the other clutch of that pairing.
+data Coils { mother: Coil, young: Coil?, twin: Coil? }
+
+// Whether a clutch that was laid during the game is like this.
+fn has_bred(game: Game, fits: fn(Coils) -> Bool) -> Bool {
+  records = game.records()
+  for id, clutch in records.clutches {
+    mother = records.snails[clutch.mother].coil
+    coils = Coils { mother, young: clutch.coil, twin: records.twin_of(id).coil }
+    if game.broods[id].laid_in > 0 and fits(coils) { return true }
   }
+
+  false
 }
+
+fn count_carriers(chart: [Mark]) -> Int {
+  chart.count(mark => mark.left is not none and mark.right is not none)
+}
+
+// These aren't the player's doing. A tank's chart starts out the same whatever its seed.
+const carriers_at_start: List<Int> =
+  Story.all.map(story => count_carriers(marks(Game(story, 0).records())))

@@ -1,6 +1,7 @@
 import ./game { Move }
 import ./luck { Seed }
 import ./marks { marks }
+import ./records { ClutchId }
 import ./stories { Story, lefty }
 import ./wander { wander_on }
 
