@@ -94,3 +94,14 @@ test "a long run of luck doesn't round up to certainty" {
   expect marks(family.records)[couple.1].two_lefts is none
   expect shown(of_snail(family.records, couple.1)) == ["0%", "<1%", ">99%"]
 }
+
+test "a couple with 400 young still has odds" {
+  var family = breed([carrier, carrier], [])
+  while family.records.snails.size < 400 {
+    (clutch, _) = family.mate(0, 1)
+    family.hatch(clutch)
+    for _ in 0..6 { _ = family.raise(clutch, :first, :first) }
+  }
+
+  expect shown(of_snail(family.records, 0)) == ["71%", "29%", "0%"]
+}
