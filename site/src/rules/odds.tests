@@ -1,5 +1,7 @@
+import random
 import ./genes { Gene, Genes, both_left }
 import ./marks { marks }
+import ./records { ClutchId }
 import ./samples { Step, breed, possible_worlds }
 
 const carrier = Genes { from_mother: :right, from_father: :left }
@@ -104,4 +106,34 @@ test "a couple with 400 young still has odds" {
   }
 
   expect shown(of_snail(family.records, 0)) == ["71%", "29%", "0%"]
+}
+
+// Snails that have had no eggs hatch are evidence of nothing, however many there are and whichever
+// clutches they're from.
+test "a crowd of untried young leaves everyone's odds as they were" {
+  var rng = random.new(each(0..8))
+  founders = List.filled_by(3, _ => rng.choice([carrier, both_left]) else panic("there are two"))
+  steps = List.filled_by(6, _ => Step {
+    one: u8(rng.below(256)),
+    other: u8(rng.below(256)),
+    hatches_second: rng.chance(0.5),
+    tosses: (:first, :second),
+  })
+
+  few = breed(founders, steps).records
+  var many = copy few
+  hatched = List<ClutchId>
+    .filled_by(few.clutches.size, id => id)
+    .filter(id => few.clutches[id].coil is not none)
+  favorites = rng.sample(hatched, rng.between(1, 3))
+  for _ in 0..1200 {
+    _ = many.add_young(rng.choice(favorites) else panic("a clutch has hatched"))
+  }
+
+  for id in 0..few.snails.size {
+    (some(before), some(after)) =
+      (of_snail(few, id), of_snail(many, id)) else panic("a small family is never too tangled")
+    expect (after.no_left - before.no_left).abs() < 1e-9
+    expect (after.two_lefts - before.two_lefts).abs() < 1e-9
+  }
 }
