@@ -68,16 +68,18 @@ fn multiply(tables: [Weights], first: SnailId) -> Weights {
       for _, stride in reverse strides { position = position * 3 + at / stride % 3 }
       value *= weights.values[position]
     }
+
+    // Only the ratios matter, so they're scaled to keep a large family from rounding them to 0.
+    total = values.sum()
+    for edit value in values { value /= total }
   }
 
   Weights { snails, values }
 }
 
-// Only the ratios matter, so the sums are scaled to keep a long history from rounding them to 0.
 fn sum_out_first(weights: Weights) -> Weights {
-  total = weights.values.sum()
   Weights {
     snails: weights.snails[1..].list(),
-    values: weights.values.chunks(3).map(counts => counts.sum() / total),
+    values: weights.values.chunks(3).map(counts => counts.sum()),
   }
 }
