@@ -12,6 +12,30 @@ fn weeks_to_win(take game: Game, last_week: Int) -> Int? {
   none
 }
 
+fn after(take game: Game, moves: [Move]) -> Game {
+  for move in moves {
+    game.play(move) catch _ { panic("a move was refused") }
+  }
+
+  game
+}
+
+// Week 4, with two left-coiled clutches (4 and 5) just hatched, and Lefty, 6, 7 and 8 in the tank.
+fn two_left_clutches() -> Game {
+  after(Game(:siblings, 1), [
+    :pair(3, 4), :separate(2), :put_outside(3), :next_week, :feed(2), :feed(2), :next_week,
+    :lift(2), :lift(2), :lift(2), :release(3), :release(4), :release(5),
+    :pair(6, 8), :separate(4), :separate(5), :next_week,
+  ])
+}
+
+test "the advice goes for the mate that's nearest to hand" {
+  grown = after(two_left_clutches(), [:feed(5), :feed(5), :next_week])
+  expect advise(grown) == :lift(5)
+  two_taken: List<Move> = [:lift(5), :lift(5), :lift(5), :pair(9, 10)]
+  expect advise(after(grown, two_taken + [:put_outside(6), :put_outside(7)])) == :pair(lefty, 11)
+}
+
 test "the advice wins everyone's first game in week 5" {
   expect weeks_to_win(Game(:siblings, 1), 5) == 5
 }

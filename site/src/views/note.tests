@@ -38,6 +38,13 @@ test "the last hint pairs Lefty" {
   expect hint(tab) == "Pair Lefty with Fern. Their shells match!"
 }
 
+test "eggs that are in Lefty's way aren't said to be worthless" {
+  tab = left_hatching()
+  grow(tab, 3)
+  click_all(tab, ["Lift one out: jar 3", "Dill", "Elm", "Pair them"])
+  expect hint(tab) == "Clear Dill's eggs from the soil, so that Lefty can pair."
+}
+
 test "the note warns when the last carrier has gone, and not while its eggs are kept" {
   tab = open_tab("/")
   click_all(tab, ["Aster", "Basil", "Pair them", "Aster", "Release", "Basil", "Release"])
