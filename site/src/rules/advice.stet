@@ -33,6 +33,11 @@ data Survey { neighbors: List<Prospect>, jars: List<Prospect>, hatched: List<Pro
 pub fn advise(game: Game) -> Move {
   claim game.refusal(result) is none
 
+  // A win is never passed up.
+  claim if any mate in 0..game.pets.size { game.refusal(:pair(lefty, mate)) is none } {
+    result is :pair(one, _) and one == lefty
+  }
+
   seen = survey(game)
   ideas = [
     court(game),

@@ -1,6 +1,6 @@
 import ./luck { Seed }
 import ./stories { Story }
-import ./wander { wander }
+import ./wander { wander, wander_on }
 
 // Takes all of the advice until the game is won, and gives the week in which it was.
 fn weeks_to_win(take game: Game, last_week: Int) -> Int? {
@@ -34,6 +34,31 @@ test "the advice goes for the mate that's nearest to hand" {
   expect advise(grown) == :lift(5)
   two_taken: List<Move> = [:lift(5), :lift(5), :lift(5), :pair(9, 10)]
   expect advise(after(grown, two_taken + [:put_outside(6), :put_outside(7)])) == :pair(lefty, 11)
+}
+
+// The first week in which Lefty could pair with something that's being kept and coils left.
+fn soonest_win(game: Game) -> Int? {
+  records = game.records()
+  snails = game.residents().filter(id => id != lefty and records.snails[id].coil == :left)
+  clutches = game.kept_clutches().filter(id => records.clutches[id].coil == :left)
+  waits = snails.map(id => if game.pets[id].paired_in == game.week { 1 } else { 0 })
+    + clutches.map(id => {
+      brood = game.broods[id]
+      if brood.is_grown { 0 } else if brood.meals + game.leaves >= 2 { 1 } else { 2 }
+    })
+
+  game.week + try waits.min()
+}
+
+test "once anything coils left, the advice wins as soon as anyone could" {
+  seed = each(0..40)
+  var game = two_left_clutches()
+  for turn in 0..80 {
+    next = wander_on(game, Seed(1000 * seed + turn), 1)
+    if next == game or next.winning_clutch() is not none { continue }
+    game = next
+    if soonest_win(game) is some(week) { expect weeks_to_win(game, week) == week }
+  }
 }
 
 test "the advice wins everyone's first game in week 5" {
