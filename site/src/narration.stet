@@ -1,5 +1,5 @@
 // What the keeper's note says: the week's news, and the adviser's next move.
-import ./rules/advice { advise }
+import ./rules/advice { advise, free_mate }
 import ./rules/game { Game }
 import ./rules/genes { Coil }
 import ./rules/looks { name_of }
@@ -66,6 +66,8 @@ pub fn hint(game: Game) -> Text {
     :lift(id) => "Lift a snail out of {jar_of(game, id)}. {promise_of(game, id)}"
     :put_outside(id) if game.is_in_jar(id) =>
       "Empty {jar_of(game, id)}, to make room for the new eggs."
+    :put_outside(id) if free_mate(game) is not none =>
+      "Clear {mother_of(game, id)}'s eggs from the soil, so that Lefty can pair."
     :put_outside(id) => "Put {mother_of(game, id)}'s eggs outside. They aren't worth a jar."
     :release(id) => "Pick {name_of(id)} and release it, to make room in the tank."
     :collect => "The line is running thin. Find a stranger, who might carry an L."

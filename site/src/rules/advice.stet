@@ -38,10 +38,11 @@ pub fn advise(game: Game) -> Move {
     result is :pair(one, _) and one == lefty
   }
 
+  if free_mate(game) is some(mate) { return court(game, mate) }
   seen = survey(game)
   ideas = [
-    court(game),
     raise_mate(game, seen),
+    wait_for_mate(game),
     clear_soil(game, seen),
     raise_best(game, seen),
     seek_stranger(game, seen),
@@ -89,19 +90,38 @@ fn best_first(prospects: [Prospect]) -> List<Prospect> {
   prospects.sorted_by(it => -(it.score() / margin).round())
 }
 
-fn court(game: Game) -> Move? {
-  snails = game.records().snails
-  mate = try game.residents().first_where(id => id != lefty and snails[id].coil == :left)
-  if game.clutches_in(:soil).first() is some(eggs) { return :put_outside(eggs) }
-  :pair(lefty, mate)
+fn is_mate(game: Game, id: SnailId) -> Bool {
+  id != lefty and game.is_in_tank(id) and game.records().snails[id].coil == :left
+}
+
+// A snail that Lefty could pair with this week, once the soil is clear.
+pub fn free_mate(game: Game) -> SnailId? {
+  if game.pets[lefty].paired_in == game.week { return none }
+  for id, pet in game.pets {
+    if is_mate(game, id) and pet.paired_in != game.week { return id }
+  }
+
+  none
+}
+
+fn court(game: Game, mate: SnailId) -> Move {
+  eggs = game.broods.find_where(brood => brood.place == :soil) else return :pair(lefty, mate)
+  :put_outside(eggs)
 }
 
 // Once a clutch has hatched left, nothing else matters.
 fn raise_mate(game: Game, seen: Survey) -> Move? {
   clutches = game.records().clutches
-  lucky = try game.kept_clutches().first_where(id => clutches[id].coil == :left)
+  lucky = try game.kept_clutches()
+    .filter(id => clutches[id].coil == :left)
+    .min_by(id => (not game.broods[id].is_grown, -game.broods[id].meals))
   if game.refusal(:lift(lucky)) == :tank_is_full { return :release(try seen.neighbors.last()?.id) }
   [Move.lift(lucky), :feed(lucky), :next_week].first_where(move => game.refusal(move) is none)
+}
+
+// A mate that has paired this week will be free in the next.
+fn wait_for_mate(game: Game) -> Move? {
+  if game.residents().any(id => is_mate(game, id)) { :next_week } else { none }
 }
 
 // A clutch is worth a jar if it tests its mother, or else if no jar has anything as good.
