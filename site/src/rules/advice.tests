@@ -85,3 +85,15 @@ test "the advice never goes round in circles, however the game was left" (
     expect moves < 60
   }
 }
+
+// Each of these comes to a full tank that's too good to thin, and jars that no pairing would beat.
+test "the advice doesn't just wait, week after week" {
+  var game = each(wander(:grandparents, 248, 268), wander(:siblings, 267, 287)), idle_weeks = 0
+  for _ in 0..150 {
+    if game.winning_clutch() is not none { break }
+    move = advise(game)
+    idle_weeks = if move == :next_week { idle_weeks + 1 } else { 0 }
+    expect idle_weeks < 5
+    game.play(move)
+  }
+}
