@@ -38,6 +38,9 @@ pub fn advise(game: Game) -> Move {
     result is :pair(one, _) and one == lefty
   }
 
+  // The player is never left waiting for nothing.
+  claim if result == :next_week { is_worth_waiting(game) }
+
   if free_mate(game) is some(mate) { return court(game, mate) }
   seen = survey(game)
   ideas = [
@@ -53,6 +56,17 @@ pub fn advise(game: Game) -> Move {
   }
 
   :next_week
+}
+
+// Whether the end of the week would hatch or grow a clutch, or give back something that's used up.
+fn is_worth_waiting(game: Game) -> Bool {
+  game.has_collected
+    or game.leaves < tank.leaves_a_week
+    or game.pets.any(pet => pet.paired_in == game.week)
+    or any id, brood in game.broods {
+      is_growing = brood.meals == tank.meals_to_grow and not brood.is_grown
+      game.is_in_jar(id) and (is_growing or not game.has_hatched(id))
+    }
 }
 
 // Whether nothing that's being kept is much likelier than a stranger to pass on an L.

@@ -97,3 +97,8 @@ test "the advice doesn't just wait, week after week" {
     game.play(move)
   }
 }
+
+// With the claim on `advise`, this means that it never says to wait twice running.
+test "when a week has just ended, there's nothing more to wait for" (story: Story, seed: Seed) {
+  expect not is_worth_waiting(after(wander(story, seed, 80), [:next_week]))
+}
