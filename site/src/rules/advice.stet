@@ -43,6 +43,17 @@ pub fn advise(game: Game) -> Move {
 
   if free_mate(game) is some(mate) { return court(game, mate) }
   seen = survey(game)
+  move = best_idea(game, seen)
+  if move != :next_week or is_worth_waiting(game) { return move }
+
+  // Nothing looks better than what's there, and waiting won't help. So bring in a new snail.
+  if game.refusal(:collect) is none { return :collect }
+  :release(seen.neighbors.last()?.id else panic("the tank is full"))
+}
+
+fn best_idea(game: Game, seen: Survey) -> Move {
+  claim game.refusal(result) is none
+
   ideas = [
     raise_mate(game, seen),
     wait_for_mate(game),
@@ -77,6 +88,8 @@ pub fn has_gone_cold(game: Game) -> Bool {
 }
 
 fn survey(game: Game) -> Survey {
+  claim every neighbor in result.neighbors { neighbor.id != lefty and game.is_in_tank(neighbor.id) }
+
   neighbors = game.residents().filter(id => id != lefty).map(id => snail_prospect(game, id))
   best_fed_first =
     game.kept_clutches().filter(id => game.is_in_jar(id)).sorted_by(id => -game.broods[id].meals)
