@@ -1,5 +1,6 @@
+import random
 import ./genes { Coil }
-import ./samples { Step, breed, possible_worlds }
+import ./samples { Step, any_family, breed, possible_worlds }
 
 fn hatch(edit records: Records, mother: SnailId, father: SnailId, coil: Coil) -> ClutchId {
   (clutch, _) = records.add_pairing(mother, father)
@@ -69,4 +70,28 @@ test "the chart marks all that the records prove, and no more" (
     expect (mark.right is not none) == worlds.all(world => world[id].has(:right))
     expect worlds.any(world => world[id].has(:left))
   }
+}
+
+// Whether `snail` is `ancestor`, or descends from it and could have had an R from nowhere else.
+fn owes_any_right_to(records: Records, chart: [Mark], snail: SnailId, ancestor: SnailId) -> Bool {
+  if snail == ancestor { return true }
+  parents = records.parents(snail) else return false
+  sources = [parents.mother, parents.father].filter(parent => chart[parent].two_lefts is none)
+  not sources.is_empty() and sources.all(it => owes_any_right_to(records, chart, it, ancestor))
+}
+
+test "the clutch that proves an R is the snail's own, or one whose R must have come from it" {
+  var rng = random.new(1), indirect = 0
+  for _ in 0..3000 {
+    records = any_family(edit rng, 12).records
+    chart = marks(records)
+    for id, mark in chart {
+      mother = records.clutches[mark.right else continue].mother
+      expect owes_any_right_to(records, chart, mother, id)
+      if mother != id { indirect += 1 }
+    }
+  }
+
+  // Few families have a clue in a descendant's clutch, and those are the ones that matter here.
+  expect indirect >= 20
 }

@@ -2,7 +2,7 @@ import random
 import ./genes { Gene, Genes, both_left }
 import ./marks { marks }
 import ./records { ClutchId }
-import ./samples { Step, breed, possible_worlds }
+import ./samples { Step, any_family, breed, possible_worlds }
 
 const carrier = Genes { from_mother: :right, from_father: :left }
 
@@ -112,15 +112,7 @@ test "a couple with 400 young still has odds" {
 // clutches they're from.
 test "a crowd of untried young leaves everyone's odds as they were" {
   var rng = random.new(each(0..8))
-  founders = List.filled_by(3, _ => rng.choice([carrier, both_left]) else panic("there are two"))
-  steps = List.filled_by(6, _ => Step {
-    one: u8(rng.below(256)),
-    other: u8(rng.below(256)),
-    hatches_second: rng.chance(0.5),
-    tosses: (:first, :second),
-  })
-
-  few = breed(founders, steps).records
+  few = any_family(edit rng, 6).records
   var many = copy few
   hatched = List<ClutchId>
     .filled_by(few.clutches.size, id => id)

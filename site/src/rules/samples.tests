@@ -1,4 +1,5 @@
 // Small families for other tests, and a slow, plain way to list the genes that could explain one.
+import random
 import ./family { Family }
 import ./genes { Genes, Toss }
 import ./records { Records, can_mate }
@@ -20,6 +21,19 @@ pub fn breed(founders: [Genes], steps: [Step]) -> Family {
   }
 
   family
+}
+
+// Three founders, and up to `pairings` pairings among them and their young.
+pub fn any_family(edit rng: random.Rng, pairings: Int) -> Family {
+  founders = List.filled_by(3, _ => all_pairs[rng.below(4)])
+  steps = List.filled_by(pairings, _ => Step {
+    one: u8(rng.below(256)),
+    other: u8(rng.below(256)),
+    hatches_second: rng.chance(0.5),
+    tosses: (Toss.all[rng.below(2)], Toss.all[rng.below(2)]),
+  })
+
+  breed(founders, steps)
 }
 
 const all_pairs = [
