@@ -86,6 +86,11 @@ pub Game is Json
 pub fn Game.new(story: Story, seed: Seed) -> Game {
   claim result.story == story and result.seed == seed and result.week == 1
 
+  // The first week is as fresh as any other, and the soil and the jars are empty.
+  claim result.leaves == 3 and not result.has_collected
+  claim every pet in result.pets { pet.paired_in < result.week }
+  claim every brood in result.broods { brood.place == :garden }
+
   // Lefty starts with no mate, and with a neighbor that has an L to breed one from.
   claim stories.is_lefty_alone(result.records())
   claim any id, genes in result.family.true_genes() {
