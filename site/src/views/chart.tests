@@ -56,6 +56,20 @@ test "a jar's label goes on the chart" {
   expect tags(tab)[2..] == ["Aster's right", "Spares right"]
 }
 
+// Whether jar 1's label is within its tape, and clear of the word that says how it hatched.
+fn fits_tape(tab: BrowserTab) -> Bool {
+  title = tab.bounding_box(css(".clutch.tape-sky .title"))
+  tape = tab.bounding_box(css(".clutch.tape-sky .paper"))
+  verdict = tab.bounding_box(css(".clutch.tape-sky .hatched"))
+  tape.x <= title.x and title.x + title.width <= verdict.x
+}
+
+test "a label in capitals stays on its tape" {
+  tab = first_hatching()
+  tab.type("Label for jar 1", "MAYBE MOM LL")
+  expect fits_tape(tab)
+}
+
 test "dead ends are hidden until they're asked for, and what they proved stays" {
   tab = first_hatching()
   click_all(tab, ["Empty jar 2 into the garden", "Clover", "Release"])
