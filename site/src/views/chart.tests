@@ -70,6 +70,16 @@ test "a label in capitals stays on its tape" {
   expect fits_tape(tab)
 }
 
+test "a label of any length stays on its tape, however wide its letters are" {
+  tab = first_hatching()
+  for letter in ["W", "m", "i", "Ж", "左"] {
+    for length in [1, 4, 5, 6, 7, 9, 12, 13, 16] {
+      tab.type("Label for jar 1", letter.repeat(length))
+      expect fits_tape(tab)
+    }
+  }
+}
+
 test "dead ends are hidden until they're asked for, and what they proved stays" {
   tab = first_hatching()
   click_all(tab, ["Empty jar 2 into the garden", "Clover", "Release"])
