@@ -92,18 +92,33 @@ view Tag(id: ClutchId, at: Point) {
       height="20"
       rx="3"
     />
-    // A long label is squeezed to fit its tape.
     <text
       class="title"
       x="-17"
       y="4"
-      textLength={if title.char_count() > 12 { tag_width - 42 } else { none }}
+      textLength={fitted_width(title)}
       lengthAdjust="spacingAndGlyphs"
     >
       {title}
     </text>
     <text class="verdict" x={tag_width / 2 - 17} y="3.5">{clutch.coil?.word else "eggs"}</text>
   </g>
+}
+
+// Five of the widest letters fit on a tape. A longer title is drawn to a width that's guessed from
+// its letters, so that it fits whatever the font.
+fn fitted_width(title: Str) -> Int? {
+  if title.char_count() <= 5 { return none }
+  var width = 0
+  for letter in title.chars {
+    width += match letter {
+      ' ' | '\'' | 'f' | 'i' | 'j' | 'l' | 't' => 4
+      'a'..='z' | '0'..='9' => 6
+      else => 9
+    }
+  }
+
+  min(width, tag_width - 42)
 }
 
 view Member(id: SnailId, at: Point) {

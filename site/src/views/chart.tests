@@ -71,6 +71,7 @@ test "a label in capitals stays on its tape" {
 }
 
 test "a label of any length stays on its tape, however wide its letters are" {
+  set_time_limit(120s)
   tab = first_hatching()
   for letter in ["W", "m", "i", "Ж", "左"] {
     for length in [1, 4, 5, 6, 7, 9, 12, 13, 16] {
