@@ -59,3 +59,14 @@ test "a tank in which nothing has been done is left without a question" {
   tab.click("Start over: {game.story.title}")
   expect saved_game(tab).seed != 7 and tab.count(css("dialog")) == 0
 }
+
+// Starting tries again until the game that it asked about is the saved one, so that has to end.
+test "a tank can be left whatever has become of the storage" {
+  (is_full, is_heard) = (each(true, false), each(true, false))
+  text: Text? = each(none, some("not a game"), some(json.encode(wander(:siblings, 2, 20))))
+  tab = first_hatching()
+  tab.store(:local, "game", text, is_heard: is_heard)
+  tab.set_storage_full(is_full)
+  click_all(tab, ["Next week", "Tanks: The other clutch", "Start: One thread", "Leave it"])
+  expect tab.is_visible("Tanks: One thread") and tab.count(css("dialog")) == 0
+}
