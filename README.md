@@ -10,6 +10,20 @@ the wearer's.
 
 It's written in Stet, whose pages are experimental, and has been tried only in Chromium.
 
+## Open questions
+
+The brief doesn't settle these. Each says what the page does now, and then what it could do.
+
+- A double click on Next week ends two weeks, which can't be undone. It could ignore the second click.
+- A saved game that can't be read gives way to the first tank without a word, though its text is
+  kept in storage as "game.unread". The page could say so.
+- A forged save that keeps the rules is believed. It could be checked against its seed, but the
+  genes can be read in the save anyway.
+- The ending's Next tank leaves the game that was just won in one click. It could ask first.
+- The Hints switch goes back to its default on a reload. It could be saved.
+- Once the L is lost, the hints settle into testing one stranger a week, and feed clutches that they
+  then throw out. They could stop, and leave just the advice to start over.
+
 ## How to play
 
 1. **Pair** two snails in the tank. Each lays a clutch that the other has fathered.
@@ -20,7 +34,8 @@ It's written in Stet, whose pages are experimental, and has been tried only in C
 
 The family chart writes what's proved in ink, with the clue for it, and what's likely in pencil.
 There are three tanks, hints, and six discoveries, some of which come after the ending. Moves can be
-taken back until the week ends, and the game is saved in the browser.
+taken back until the week ends, and the game is saved in the browser. Starting a tank replaces it,
+so the page asks first if anything has been done.
 
 ## The rules, and what's proved
 
@@ -48,6 +63,9 @@ These are proved for every game that can be played.
   spot until it's released.
 - A move is made exactly when the rules in rules/care.stet allow it, and one that's refused changes
   nothing. No move panics, short of ending the four billionth week.
+- A hint's move is never one that would be refused. If Lefty could pair this moment, that's the
+  move. It's only to wait if a clutch would hatch or grow, or if a leaf, a pairing or the search of
+  the garden has been used this week.
 
 The proofs stop at site/src/rules. They don't say what the page draws, or that a button makes the move
 that it names. They say which draw each gene comes from, but not that the draws are fair, or that the
@@ -56,7 +74,7 @@ of genes in a move or a new game.
 
 These are checked as the page runs.
 
-- A hint is never a move that would be refused. Each is tried before it's given.
+- Undo and a new tank only replace the saved game if it's the one that this tab was showing.
 - A saved game is checked as it's read, and the first tank opens instead if it fails. It has to keep
   the rules of inheritance and mating, with two matching clutches for each pairing. Lefty has to be
   in the tank and coil left, and each clutch's care has to fit its hatching. A forgery that keeps all
@@ -64,16 +82,21 @@ These are checked as the page runs.
 
 These are only tested.
 
-- The odds are exact. They're compared with a list of all the genes that a small family could have.
+- The odds are exact. They're compared with a list of all the genes that a small family could have, and
+  checked in very deep and very broad families.
 - The dice are fair. Real genes are counted over hundreds of games, in lifted snails, in strangers
   and in each new tank, and compared with the odds.
 - The hints, the news, the colors and the page's words don't give away a hidden gene. Games with the
   same records and different genes are compared.
-- Undo can't go back past the end of a week, or over another tab's move. With the rule that nothing
-  hatches during the week, that's what keeps it from being used to peek.
+- Undo takes back one move, one spell of typing or one change of color. It can't go back past the
+  end of a week, or over another tab's move. With the rule that nothing hatches during the week,
+  that's what keeps it from being used to peek.
+- No game that has been played is replaced unless the player agrees, whichever tab played it.
+- Once something that's being kept coils left, the hints win as soon as anyone could. Before that,
+  they're only a fair guess.
 - The rest of each tank's story, the wording of the clues, and that a clue which names a descendant's
   clutch does name a descendant's.
-- The hints, the discoveries, saving, and all that the page draws. Page tests read those back, some
+- The hints' words, the discoveries, saving, and all that the page draws. Page tests read those back, some
   in games that were played at random, and one opens a game that the first release saved.
 
 ## What I decided
@@ -83,8 +106,8 @@ These are only tested.
 - Two R genes are never inked, since no clutch can tell them from an R that hides an L.
 - A clutch counts as observed only if it hatches in a jar.
 - The dice are fair, so a game can run long, and the L can be lost altogether. The page says when
-  that's likely. Taking every hint won the three tanks in a median of 5, 8 and 8 weeks over 60 seeds
-  each, but 9 of the third tank's games went past week 25.
+  that's likely. Taking every hint won the three tanks in a median of 5, 8 and 8 weeks over 200 seeds
+  each, but 32 of the third tank's games went past week 25, and 6 of those past week 80.
 - Everyone's first game has the same seed. Later ones are random.
 - If a family gets too inbred for its odds to be worked out quickly, the page says so and gives none.
 
