@@ -14,7 +14,8 @@ It's written in Stet, whose pages are experimental, and has been tried only in C
 
 The brief doesn't settle these. Each says what the page does now, and then what it could do.
 
-- A double click on Next week ends two weeks, which can't be undone. It could ignore the second click.
+- A double click on Next week ends two weeks, which can't be undone. It could ignore the second
+  click.
 - A saved game that can't be read gives way to the first tank without a word, though its text is
   kept in storage as "game.unread". The page could say so.
 - A forged save that keeps the rules is believed. It could be checked against its seed, but the
@@ -64,8 +65,8 @@ These are proved for every game that can be played.
 - A move is made exactly when the rules in rules/care.stet allow it, and one that's refused changes
   nothing. No move panics, short of ending the four billionth week.
 - A hint's move is never one that would be refused. If Lefty could pair this moment, that's the
-  move. It's only to wait if a clutch would hatch or grow, or if a leaf, a pairing or the search of
-  the garden has been used this week.
+  move. It says to wait only if something was found to wait for, such as eggs in a jar or new
+  lettuce. Finding that is only tested.
 
 The proofs stop at site/src/rules. They don't say what the page draws, or that a button makes the move
 that it names. They say which draw each gene comes from, but not that the draws are fair, or that the
@@ -82,8 +83,8 @@ These are checked as the page runs.
 
 These are only tested.
 
-- The odds are exact. They're compared with a list of all the genes that a small family could have, and
-  checked in very deep and very broad families.
+- The odds are exact. They're compared with a list of all the genes that a small family could have,
+  and checked in very deep and very broad families.
 - The dice are fair. Real genes are counted over hundreds of games, in lifted snails, in strangers
   and in each new tank, and compared with the odds.
 - The hints, the news, the colors and the page's words don't give away a hidden gene. Games with the
@@ -106,8 +107,8 @@ These are only tested.
 - Two R genes are never inked, since no clutch can tell them from an R that hides an L.
 - A clutch counts as observed only if it hatches in a jar.
 - The dice are fair, so a game can run long, and the L can be lost altogether. The page says when
-  that's likely. Taking every hint won the three tanks in a median of 5, 8 and 8 weeks over 200 seeds
-  each, but 32 of the third tank's games went past week 25, and 6 of those past week 80.
+  that's likely. Taking every hint won the three tanks in a median of 5, 8 and 8 weeks over 200
+  seeds each, but 32 of the third tank's games went past week 25, and 6 of those past week 80.
 - Everyone's first game has the same seed. Later ones are random.
 - If a family gets too inbred for its odds to be worked out quickly, the page says so and gives none.
 
