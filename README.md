@@ -10,21 +10,6 @@ the wearer's.
 
 It's written in Stet, whose pages are experimental, and has been tried only in Chromium.
 
-## Open questions
-
-The brief doesn't settle these. Each says what the page does now, and then what it could do.
-
-- A double click on Next week ends two weeks, which can't be undone. It could ignore the second
-  click.
-- A saved game that can't be read gives way to the first tank without a word, though its text is
-  kept in storage as "game.unread". The page could say so.
-- A forged save that keeps the rules is believed. It could be checked against its seed, but the
-  genes can be read in the save anyway.
-- The ending's Next tank leaves the game that was just won in one click. It could ask first.
-- The Hints switch goes back to its default on a reload. It could be saved.
-- Once the L is lost, the hints settle into testing one stranger a week, and feed clutches that they
-  then throw out. They could stop, and leave just the advice to start over.
-
 ## How to play
 
 1. **Pair** two snails in the tank. Each lays a clutch that the other has fathered.
@@ -38,7 +23,27 @@ There are three tanks, hints, and six discoveries, some of which come after the 
 taken back until the week ends, and the game is saved in the browser. Starting a tank replaces it,
 so the page asks first if anything has been done.
 
-## The rules, and what's proved
+## The page's rules
+
+- A game that has been played is never replaced without the player being asked or, if it couldn't be
+  read, told. The ending's Next tank is itself the question, and asks no second one.
+- When the saved game can't be read, the page says so and opens the first tank. The message stays
+  until it's dismissed or a move is made. The unread text is kept in storage, as "game.unread" once
+  the new game is saved, and so are the discoveries and the best weeks.
+- A forged save that keeps every rule is believed, whatever its seed.
+- While the page warns that the L may have been lost, there are no hints, and a Start over button is
+  beside the warning. Every move is still allowed.
+- Once the Hints switch has been moved, it stays as it was left, through reloads and new tanks. Until
+  then it's on in the first tank and off in the others.
+- A line on the chart passes clear of every snail and tag but those that it joins. It may cross other
+  lines.
+- Wherever the page chooses the chart's zoom, names are at least 11 pixels high, and the snail whose
+  entry is open is in view. Show all shows everything.
+- A discovery's notice covers neither the open entry, the news nor any button.
+- On a phone, empty jars take little room, and a name tag gives the same odds as on a wide screen.
+- Typing a label is slow in a family that's 160 rounds deep, and is left so.
+
+## The rules of the game, and what's proved
 
 These are proved for every game that can be played.
 
