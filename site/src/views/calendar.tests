@@ -1,4 +1,4 @@
-import test_tabs { css, open_tab, wait }
+import test_tabs { BrowserTab, css, open_tab, wait }
 import ../playing { pair_into_jars }
 
 with test_tabs
@@ -12,4 +12,55 @@ test "a double click on Next week ends one week, and a click a second later ends
   wait(1s)
   tab.click("Next week")
   expect tab.texts(css(".week")) == ["Week 3"]
+}
+
+// Some browsers count the halves of a double tap, and some send two single clicks.
+type Press =
+  | single
+  | double
+  | uncounted_double
+  | triple
+  | tap
+  | double_tap
+  | key
+  | double_key
+  | held_key
+
+fn press_next_week(tab: BrowserTab, press: Press) {
+  match press {
+    :single => tab.click("Next week")
+    :double => tab.double_click("Next week")
+    :uncounted_double => repeat(2, () => tab.click("Next week"))
+    :triple => repeat(3, () => tab.click("Next week"))
+    :tap => tab.tap("Next week")
+    :double_tap => repeat(2, () => tab.tap("Next week"))
+    :key => tab.press_in("Next week", "space")
+    :double_key => repeat(2, () => tab.press_in("Next week", "enter"))
+    :held_key => {
+      tab.focus("Next week")
+      tab.key_down("enter")
+      wait(700ms)
+      repeat(3, () => tab.key_repeat("enter"))
+      tab.key_up("enter")
+    }
+  }
+}
+
+fn repeat(times: Int, step: fn()) {
+  for i in 0..times {
+    if i > 0 { wait(300ms) }
+    step()
+  }
+}
+
+test "each press of Next week ends exactly one week, however it's made" {
+  first = Press.all[each(0..Press.all.size)]
+  tab = open_tab("/")
+  var week = 1
+  for press in Press.all.flat_map(next => [first, next]) {
+    press_next_week(tab, press)
+    week += 1
+    expect tab.texts(css(".week")) == ["Week {week}"]
+    wait(1s)
+  }
 }
