@@ -25,6 +25,8 @@ so the page asks first if anything has been done.
 
 ## The page's rules
 
+- One press of Next week ends exactly one week, whether it's single, double or a key that's held. A
+  click within half a second of the last, with no move between, is part of the same press.
 - A game that has been played is never replaced without the player being asked or, if it couldn't be
   read, told. The ending's Next tank is itself the question, and asks no second one.
 - When the saved game can't be read, the page says so and opens the first tank. The message stays

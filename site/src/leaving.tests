@@ -1,6 +1,6 @@
 // However a game was played, and wherever, it's kept until the player agrees to leave it.
 import json
-import test_tabs { BrowserTab, css, open_tab }
+import test_tabs { BrowserTab, css, open_tab, wait }
 import ./playing { click_all, first_hatching, saved_game, win }
 import ./rules/game { Game, Move }
 import ./rules/stories { Story }
@@ -67,6 +67,7 @@ test "a tank can be left whatever has become of the storage" {
   tab = first_hatching()
   tab.store(:local, "game", text, is_heard: is_heard)
   tab.set_storage_full(is_full)
+  wait(1s)
   click_all(tab, ["Next week", "Tanks: The other clutch", "Start: One thread", "Leave it"])
   expect tab.is_visible("Tanks: One thread") and tab.count(css("dialog")) == 0
 }

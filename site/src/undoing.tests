@@ -1,7 +1,7 @@
 // Undo is compared with a plain list of the games that it may go back to.
 import json
 import random
-import test_tabs { BrowserTab, css }
+import test_tabs { BrowserTab, css, wait }
 import ./playing { open_saved, saved_game }
 import ./rules/game { Game, Move }
 import ./rules/luck { Seed }
@@ -40,6 +40,7 @@ fn press_if_there(tab: BrowserTab, control: Control) {
     :next_week => ".calendar .lamp"
   })
 
+  if control == :next_week { wait(1s) }
   if tab.count(target) == 1 { tab.click(target) }
 }
 

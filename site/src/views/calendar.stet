@@ -1,11 +1,28 @@
 // The week, its lettuce, and the way on to the next.
 import icons { Icon }
 import ../keeper
+import ../rules/game { Game }
 import ../rules/tank { leaves_a_week }
 import ./jar { Leaf }
 
+const double_click_ms = 500.0
+
+// When Next week was clicked, and the game that it left.
+data Click { time_stamp: F64, game: Game }
+
 pub view Calendar() {
+  var last_click: Click? = none
   live leaves = "{keeper.game.leaves.with_noun("leaf", "leaves")} of lettuce left this week"
+
+  // A week can't be taken back, so a double click ends only one. Keys and some phones don't count
+  // their clicks, so one that's hard on the last, with no move between, is a second half too.
+  fn end_week(click: PointerEvent) {
+    is_hard_on_last = @last_click is some(last)
+      and click.time_stamp - last.time_stamp < double_click_ms
+      and last.game == keeper.game
+    if click.click_count < 2 and not is_hard_on_last { keeper.play(:next_week) }
+    @last_click = Click { time_stamp: click.time_stamp, game: keeper.game }
+  }
 
   <div class="calendar">
     <span class="week">"Week {keeper.game.week}"</span>
@@ -29,7 +46,12 @@ pub view Calendar() {
     >
       <Icon name={icons.undo_2}/>
     </button>
-    <button class="lamp" on.click={keeper.play(:next_week)}>
+    <button
+      class="lamp"
+      on.click={end_week(event)}
+      // A key that's held down would click again and again.
+      on.keydown.enter={if event.repeat { event.prevent_default() }}
+    >
       "Next week"
       <Icon name={icons.arrow_right}/>
     </button>

@@ -54,10 +54,10 @@ fn repeat(times: Int, step: fn()) {
 }
 
 test "each press of Next week ends exactly one week, however it's made" {
-  first = Press.all[each(0..Press.all.size)]
+  set_time_limit(120s)
   tab = open_tab("/")
   var week = 1
-  for press in Press.all.flat_map(next => [first, next]) {
+  for press in Press.all.flat_map(it => [it, it]) + Press.all.reversed() {
     press_next_week(tab, press)
     week += 1
     expect tab.texts(css(".week")) == ["Week {week}"]

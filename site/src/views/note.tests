@@ -1,4 +1,4 @@
-import test_tabs { BrowserTab, css, open_tab }
+import test_tabs { BrowserTab, css, open_tab, wait }
 import ../playing { click_all, first_hatching, grow, left_hatching }
 
 with test_tabs
@@ -16,6 +16,7 @@ test "a left-coiled hatching leads the news, for one week" {
     "Dill's eggs hatched left! So Dill has two L genes. Elm's eggs hatched right, so Elm has an R.",
   ]
   expect hint(tab) == "Feed jar 3 (Dill's). Any of them would suit Lefty."
+  wait(1s)
   tab.click("Next week")
   expect tab.texts(css(".news"))[0].starts_with("Nothing hatched this week")
 }
