@@ -1,6 +1,8 @@
 // What the chart's frame shows, as it's measured in a browser.
 import test_tabs { BoundingBox, BrowserTab, css, wait }
-import ../playing { deep_family }
+import ../playing { deep_family, open_saved }
+import ../rules/stories { Story }
+import ../rules/wander { wander }
 
 with test_tabs
 
@@ -31,4 +33,36 @@ test "the chart moves to a snail that Tab reaches, at the same zoom" {
   expect tab.is_focused(member("Mabel"))
   expect is_in_frame(tab, member("Mabel"))
   expect is_near(tab.bounding_box(member("Mabel")).width, before.width)
+}
+
+// Presses a key that takes the focus to the chart's snail at `index`.
+fn expect_to_follow(tab: BrowserTab, key: Str, index: Int, window: BoundingBox) {
+  (old_frame, before) = (tab.bounding_box(css(".sheet")), tab.bounding_boxes(css(".plate"))[index])
+  tab.press(key)
+  wait(400ms)
+  (frame, after) = (tab.bounding_box(css(".sheet")), tab.bounding_box(css(":focus > .plate")))
+  expect holds(frame, after) and holds(window, after) and is_near(after.width, before.width)
+  if holds(old_frame, before) {
+    expect is_near(after.x, before.x) and is_near(after.y - frame.y, before.y - old_frame.y)
+  }
+}
+
+test "at any zoom, the snail with the focus is in the frame, which only moves if it has to" {
+  set_time_limit(120s)
+  (story, tries, width, zooms) = each(
+    (Story.siblings, 0, 1280, 5),
+    (Story.siblings, 120, 390, 1),
+    (Story.lone_sibling, 200, 1280, 1),
+    (Story.grandparents, 0, 390, 5),
+    (Story.grandparents, 60, 1280, 0),
+  )
+  tab = open_saved(wander(story, 3, tries))
+  tab.resize(width, 800)
+  tab.focus(css(".zoomable-frame"))
+  for _ in 0..zooms { tab.press("+") }
+  wait(1s)
+  window = BoundingBox { x: 0.0, y: 0.0, width: F64(width), height: 800.0 }
+  snails = tab.count(css(".member"))
+  for index in 0..snails { expect_to_follow(tab, "tab", index, window) }
+  for index in reverse 0..snails - 1 { expect_to_follow(tab, "shift+tab", index, window) }
 }
