@@ -39,6 +39,9 @@ so the page asks first if anything has been done.
   then it's on in the first tank and off in the others.
 - A line on the chart passes clear of every snail and tag but those that it joins. It may cross other
   lines.
+- When a snail on the chart gets the keyboard's focus, the chart moves, at the same zoom, until it's
+  wholly in the frame. It stays put if the snail already is. So that there's always room, the chart
+  zooms in only until one snail fills the frame.
 - Wherever the page chooses the chart's zoom, names are at least 11 pixels high, and the snail whose
   entry is open is in view. Show all shows everything.
 - A discovery's notice covers neither the open entry, the news nor any button.

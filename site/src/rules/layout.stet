@@ -5,6 +5,12 @@ import ./records { ClutchId, Records, SnailId }
 
 pub const snail_width = 70
 pub const tag_width = 122
+
+// A snail is drawn on a plate, whose top and bottom are this far below its center.
+pub const plate_width = 66
+pub const plate_top = -21
+pub const plate_bottom = 34
+
 const gap = 12
 const row_height = 122
 const tag_to_snail = 44

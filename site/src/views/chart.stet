@@ -1,10 +1,12 @@
 // The family chart.
+import page
 import extra/zoomable { Zoom, Zoomable }
 import ../keeper
 import ../rules/genes { Gene }
-import ../rules/layout { Layout, Point, lay_out, tag_width }
+import ../rules/layout { Layout, Point, lay_out, plate_bottom, plate_top, plate_width, tag_width }
 import ../rules/looks { name_of }
 import ../rules/records { ClutchId, SnailId }
+import ../rules/viewport { Frame, bring_in, closest_scale }
 import ../words
 import ./snail { Shell }
 
@@ -19,19 +21,49 @@ pub view Chart() {
   live height = @plan.height
   var zoom = Zoom()
 
+  // This stands in until the frame has been measured.
+  var frame = Frame { width: 500.0, height: 400.0 }
+
+  task measure_frame {
+    await page.watch_rect(".sheet", found => {
+      if found is some(box) and box.width > 0.0 and box.height > 0.0 {
+        @frame = Frame { width: box.width, height: box.height }
+      }
+    })
+  }
+
   task follow_newest {
     restart on @height
 
     @zoom = starting_zoom(@plan)
   }
 
+  action follow_focus(id: SnailId) {
+    restart if running
+
+    // A press gives the focus too, but then the snail mustn't slide out from under the pointer.
+    if page.exists(".member:active") { return }
+    @zoom = bring_in(@zoom, @plan, @frame, @plan.snails[id])
+
+    // The browser has scrolled the page to where the snail was.
+    await next_draw()
+    Window.scroll_into_view("member-{id}")
+  }
+
   <div class="chart">
     <div class="sheet">
-      <Zoomable label="The family chart" fills most={8.0} zoom={edit @zoom}>
+      <Zoomable
+        label="The family chart"
+        fills
+        most={closest_scale(@plan, @frame)}
+        zoom={edit @zoom}
+      >
         <svg class="tree" viewBox="{@plan.left} 0 {@plan.width} {@plan.height}">
           for id, at in @plan.clutches key id { <Descent id={id} at={at} plan={@plan}/> }
           for id, at in @plan.clutches key id { <Tag id={id} at={at}/> }
-          for id, at in @plan.snails key id { <Member id={id} at={at}/> }
+          for id, at in @plan.snails key id {
+            <Member id={id} at={at} on.focus={follow_focus(id)}/>
+          }
         </svg>
       </Zoomable>
     </div>
@@ -72,7 +104,7 @@ view Descent(id: ClutchId, at: Point, plan: Layout) {
 
 // The two parents' lines are nudged apart, so that neither hides the other.
 fn curve(parent: Point, tag: Point, nudge: Int) -> Text {
-  (from_x, from_y) = (parent.x + nudge / 2, parent.y + 34)
+  (from_x, from_y) = (parent.x + nudge / 2, parent.y + plate_bottom)
   (to_x, to_y) = (tag.x + nudge, tag.y - 10)
   "M {from_x} {from_y} C {from_x} {from_y + 26} {to_x} {to_y - 26} {to_x} {to_y}"
 }
@@ -121,11 +153,12 @@ fn fitted_width(title: Str) -> Int? {
   min(width, tag_width - 42)
 }
 
-view Member(id: SnailId, at: Point) {
+view Member(id: SnailId, at: Point, on.focus) {
   snail = keeper.records.snails.get(id) else return
   genes = keeper.chart[id].genes()
 
   <g
+    id="member-{id}"
     class="member"
     class.gone={not keeper.game.is_in_tank(id)}
     transform="translate({at.x} {at.y})"
@@ -133,11 +166,19 @@ view Member(id: SnailId, at: Point) {
     tabindex="0"
     aria-label="{name_of(id)} on the chart: {words.summary(snail.coil, genes)}"
     aria-current={keeper.subject == id}
+    on.focus={on.focus()}
     on.click={keeper.inspect(id)}
     on.keydown.enter={keeper.inspect(id)}
     on.keydown.space.prevent={keeper.inspect(id)}
   >
-    <rect class="plate" x="-33" y="-21" width="66" height="55" rx="9"/>
+    <rect
+      class="plate"
+      x={-plate_width / 2}
+      y={plate_top}
+      width={plate_width}
+      height={plate_bottom - plate_top}
+      rx="9"
+    />
     <g
       class="portrait"
       transform="translate({if snail.coil == :left { -7 } else { -11 }} -1) scale(0.52)"

@@ -61,8 +61,23 @@ test "at any zoom, the snail with the focus is in the frame, which only moves if
   tab.focus(css(".zoomable-frame"))
   for _ in 0..zooms { tab.press("+") }
   wait(1s)
-  window = BoundingBox { x: 0.0, y: 0.0, width: F64(width), height: 800.0 }
+
+  // This leaves out the header, which stays at the top.
+  window = BoundingBox { x: 0.0, y: 50.0, width: F64(width), height: 750.0 }
   snails = tab.count(css(".member"))
   for index in 0..snails { expect_to_follow(tab, "tab", index, window) }
   for index in reverse 0..snails - 1 { expect_to_follow(tab, "shift+tab", index, window) }
+}
+
+test "a snail that's partly in the frame stays under the pointer that presses it" {
+  tab = open_saved(wander(:siblings, 3, 0))
+  tab.focus(css(".zoomable-frame"))
+  for _ in 0..3 { tab.press("+") }
+  wait(1s)
+  (frame, before) = (tab.bounding_box(css(".sheet")), tab.bounding_box(member("Aster")))
+  expect frame.overlaps(before) and not holds(frame, before)
+  tab.point_at(css(".sheet"), before.x - frame.x + before.width / 2.0, frame.height - 5.0)
+  tab.pointer_down()
+  wait(1s)
+  expect tab.is_focused(member("Aster")) and is_near(tab.bounding_box(member("Aster")).y, before.y)
 }
