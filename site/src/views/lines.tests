@@ -1,6 +1,8 @@
 // Follows the chart's lines as they're drawn, to see what they touch.
 import test_tabs { BrowserTab, css }
-import ../playing { win }
+import ../playing { inbred_game, open_saved, win }
+import ../rules/looks { name_of }
+import ../rules/wander { wander }
 
 with test_tabs
 
@@ -102,4 +104,36 @@ test "after the win, Lefty's lines touch only Lefty and the two new clutches" {
   on_chart = all_shapes(tab)
   expect touched(tab, on_chart, `[data-clutch="6"] .from-mother`) == ["Lefty", "Lefty's"]
   expect touched(tab, on_chart, `[data-clutch="7"] .from-father`) == ["Lefty", "Fern's"]
+}
+
+test "every line touches the snail and the tag that it joins, and nothing else" {
+  set_time_limit(120s)
+  (game, shows_all) = each(
+    (wander(:siblings, 15, 300), true),
+    (wander(:lone_sibling, 2, 300), false),
+    (wander(:grandparents, 3, 200), true),
+    (inbred_game(5, 12), false),
+  )
+  tab = open_saved(game)
+  if shows_all { tab.click("Show dead ends") }
+  on_chart = all_shapes(tab)
+  var joined = Set<Text>()
+  for id, clutch in game.records().clutches {
+    group = `[data-clutch="` + "{id}" + `"]`
+    if tab.count(css(group)) == 0 { continue }
+    tag = "{name_of(clutch.mother)}'s"
+    expect touched(tab, on_chart, "{group} .from-mother") == [name_of(clutch.mother), tag]
+    expect touched(tab, on_chart, "{group} .from-father") == [name_of(clutch.father), tag]
+    joined.add(tag)
+    young = List<Size>
+      .filled_by(game.pets.size, snail => snail)
+      .filter(snail => game.records().snails[snail].clutch == id)
+      .map(name_of)
+      .filter(name => on_chart.any(shape => shape.name == name))
+    for i, name in young {
+      expect touched(tab, on_chart, "{group} path:nth-child({i + 3})") == [name, tag]
+    }
+  }
+
+  expect tab.texts(css(".clutch .title")).all(tag => joined.has(tag))
 }
