@@ -30,3 +30,33 @@ test "nothing overlaps or is cut off, and the young are below both parents" (
     }
   }
 }
+
+test "a line has a free lane through each row between its snail and its tag" (
+  story: Story,
+  seed: Seed,
+  shows_all: Bool,
+) {
+  game = wander(story, seed, 250)
+  layout = lay_out(game, shows_all)
+  all_lanes = layout.lanes.values().flat_map(lanes => lanes)
+  expect are_apart(all_lanes, lane_width)
+  for lane in all_lanes {
+    expect lane.x.abs() + lane_width / 2 <= layout.width / 2
+    expect layout.snails.all(
+      (_, at) => at.y != lane.y or (at.x - lane.x).abs() > snail_width / 2 + 10
+    )
+    expect layout.clutches.all(
+      (_, at) => at.y + tag_to_snail != lane.y or (at.x - lane.x).abs() > tag_width / 2 + 10
+    )
+  }
+
+  for id, tag in layout.clutches {
+    clutch = game.records().clutches[id]
+    for parent in [clutch.mother, clutch.father] {
+      levels = [layout.snails[parent].y]
+        + layout.lanes_between(parent, tag).map(lane => lane.y)
+        + [tag.y + tag_to_snail]
+      expect every i in 1..levels.size { levels[i] == levels[i - 1] + row_height }
+    }
+  }
+}

@@ -3,7 +3,9 @@ import page
 import extra/zoomable { Zoom, Zoomable }
 import ../keeper
 import ../rules/genes { Gene }
-import ../rules/layout { Layout, Point, lay_out, plate_bottom, plate_top, plate_width, tag_width }
+import ../rules/layout {
+  Layout, Point, lay_out, plate_bottom, plate_top, plate_width, tag_height, tag_to_snail, tag_width,
+}
 import ../rules/looks { name_of }
 import ../rules/records { ClutchId, SnailId }
 import ../rules/viewport { Frame, bring_in, closest_scale }
@@ -59,7 +61,10 @@ pub view Chart() {
         zoom={edit @zoom}
       >
         <svg class="tree" viewBox="{@plan.left} 0 {@plan.width} {@plan.height}">
-          for id, at in @plan.clutches key id { <Descent id={id} at={at} plan={@plan}/> }
+          // A parent's lines share its lanes, so those that are lit go on top.
+          for id in @plan.clutches.keys().sorted_by(id => is_lit(id)) key id {
+            <Descent id={id} plan={@plan}/>
+          }
           for id, at in @plan.clutches key id { <Tag id={id} at={at}/> }
           for id, at in @plan.snails key id {
             <Member id={id} at={at} on.focus={follow_focus(id)}/>
@@ -85,15 +90,17 @@ fn starting_zoom(plan: Layout) -> Zoom {
 }
 
 // The lines from a clutch's parents down to its tag, and from there to its young.
-view Descent(id: ClutchId, at: Point, plan: Layout) {
+view Descent(id: ClutchId, plan: Layout) {
+  at = plan.clutches.get(id) else return
   clutch = keeper.records.clutches.get(id) else return
-  (mother, father) = (plan.snails[clutch.mother], plan.snails[clutch.father])
-  is_lit = [clutch.mother, clutch.father].has(keeper.subject)
-    or keeper.records.snails[keeper.subject].clutch == id
 
-  <g class="descent" class.lit={is_lit} data-clutch={id}>
-    <path class="from-mother" class.left={clutch.coil == :left} d={curve(mother, at, -5)}/>
-    <path class="from-father" d={curve(father, at, 5)}/>
+  <g class="descent" class.lit={is_lit(id)} data-clutch={id}>
+    <path
+      class="from-mother"
+      class.left={clutch.coil == :left}
+      d={line(plan, clutch.mother, at, -5)}
+    />
+    <path class="from-father" d={line(plan, clutch.father, at, 5)}/>
     for snail, place in plan.snails key snail {
       if keeper.records.snails[snail].clutch == id {
         <path d="M {at.x} {at.y} v 17 H {place.x} V {place.y}"/>
@@ -102,11 +109,28 @@ view Descent(id: ClutchId, at: Point, plan: Layout) {
   </g>
 }
 
-// The two parents' lines are nudged apart, so that neither hides the other.
-fn curve(parent: Point, tag: Point, nudge: Int) -> Text {
-  (from_x, from_y) = (parent.x + nudge / 2, parent.y + plate_bottom)
-  (to_x, to_y) = (tag.x + nudge, tag.y - 10)
-  "M {from_x} {from_y} C {from_x} {from_y + 26} {to_x} {to_y - 26} {to_x} {to_y}"
+// Whether the snail whose entry is open is one of the clutch, or one of its parents.
+fn is_lit(id: ClutchId) -> Bool {
+  clutch = keeper.records.clutches.get(id) else return false
+  [clutch.mother, clutch.father].has(keeper.subject)
+    or keeper.records.snails[keeper.subject].clutch == id
+}
+
+// A mother's lines and a father's are nudged apart, so that neither hides the other.
+fn line(plan: Layout, parent: SnailId, tag: Point, nudge: Int) -> Text {
+  var from = Point { x: plan.snails[parent].x + nudge / 2, y: plan.snails[parent].y + plate_bottom }
+  var path = "M {from.x} {from.y}"
+  for lane in plan.lanes_between(parent, tag) {
+    top = Point { x: lane.x + nudge / 2, y: lane.y - tag_to_snail - tag_height / 2 }
+    path.add(" {curve(from, top)} V {lane.y + plate_bottom}")
+    from = Point { x: top.x, y: lane.y + plate_bottom }
+  }
+
+  "{path} {curve(from, Point { x: tag.x + nudge, y: tag.y - tag_height / 2 })}"
+}
+
+fn curve(from: Point, to: Point) -> Text {
+  "C {from.x} {from.y + 26} {to.x} {to.y - 26} {to.x} {to.y}"
 }
 
 view Tag(id: ClutchId, at: Point) {
@@ -115,13 +139,20 @@ view Tag(id: ClutchId, at: Point) {
   title = if label.text.is_blank() { "{name_of(clutch.mother)}'s" } else { label.text }
 
   <g class="clutch tape-{label.tape.name}" transform="translate({at.x} {at.y})">
-    <rect class="paper" x={-tag_width / 2} y="-10" width={tag_width} height="20" rx="3"/>
+    <rect
+      class="paper"
+      x={-tag_width / 2}
+      y={-tag_height / 2}
+      width={tag_width}
+      height={tag_height}
+      rx="3"
+    />
     <rect
       class="hatched {clutch.coil?.name else "eggs"}"
       x={tag_width / 2 - 34}
-      y="-10"
+      y={-tag_height / 2}
       width="34"
-      height="20"
+      height={tag_height}
       rx="3"
     />
     <text
