@@ -43,7 +43,8 @@ so the page asks first if anything has been done.
   wholly in the frame. It stays put if the snail already is. So that there's always room, the chart
   zooms in only until one snail fills the frame.
 - Wherever the page chooses the chart's zoom, names are at least 11 pixels high, and the snail whose
-  entry is open is in view. Show all shows everything.
+  entry is open is in view, unless it's a dead end that the chart leaves out. The page chooses until
+  the player zooms, and again when the chart gains or loses a generation. Show all shows everything.
 - A discovery's notice covers neither the open entry, the news nor any button.
 - On a phone, empty jars take little room, and a name tag gives the same odds as on a wide screen.
 - Typing a label is slow in a family that's 160 rounds deep, and is left so.

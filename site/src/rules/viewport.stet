@@ -6,12 +6,23 @@ import ./layout { Layout, Point, plate_bottom, plate_top, plate_width }
 // The room that's left between a snail and the frame's edge, in the chart's units.
 const margin = 6
 
+// A name's font is 13 of the chart's units, and this draws it at a little over 11 pixels.
+const readable_unit = 0.86
+
 // In pixels.
 pub data Frame { width: F64, height: F64 }
 
 // The pixels in one of the chart's units, at a scale of 1.
 fn unit(plan: Layout, frame: Frame) -> F64 {
   min(frame.width / F64(plan.width), frame.height / F64(plan.height))
+}
+
+// Shows as much of the chart as it can with names that can still be read. Its middle is as near to
+// `x` and `y` as the chart's edges allow.
+pub fn readable_view(plan: Layout, frame: Frame, x: F64, y: F64) -> Zoom {
+  scale = max(readable_unit / unit(plan, frame), 1.0)
+  (across, down) = axes(plan, frame, scale)
+  Zoom(scale: scale, x: across.within_edges(x), y: down.within_edges(y))
 }
 
 // The scale at which one snail fills the frame. Any closer, and it couldn't be wholly in view.
@@ -22,10 +33,8 @@ pub fn closest_scale(plan: Layout, frame: Frame) -> F64 {
 
 // Moves the view, at the same scale, until the snail that's drawn `at` that point is wholly in it.
 pub fn bring_in(view: Zoom, plan: Layout, frame: Frame, at: Point) -> Zoom {
-  (width, height) = (frame.width / unit(plan, frame), frame.height / unit(plan, frame))
-  across = Axis { picture: width, shown: width / view.scale }
-  down = Axis { picture: F64(plan.height), shown: height / view.scale }
-  left = F64(at.x - plate_width / 2 - plan.left) + (width - F64(plan.width)) / 2.0
+  (across, down) = axes(plan, frame, view.scale)
+  left = F64(at.x - plate_width / 2 - plan.left) + (across.picture - F64(plan.width)) / 2.0
   Zoom(
     scale: view.scale,
     x: across.slide(view.x, left, left + F64(plate_width)),
@@ -34,13 +43,23 @@ pub fn bring_in(view: Zoom, plan: Layout, frame: Frame, at: Point) -> Zoom {
 }
 
 // How long the picture is in one direction, and how much the frame shows, in the chart's units.
+// A view's middle is from 0 to 1 along the picture.
 data Axis { picture: F64, shown: F64 }
 
-// `middle` and the result are the view's middle, from 0 to 1 along the picture.
+fn axes(plan: Layout, frame: Frame, scale: F64) -> (Axis, Axis) {
+  (width, height) = (frame.width / unit(plan, frame), frame.height / unit(plan, frame))
+  (Axis { picture: width, shown: width / scale }, Axis { picture: F64(plan.height), shown: height / scale })
+}
+
+fn Axis.within_edges(self, middle: F64) -> F64 {
+  reach = min(@shown / @picture / 2.0, 0.5)
+  middle.clamp(reach, 1.0 - reach)
+}
+
+// The nearest middle from which all between `start` and `end` is in view.
 fn Axis.slide(self, middle: F64, start: F64, end: F64) -> F64 {
-  // The frame is never drawn past the picture's edge.
-  first = max(min(middle * @picture - @shown / 2.0, @picture - @shown), 0.0)
-  if start < first { return (start - F64(margin) + @shown / 2.0) / @picture }
-  if end > first + @shown { return (end + F64(margin) - @shown / 2.0) / @picture }
+  (now, reach) = (middle * @picture, @shown / 2.0)
+  if start < now - reach { return @within_edges((start - F64(margin) + reach) / @picture) }
+  if end > now + reach { return @within_edges((end + F64(margin) - reach) / @picture) }
   middle
 }

@@ -33,7 +33,20 @@ text { fill: var(--ink); text-anchor: middle }
 .gene text { fill: #fff; font: 700 10px var(--font-sans) }
 .gene.unknown text { fill: var(--pencil) }
 
-.legend { display: flex; align-items: center; gap: 14px; padding: 4px 18px 8px; color: var(--pencil); font-size: 0.8rem }
-.legend label { margin-inline-start: auto; color: inherit; font-size: inherit }
+/* The zoom's buttons go beside the legend, where they can't hide a snail. */
+.sheet :global(.zoomable-buttons) { inset: calc(100% + 4px) 8px auto auto }
+
+.legend {
+  display: flex;
+  flex-wrap: wrap;
+  align-items: center;
+  gap: 0 14px;
+  min-height: 40px;
+  padding: 2px 130px 2px 18px;
+  color: var(--pencil);
+  font-size: 0.8rem;
+}
+
+.legend label { color: inherit; font-size: inherit }
 .sample { display: inline-block; width: 22px; margin-inline-end: 5px; border-top: 2px solid; vertical-align: middle }
 .sample.dashed { border-top: 1px dashed }

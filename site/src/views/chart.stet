@@ -8,20 +8,22 @@ import ../rules/layout {
 }
 import ../rules/looks { name_of }
 import ../rules/records { ClutchId, SnailId }
-import ../rules/viewport { Frame, bring_in, closest_scale }
+import ../rules/viewport { Frame, bring_in, closest_scale, readable_view }
 import ../words
 import ./snail { Shell }
-
-// These are in the chart's units. The frame is about 0.8 times as tall as it's wide.
-const tallest_whole = 700
-const readable_height = 560.0
-const frame_shape = 0.8
 
 pub view Chart() {
   var shows_all = false
   live plan = lay_out(keeper.game, @shows_all)
   live height = @plan.height
+  live width = @plan.width
+
+  // A dead end's entry can be open while the chart leaves it out.
+  live subject_at = @plan.snails.get(keeper.subject)
   var zoom = Zoom()
+
+  // The zoom is the page's to choose for as long as it has this scale, and then it's the player's.
+  var chosen_scale = 1.0
 
   // This stands in until the frame has been measured.
   var frame = Frame { width: 500.0, height: 400.0 }
@@ -34,10 +36,31 @@ pub view Chart() {
     })
   }
 
-  task follow_newest {
+  // The page takes the zoom back whenever the chart gains or loses a generation.
+  task open_at_subject {
     restart on @height
 
-    @zoom = starting_zoom(@plan)
+    choose_zoom(0.5, F64(@subject_at?.y else @height) / F64(@height))
+  }
+
+  task keep_subject_in_view {
+    restart on @frame, @width, @subject_at
+
+    if @zoom.scale == @chosen_scale {
+      choose_zoom(@zoom.x, @zoom.y)
+    } else if page.exists("#member-{keeper.subject}:focus-visible") {
+      bring_in_subject()
+    }
+  }
+
+  fn choose_zoom(x: F64, y: F64) {
+    @zoom = readable_view(@plan, @frame, x, y)
+    @chosen_scale = @zoom.scale
+    bring_in_subject()
+  }
+
+  fn bring_in_subject() {
+    if @subject_at is some(at) { @zoom = bring_in(@zoom, @plan, @frame, at) }
   }
 
   action follow_focus(id: SnailId) {
@@ -78,15 +101,6 @@ pub view Chart() {
       <label><input type="checkbox" checked={edit @shows_all}/>"Show dead ends"</label>
     </div>
   </div>
-}
-
-// A tall chart would be too small to read, so it opens on its last generations, as far in as it
-// can go without losing its sides.
-fn starting_zoom(plan: Layout) -> Zoom {
-  if plan.height <= tallest_whole { return Zoom() }
-  shown_height = max(F64(plan.width) * frame_shape, readable_height)
-  scale = max(F64(plan.height) / shown_height, 1.0)
-  Zoom(scale: scale, y: 1.0 - 0.5 / scale)
 }
 
 // The lines from a clutch's parents down to its tag, and from there to its young.

@@ -1,5 +1,5 @@
-import test_tabs { BrowserTab, css, open_tab, wait }
-import ../playing { click_all, deep_family, first_hatching, left_hatching }
+import test_tabs { BrowserTab, css, open_tab }
+import ../playing { click_all, first_hatching, left_hatching }
 
 with test_tabs
 
@@ -99,16 +99,6 @@ test "a snail on the chart opens its entry, by a click or by the keys" {
     == ["Its eggs by Otto hatched left, which takes two L genes."]
   tab.press_in(css(member("Otto")), "enter")
   expect tab.attribute(css(".entry"), "aria-label") == "Otto's entry"
-}
-
-test "a tall chart opens on its newest snails, at a size that can be read" {
-  tab = deep_family(12)
-  tab.resize(1440, 900)
-  wait(1s)
-  frame = tab.bounding_box(css(".sheet"))
-  newest = tab.bounding_box(css(".member:last-child"))
-  expect newest.width > 35.0
-  expect frame.y < newest.y and newest.y + newest.height < frame.y + frame.height
 }
 
 test "each clutch has a line down to its own young" {

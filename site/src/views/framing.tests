@@ -1,6 +1,7 @@
 // What the chart's frame shows, as it's measured in a browser.
-import test_tabs { BoundingBox, BrowserTab, css, wait }
-import ../playing { deep_family, open_saved }
+import test_tabs { BoundingBox, BrowserTab, css, open_tab, wait }
+import ../playing { click_all, deep_family, open_saved }
+import ../rules/looks { name_of }
 import ../rules/stories { Story }
 import ../rules/wander { wander }
 
@@ -24,7 +25,7 @@ fn is_near(one: F64, other: F64) -> Bool { (one - other).abs() < 0.1 }
 test "the chart moves to a snail that Tab reaches, at the same zoom" {
   tab = deep_family(8)
   tab.click("Zoom in")
-  for _ in 0..20 { tab.press_in(css(".zoomable-frame"), "down") }
+  for _ in 0..50 { tab.press_in(css(".zoomable-frame"), "down") }
   wait(1s)
   expect is_in_frame(tab, css(".member:last-child")) and not is_in_frame(tab, member("Mabel"))
   before = tab.bounding_box(member("Mabel"))
@@ -80,4 +81,78 @@ test "a snail that's partly in the frame stays under the pointer that presses it
   tab.pointer_down()
   wait(1s)
   expect tab.is_focused(member("Aster")) and is_near(tab.bounding_box(member("Aster")).y, before.y)
+}
+
+// A plate is 55 of the chart's units tall, and a name's font is 13.
+fn expect_readable(tab: BrowserTab) {
+  wait(400ms)
+  subject = tab.bounding_box(css(".member[aria-current=true]"))
+  expect holds(tab.bounding_box(css(".sheet")), subject)
+  expect not tab.bounding_box(css(".zoomable-buttons")).overlaps(subject)
+  expect tab.bounding_boxes(css(".member .name")).all(name => name.height >= 11.0)
+  expect tab.bounding_boxes(css(".plate")).all(plate => plate.height / 55.0 * 13.0 >= 11.0)
+}
+
+test "the third tank opens with Lefty in view and names that can be read, and can be shown whole" {
+  tab = open_tab("/")
+  click_all(tab, ["Tanks: The other clutch", "Start: Four grandparents"])
+  expect_readable(tab)
+  expect is_in_frame(tab, member("Lefty"))
+  tab.click("Show all")
+  wait(1s)
+  expect is_in_frame(tab, member("Mabel")) and is_in_frame(tab, css(".clutch", showing: "Kale's"))
+}
+
+test "the page's own zoom stays readable, and follows the entry that's open" {
+  set_time_limit(120s)
+  game = each(wander(:siblings, 15, 300), wander(:grandparents, 3, 200))
+  tab = open_saved(game)
+  for (width, height) in [(1280, 800), (390, 800), (1030, 600)] {
+    tab.resize(width, height)
+    expect_readable(tab)
+    for target in game.residents().map(name_of) + ["Show dead ends"] {
+      tab.click(target)
+      expect_readable(tab)
+    }
+  }
+}
+
+test "a very tall chart opens on Lefty, and goes to a snail that has just been found" {
+  tab = deep_family(each(12, 60))
+  expect_readable(tab)
+  tab.click("Find a stranger")
+  expect_readable(tab)
+  expect is_in_frame(tab, css(".member:last-child"))
+}
+
+test "a zoom that the player chose is kept until the chart gains a generation" {
+  tab = deep_family(3)
+  click_all(tab, ["Show all", "Find a stranger", "Hazel", "Ivy"])
+  wait(1s)
+  frame = tab.bounding_box(css(".sheet"))
+  expect tab.bounding_boxes(css(".member, .clutch")).all(box => holds(frame, box))
+  tab.click("Pair them")
+  expect_readable(tab)
+}
+
+test "a chart that the player has moved isn't pulled back by scrolling, or by a new week" {
+  tab = deep_family(8)
+  tab.resize(390, 800)
+  wait(1s)
+  for _ in 0..10 { tab.press_in(css(".zoomable-frame"), "down") }
+  tab.scroll_by(css(".entry"), 0.0, -77.0)
+  tab.click("Next week")
+  wait(1s)
+  expect not is_in_frame(tab, member("Lefty"))
+}
+
+test "the snail that was opened by the keys stays in a frame that shrinks" {
+  tab = open_tab("/")
+  tab.click("Zoom in")
+  tab.press("shift+tab")
+  tab.press("enter")
+  expect tab.attribute(css(".entry"), "aria-label") == "Clover's entry"
+  tab.resize(1280, 500)
+  wait(1s)
+  expect is_in_frame(tab, member("Clover"))
 }
