@@ -39,3 +39,17 @@ test "there's more to find after the ending" {
   click_all(tab, ["Move to a jar: Lefty's eggs", "Move to a jar: Fern's eggs", "Next week"])
   expect found(tab)[3..] == ["A mate at last", "Back to the right"]
 }
+
+fn expect_nothing_covered(tab: BrowserTab, targets: Str) {
+  for notice in tab.bounding_boxes(css(".toast")) {
+    expect not tab.bounding_boxes(css(targets)).any(box => box.overlaps(notice))
+  }
+}
+
+const things_to_read = ".entry, .news, button:not(.toast *), label"
+
+test "the notices of a left hatching cover neither the entry, the news nor a button" {
+  tab = left_hatching()
+  expect tab.count(css(".toast")) == 3
+  expect_nothing_covered(tab, things_to_read)
+}
