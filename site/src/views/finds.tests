@@ -53,3 +53,24 @@ test "the notices of a left hatching cover neither the entry, the news nor a but
   expect tab.count(css(".toast")) == 3
   expect_nothing_covered(tab, things_to_read)
 }
+
+test "in any window, however it's scrolled, the notices cover nothing that could be seen or pressed" {
+  set_time_limit(120s)
+  tab = left_hatching()
+  for width in [320, 360, 390, 640, 641, 800, 1021, 1239, 1240, 1920] {
+    tab.resize(width, 600)
+    tab.scroll_by(css("header .week"), 0.0, -3000.0)
+    expect_nothing_covered(tab, things_to_read)
+
+    // What scrolls up to the notices has already gone behind the header.
+    tab.scroll_by(css("header .week"), 0.0, 3000.0)
+    expect_nothing_covered(tab, ".page > header button")
+    bar = tab.bounding_box(css(".page > header"))
+    expect tab.bounding_boxes(css(".toast")).all(it => {
+      0.0 <= it.x
+        and it.x + it.width <= F64(width)
+        and 0.0 <= it.y
+        and it.y + it.height <= bar.y + bar.height
+    })
+  }
+}
