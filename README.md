@@ -45,7 +45,8 @@ so the page asks first if anything has been done.
 - Wherever the page chooses the chart's zoom, names are at least 11 pixels high, and the snail whose
   entry is open is in view, unless it's a dead end that the chart leaves out. The page chooses until
   the player zooms, and again when the chart gains or loses a generation. Show all shows everything.
-- A discovery's notice covers neither the open entry, the news nor any button.
+- A discovery's notice covers neither the open entry, the news nor any button. Notices go on the
+  header, and take turns if the window is too narrow for them side by side.
 - On a phone, empty jars take little room, and a name tag gives the same odds as on a wide screen.
 - Typing a label is slow in a family that's 160 rounds deep, and is left so.
 

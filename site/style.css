@@ -41,5 +41,46 @@ button.lamp:focus-visible, button.chalk:focus-visible { outline: 2px solid #fff;
 
 dialog { background: var(--paper); color: var(--ink) }
 dialog :is(h2, h3) { font-family: var(--font-heading); font-weight: 700 }
-.toast { border-color: transparent; background: var(--ink); color: var(--lamp); font-weight: 600 }
-.toast button { color: var(--chalk) }
+
+/* Notices go on the header, which is always in view, and keep off its buttons. In a narrow window
+   there's room for just one, at the left. */
+.toasts {
+  --toasts-inset: 3px auto auto 6px;
+  display: grid;
+  grid-auto-flow: column;
+  grid-auto-columns: minmax(0, 260px);
+  gap: 6px;
+  width: min(260px, 100vw - 204px);
+  max-width: none;
+  margin: 0;
+  padding: 0;
+}
+
+.toast {
+  gap: 0;
+  width: auto;
+  height: 40px;
+  margin: 0;
+  padding: 0 2px 0 8px;
+  border-color: var(--lamp);
+  background: var(--ink);
+  color: var(--lamp);
+  font-size: 0.78rem;
+  font-weight: 600;
+  line-height: 1.05;
+}
+
+.toast + .toast { display: none }
+.toast button { margin-inline: 0; color: var(--chalk) }
+
+@supports (anchor-name: --chooser) {
+  @media (min-width: 1240px) {
+    .toasts {
+      --toasts-inset: 8px calc(anchor(--calendar left) + 12px) auto calc(anchor(--chooser right) + 12px);
+      justify-content: center;
+      width: auto;
+    }
+
+    .toast + .toast { display: flex }
+  }
+}

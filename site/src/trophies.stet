@@ -19,10 +19,14 @@ pub fn record_win(story: Story, week: Week) {
   @saved.change(it => it.best_weeks[story] = min(week, it.best_weeks.get(story) else week))
 }
 
-// Announces those that are new.
+const notice_time = 5s
+
+// Announces those that are new. A narrow window shows only the latest notice, so each lasts long
+// enough to have its turn after those that follow it.
 pub fn record_discoveries(found: [Discovery]) {
-  for discovery in found.filter(it => not @discovered.has(it)) {
+  fresh = found.filter(it => not @discovered.has(it))
+  for i, discovery in fresh {
     @saved.change(it => if not it.discovered.has(discovery) { it.discovered.push(discovery) })
-    toasts.show("Discovery: {discovery.title}", kind: :success)
+    toasts.show("Discovery: {discovery.title}", kind: :success, duration: notice_time * (fresh.size - i))
   }
 }

@@ -1,4 +1,4 @@
-.calendar { display: flex; align-items: center; gap: 12px; margin-inline-start: auto }
+.calendar { display: flex; align-items: center; gap: 12px; margin-inline-start: auto; anchor-name: --calendar }
 .week { font: 700 1.2rem var(--font-heading); white-space: nowrap }
 .lettuce { flex: none; width: 62px }
 .lettuce g { transition: opacity 0.3s }

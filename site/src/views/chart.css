@@ -20,7 +20,7 @@ text { fill: var(--ink); text-anchor: middle }
 .hatched.left, .gene.left circle { fill: var(--left); stroke: none }
 .hatched.right, .gene.right circle { fill: var(--right); stroke: none }
 
-.member { cursor: pointer; outline: none; scroll-margin: 64px 0 8px }
+.member { cursor: pointer; outline: none; scroll-margin: 100px 0 8px }
 .plate { fill: var(--paper) }
 .member:hover .plate { fill: #fff }
 .member[aria-current=true] .plate { fill: #fff8d8; stroke: #d9a520; stroke-width: 1.5 }

@@ -1,4 +1,4 @@
-import test_tabs { BrowserTab, css, open_tab }
+import test_tabs { BrowserTab, css, open_blank_tab, open_tab, wait }
 import ../playing { click_all, first_hatching, left_hatching, win }
 
 with test_tabs
@@ -56,7 +56,14 @@ test "the notices of a left hatching cover neither the entry, the news nor a but
 
 test "in any window, however it's scrolled, the notices cover nothing that could be seen or pressed" {
   set_time_limit(120s)
-  tab = left_hatching()
+  tab = open_blank_tab(browser: "another")
+
+  // A touch screen has larger buttons.
+  if each(false, true) { tab.add_touch_screen() }
+  tab.store(:local, "game", left_hatching().stored(:local, "game"))
+  tab.visit("/")
+  tab.click("Find a stranger")
+  expect tab.count(css(".toast")) == 3
   for width in [320, 360, 390, 640, 641, 800, 1021, 1239, 1240, 1920] {
     tab.resize(width, 600)
     tab.scroll_by(css("header .week"), 0.0, -3000.0)
@@ -73,4 +80,15 @@ test "in any window, however it's scrolled, the notices cover nothing that could
         and it.y + it.height <= bar.y + bar.height
     })
   }
+}
+
+test "on a phone, the notices of one hatching take turns" {
+  tab = left_hatching()
+  tab.resize(390, 800)
+  for title in ["One pairing, two coils", "A generation late"] {
+    expect tab.texts(css(".toast")) == ["Discovery: {title} ×"]
+    wait(5.5s)
+  }
+
+  expect tab.count(css(".toast")) == 0
 }
