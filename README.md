@@ -47,7 +47,7 @@ so the page asks first if anything has been done.
   the player zooms, and again when the chart gains or loses a generation. Show all shows everything.
 - A discovery's notice covers neither the open entry, the news nor any button. Notices go on the
   header, and take turns if the window is too narrow for them side by side.
-- On a phone, empty jars take little room, and a name tag gives the same odds as on a wide screen.
+- On a phone, empty jars take little room. A name tag gives the same odds in a window of any width.
 - Typing a label is slow in a family that's 160 rounds deep, and is left so.
 
 ## The rules of the game, and what's proved

@@ -48,6 +48,11 @@ p { margin: 0 }
 .care .lamp { min-width: 104px }
 
 @media (max-width: 640px) {
-  .shelf { grid-template-columns: repeat(2, minmax(0, 1fr)) }
-  .place { min-height: 0 }
+  .shelf { grid-template-columns: repeat(2, minmax(0, 1fr)); gap: 0 }
+
+  /* The places share their rows, so that a small, empty jar stands level with a full one. */
+  .place { display: grid; grid-row: span 4; grid-template: subgrid / minmax(0, 1fr); min-height: 0 }
+  .place:nth-child(-n + 2) { padding-bottom: 10px }
+  .stand { align-self: end }
+  .vacant .vessel { width: 48px }
 }

@@ -59,15 +59,17 @@
 
 .collect { align-self: center; margin-bottom: 18px; border-style: dashed }
 
-@media (min-width: 1021px) and (max-width: 1240px) {
-  .odds { display: none }
+/* Where a spot is too narrow for the whole tag on one line, the odds go under the name. */
+@media (max-width: 800px), (min-width: 1021px) and (max-width: 1240px) {
+  .glass { min-height: 290px }
+  .tag { display: grid; grid-template-columns: auto auto; gap: 0 6px; margin-top: 0; padding-block: 2px }
+  .odds { grid-column: span 2; line-height: 1.2 }
 }
 
 @media (max-width: 640px) {
-  .glass { height: 250px }
-  .resident { grid-template-rows: 69% 31% }
-  .tag { flex-direction: column; gap: 0; margin-top: 0; padding: 1px 6px 3px 4px; font-size: 0.8rem }
-  .odds { display: none }
-  .name { font-size: 0.82rem }
+  .glass { height: 300px }
+  .resident { grid-template-rows: 65% 35% }
+  .tag { display: flex; flex-direction: column; gap: 0; padding: 1px 6px 2px 4px; font-size: 0.8rem }
+  .name { font-size: 0.82rem; white-space: nowrap }
   .collect { flex-direction: column; gap: 2px; height: auto; margin-inline: 4px; padding: 6px; white-space: normal; line-height: 1.1 }
 }

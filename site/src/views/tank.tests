@@ -1,0 +1,53 @@
+import test_tabs { BrowserTab, css, open_tab, wait }
+import ../playing { inbred_game, open_saved }
+import ../rules/game { Game, Move }
+
+with test_tabs
+
+fn expect_tags_to_fit(tab: BrowserTab) {
+  wait(1s)
+  (glass, tags) =
+    (tab.bounding_box(css(".tank > .glass")), tab.bounding_boxes(css(".resident .tag")))
+  for tag in tags {
+    expect tags.count(other => other.overlaps(tag)) == 1
+    expect glass.x <= tag.x and tag.x + tag.width <= glass.x + glass.width
+    expect tag.y + tag.height <= glass.y + glass.height
+  }
+
+  expect not tab.overflows_horizontally(css("html"))
+}
+
+test "on a phone, the first game's tags give their odds, and its empty jars take little room" {
+  tab = open_tab("/")
+  tab.resize(390, 800)
+  expect tab.texts(css(".resident[aria-label=Lefty] .odds")) == ["LL 14%"]
+  expect tab.texts(css(".resident[aria-label=Clover] .odds")) == ["LL 3%"]
+  expect_tags_to_fit(tab)
+  expect tab.bounding_box(css(".shelf")).height < 200.0
+}
+
+// A tank that's full of strangers with long names, such as "Juniper 2".
+fn late_strangers() -> Game {
+  var game = Game(:siblings, 1)
+  for _ in 0..60 {
+    var moves: List<Move> = [:collect, :next_week]
+    if game.residents().size == 8 { moves.insert(0, :release(game.residents()[1])) }
+    for move in moves {
+      game.play(move) catch _ { panic("a move was refused") }
+    }
+  }
+
+  game
+}
+
+test "a full tank's tags give the same odds in any window, and keep apart" {
+  set_time_limit(120s)
+  tab = open_saved(each(inbred_game(5, 12), late_strangers()))
+  odds = tab.texts(css(".resident .odds"))
+  expect tab.count(css(".resident")) == 8 and odds.size >= 4
+  for width in [360, 390, 640, 641, 800, 801, 1021, 1240, 1241] {
+    tab.resize(width, 700)
+    expect tab.texts(css(".resident .odds")) == odds
+    expect_tags_to_fit(tab)
+  }
+}
