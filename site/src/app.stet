@@ -22,7 +22,7 @@ view Page() {
   <div class="page light">
     <Shapes/>
     <header><h1>"The Left-Handed Snail"</h1><Chooser/><Calendar/></header>
-    <Note key={keeper.game.story}/>
+    <Note/>
     <main>
       <div class="bench"><Tank/><Shelf/></div>
       <Notebook key={keeper.game.seed}/>

@@ -1,12 +1,15 @@
 // The keeper's note, with the week's news and a hint.
 import icons { Icon }
+import storage
 import ../keeper
 import ../narration
 import ../rules/advice { has_gone_cold }
 
+// Nothing is saved here until the player has moved the switch.
+live saved_switch = storage.slot("hints", false)
+
 pub view Note() {
-  // Hints start out on only in the first tank.
-  var wants_hints = keeper.game.story == :siblings
+  live wants_hints = @saved_switch.found else (keeper.game.story == :siblings)
   live is_cold = keeper.game.winning_clutch() is none and has_gone_cold(keeper.game)
 
   <section class="note" aria-label="The keeper's note">
@@ -15,7 +18,15 @@ pub view Note() {
       if @is_cold { <p class="cold">{narration.cold_trail}</p> }
       if @wants_hints { <Hint/> }
     </div>
-    <label><input type="checkbox" role="switch" checked={edit @wants_hints}/>"Hints"</label>
+    <label>
+      <input
+        type="checkbox"
+        role="switch"
+        checked={@wants_hints}
+        on.change={@saved_switch.set(checked)}
+      />
+      "Hints"
+    </label>
   </section>
 }
 

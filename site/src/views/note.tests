@@ -54,3 +54,32 @@ test "the note warns when the last carrier has gone, and not while its eggs are 
   tab.click("Put outside: Basil's eggs")
   expect tab.count(css(".cold")) == 1
 }
+
+test "the switch stays as it was left, through reloads and new tanks" {
+  tab = open_tab("/")
+  tab.click("Hints")
+  tab.reload()
+  expect not tab.is_checked("Hints") and hint(tab) == ""
+  click_all(tab, ["Tanks: The other clutch", "Start over: The other clutch"])
+  expect not tab.is_checked("Hints")
+  click_all(tab, ["Hints", "Tanks: The other clutch", "Start: Four grandparents"])
+  expect tab.is_checked("Hints") and hint(tab) != ""
+  tab.reload()
+  expect tab.is_checked("Hints")
+}
+
+test "until the switch is moved, hints are on in just the first tank" {
+  tab = open_tab("/")
+  click_all(tab, ["Tanks: The other clutch", "Start: Four grandparents"])
+  expect not tab.is_checked("Hints") and hint(tab) == ""
+  tab.reload()
+  click_all(tab, ["Tanks: Four grandparents", "Start: The other clutch"])
+  expect tab.is_checked("Hints") and hint(tab) != ""
+}
+
+test "the switch works when it can't be saved" {
+  tab = open_tab("/")
+  tab.set_storage_full(true)
+  tab.click("Hints")
+  expect not tab.is_checked("Hints") and hint(tab) == ""
+}
