@@ -1,9 +1,11 @@
-.note { display: flex; align-items: start; justify-content: space-between; gap: 20px; min-height: 62px; padding-bottom: 10px; color: var(--chalk) }
+.note { display: flex; align-items: start; justify-content: space-between; gap: 20px; min-height: 62px; padding-bottom: 10px; outline: none; color: var(--chalk) }
 p { margin: 0 }
 .news { font: italic 1.1rem/1.35 var(--font-heading) }
 .hint { display: grid; grid-template-columns: auto 1fr; gap: 6px; margin-top: 3px; color: var(--lamp); font-size: 0.95rem; line-height: 1.35 }
 .hint :global(svg) { margin-top: 2px }
-.cold { margin-top: 3px; color: #ffb4a6; font-size: 0.95rem }
+.aside { display: flex; align-items: center; gap: 12px; margin-top: 3px }
+.aside button { flex: none }
+.cold { color: #ffb4a6; font-size: 0.95rem }
 label { flex: none; color: var(--dim-chalk) }
 
 @media (max-width: 640px) {

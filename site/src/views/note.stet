@@ -12,11 +12,10 @@ pub view Note() {
   live wants_hints = @saved_switch.found else (keeper.game.story == :siblings)
   live is_cold = keeper.game.winning_clutch() is none and has_gone_cold(keeper.game)
 
-  <section class="note" aria-label="The keeper's note">
+  <section class="note" aria-label="The keeper's note" tabindex="-1">
     <div aria-live="polite">
       <p class="news">{narration.news(keeper.game)}</p>
-      if @is_cold { <p class="cold">{narration.cold_trail}</p> }
-      if @wants_hints { <Hint/> }
+      if @is_cold { <Warning/> } else if @wants_hints { <Hint/> }
     </div>
     <label>
       <input
@@ -28,6 +27,20 @@ pub view Note() {
       "Hints"
     </label>
   </section>
+}
+
+view Warning() {
+  <div class="aside">
+    <p class="cold">{narration.cold_trail}</p>
+    <button class="chalk small" on.click={start_over()}>"Start over"</button>
+  </div>
+}
+
+// This is outside the view, which goes if another tab brings the L back while the question is open.
+action start_over() {
+  skip if running
+
+  _ = await keeper.start(keeper.game.story)
 }
 
 view Hint() {

@@ -1,5 +1,7 @@
 import test_tabs { BrowserTab, css, open_tab, wait }
-import ../playing { click_all, first_hatching, grow, left_hatching }
+import ../playing { click_all, first_hatching, grow, left_hatching, open_saved, saved_game }
+import ../rules/game { Game }
+import ../rules/stories { Story }
 
 with test_tabs
 
@@ -82,4 +84,32 @@ test "the switch works when it can't be saved" {
   tab.set_storage_full(true)
   tab.click("Hints")
   expect not tab.is_checked("Hints") and hint(tab) == ""
+}
+
+test "while the L may be lost there's no hint, and a button starts the tank over" {
+  tab = open_tab("/")
+  click_all(tab, ["Aster", "Release", "Basil", "Release"])
+  expect tab.count(css(".cold")) == 1 and hint(tab) == "" and tab.is_checked("Hints")
+  click_all(tab, ["Start over", "Cancel"])
+  expect tab.texts(css(".resident .name")) == ["Lefty", "Clover"]
+  tab.click("Undo")
+  expect tab.is_visible("Basil") and hint(tab) != ""
+  expect tab.count(css(".cold")) == 0 and not tab.is_visible("Start over")
+  click_all(tab, ["Release", "Start over", "Leave it"])
+  expect tab.texts(css(".week")) == ["Week 1"] and tab.is_visible("Tanks: The other clutch")
+  expect tab.count(css(".resident")) == 4 and hint(tab) != ""
+}
+
+test "with hints off, moves go on beside the warning, and Start over keeps to the same tank" {
+  story = each(Story.lone_sibling, Story.grandparents)
+  tab = open_saved(Game(story, 7))
+  for name in tab.texts(css(".resident .name")).filter(name => name != "Lefty") {
+    click_all(tab, [name, "Release"])
+  }
+
+  click_all(tab, ["Find a stranger", "Next week"])
+  expect saved_game(tab).week == 2 and not tab.is_checked("Hints")
+  click_all(tab, ["Start over", "Leave it"])
+  fresh = saved_game(tab)
+  expect fresh == Game(story, fresh.seed) and fresh.seed != 7
 }
