@@ -31,7 +31,8 @@ so the page asks first if anything has been done.
   read, told. The ending's Next tank is itself the question, and asks no second one.
 - When the saved game can't be read, the page says so and opens the first tank. The message stays
   until it's dismissed or a move is made. The unread text is kept in storage, as "game.unread" once
-  the new game is saved, and so are the discoveries and the best weeks.
+  the new game is saved, and so are the discoveries and the best weeks. A tab that has a game open
+  when the save is damaged keeps that game, and says so instead.
 - A forged save that keeps every rule is believed, whatever its seed.
 - While the page warns that the L may have been lost, there are no hints, and a Start over button is
   beside the warning. Every move is still allowed.

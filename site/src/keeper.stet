@@ -1,7 +1,9 @@
 // The page's state: the game, what follows from it, and which snails the player has picked.
+import json
 import storage
 import extra/undo
 import widgets/dialog
+import ./narration { StandIn }
 import ./rules/discoveries
 import ./rules/game { Game, Move }
 import ./rules/looks
@@ -28,6 +30,34 @@ pub live odds_in_tank = Map.of(
   @residents.filter_map(id => odds.of_snail(@records, id).map(found => (id, found))),
   entry => entry,
 )
+
+// When the saved game can't be read, the player is told until that's dismissed or a move is made.
+pub var stand_in: StandIn? = none
+
+task watch_save {
+  restart on @saved.is_unreadable
+
+  kind: StandIn = if @saved.found is none { :first_tank } else { :open_game }
+  @stand_in = if @saved.is_unreadable { kind } else { none }
+}
+
+// Puts the unread text aside, as a move would, so that a reload doesn't tell of it again. The slot
+// can't be asked to, since it only saves a value that has changed.
+pub fn accept_stand_in() {
+  @stand_in = none
+  @saved.read_again()
+  if @saved.is_unreadable and Storage.set(:local, "game.unread", Storage.get(:local, "game")) {
+    _ = Storage.set(:local, "game", json.encode(@game))
+  }
+}
+
+// This comes before each save. If the text there has become unreadable without this tab hearing of
+// it, the save would leave no sign of that.
+fn check_save() {
+  was_known = @saved.is_unreadable
+  @saved.read_again()
+  @stand_in = if @saved.is_unreadable and not was_known { :open_game } else { none }
+}
 
 var clicked: List<SnailId> = []
 
@@ -97,6 +127,8 @@ pub fn toggle_pick(id: SnailId) {
 pub fn can(move: Move) -> Bool { @game.refusal(move) is none }
 
 pub fn play(move: Move) {
+  check_save()
+
   // The page only offers moves that can be made, so one is refused only if another tab got in
   // first.
   before = @saved.change(it => {
@@ -141,6 +173,7 @@ pub fn take_back() {
 // Saves `next` only if `seen` is still the saved game. If another tab has moved on without this one
 // hearing of it, the page catches up instead.
 fn replace_game(take seen: Game, take next: Game) -> Bool {
+  check_save()
   @saved.change(it => {
     if it != seen { fail Overtaken {} }
     it = copy next

@@ -14,6 +14,12 @@ const premise: Text =
 const epilogue =
   "Lefty has a mate. Keep breeding to see how their young coil, or choose another tank."
 
+// What takes the place of a saved game that can't be read. A tab that has a game open keeps it.
+pub table StandIn | message: Str {
+  first_tank | "Your saved game couldn't be read, so the first tank has been opened."
+  open_game | "Your saved game couldn't be read, so the one in this tab takes its place."
+}
+
 pub const cold_trail = "The L may have been lost. Strangers can bring it back, but starting the tank over is likely to be quicker."
 
 pub fn news(game: Game) -> Text {

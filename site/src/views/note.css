@@ -5,6 +5,7 @@ p { margin: 0 }
 .hint :global(svg) { margin-top: 2px }
 .aside { display: flex; align-items: center; gap: 12px; margin-top: 3px }
 .aside button { flex: none }
+.unread { margin: 0 0 6px; color: #ffb4a6; font-weight: 600 }
 .cold { color: #ffb4a6; font-size: 0.95rem }
 label { flex: none; color: var(--dim-chalk) }
 

@@ -14,6 +14,7 @@ pub view Note() {
 
   <section class="note" aria-label="The keeper's note" tabindex="-1">
     <div aria-live="polite">
+      if keeper.stand_in is some(kind) { <UnreadSave stand_in={kind}/> }
       <p class="news">{narration.news(keeper.game)}</p>
       if @is_cold { <Warning/> } else if @wants_hints { <Hint/> }
     </div>
@@ -27,6 +28,13 @@ pub view Note() {
       "Hints"
     </label>
   </section>
+}
+
+view UnreadSave(stand_in: narration.StandIn) {
+  <div class="aside unread" role="alert">
+    <p>{stand_in.message}</p>
+    <button class="chalk small" on.click={keeper.accept_stand_in()}>"Dismiss"</button>
+  </div>
 }
 
 view Warning() {
