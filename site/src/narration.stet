@@ -16,8 +16,8 @@ const epilogue =
 
 // What takes the place of a saved game that can't be read. A tab that has a game open keeps it.
 pub table StandIn | message: Str {
-  first_tank | "Your saved game couldn't be read, so the first tank has been opened."
-  open_game | "Your saved game couldn't be read, so the one in this tab takes its place."
+  first_tank      | "Your saved game couldn't be read, so the first tank has been opened."
+  open_game       | "Your saved game couldn't be read, so the one in this tab takes its place."
 }
 
 pub const cold_trail = "The L may have been lost. Strangers can bring it back, but starting the tank over is likely to be quicker."

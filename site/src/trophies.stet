@@ -27,6 +27,10 @@ pub fn record_discoveries(found: [Discovery]) {
   fresh = found.filter(it => not @discovered.has(it))
   for i, discovery in fresh {
     @saved.change(it => if not it.discovered.has(discovery) { it.discovered.push(discovery) })
-    toasts.show("Discovery: {discovery.title}", kind: :success, duration: notice_time * (fresh.size - i))
+    toasts.show(
+      "Discovery: {discovery.title}",
+      kind: :success,
+      duration: notice_time * (fresh.size - i),
+    )
   }
 }

@@ -48,7 +48,10 @@ data Axis { picture: F64, shown: F64 }
 
 fn axes(plan: Layout, frame: Frame, scale: F64) -> (Axis, Axis) {
   (width, height) = (frame.width / unit(plan, frame), frame.height / unit(plan, frame))
-  (Axis { picture: width, shown: width / scale }, Axis { picture: F64(plan.height), shown: height / scale })
+  (
+    Axis { picture: width, shown: width / scale },
+    Axis { picture: F64(plan.height), shown: height / scale },
+  )
 }
 
 fn Axis.within_edges(self, middle: F64) -> F64 {
@@ -59,7 +62,10 @@ fn Axis.within_edges(self, middle: F64) -> F64 {
 // The nearest middle from which all between `start` and `end` is in view.
 fn Axis.slide(self, middle: F64, start: F64, end: F64) -> F64 {
   (now, reach) = (middle * @picture, @shown / 2.0)
-  if start < now - reach { return @within_edges((start - F64(margin) + reach) / @picture) }
+  if start < now - reach {
+    return @within_edges((start - F64(margin) + reach) / @picture)
+  }
+
   if end > now + reach { return @within_edges((end + F64(margin) - reach) / @picture) }
   middle
 }

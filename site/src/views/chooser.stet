@@ -14,7 +14,11 @@ pub view Chooser() {
     if await keeper.start(story) { @is_open = false }
   }
 
-  <button class="chalk chooser" aria-label="Tanks: {keeper.game.story.title}" on.click={@is_open = true}>
+  <button
+    class="chalk chooser"
+    aria-label="Tanks: {keeper.game.story.title}"
+    on.click={@is_open = true}
+  >
     {keeper.game.story.title}
     <Icon name={icons.chevron_down}/>
   </button>
