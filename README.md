@@ -30,9 +30,9 @@ so the page asks first if anything has been done.
 - A game that has been played is never replaced without the player being asked or, if it couldn't be
   read, told. The ending's Next tank is itself the question, and asks no second one.
 - When the saved game can't be read, the page says so and opens the first tank. The message stays
-  until it's dismissed or a move is made. The unread text is kept in storage, as "game.unread" once
-  the new game is saved, and so are the discoveries and the best weeks. A tab that has a game open
-  when the save is damaged keeps that game, and says so instead.
+  until it's dismissed or a move is made. The unread text is then kept in storage as "game.unread",
+  and the discoveries and best weeks are untouched. A tab that has a game open when the save is
+  damaged keeps that game, and says so instead.
 - A forged save that keeps every rule is believed, whatever its seed.
 - While the page warns that the L may have been lost, there are no hints, and a Start over button is
   beside the warning. Every move is still allowed.
@@ -49,7 +49,7 @@ so the page asks first if anything has been done.
 - A discovery's notice covers neither the open entry, the news nor any button. Notices go on the
   header, and take turns if the window is too narrow for them side by side.
 - On a phone, empty jars take little room. A name tag gives the same odds in a window of any width.
-- Typing a label is slow in a family that's 160 rounds deep, and is left so.
+- Typing a label may be slow in a family that's 160 rounds deep.
 
 ## The rules of the game, and what's proved
 
@@ -105,7 +105,11 @@ These are only tested.
 - Undo takes back one move, one spell of typing or one change of color. It can't go back past the
   end of a week, or over another tab's move. With the rule that nothing hatches during the week,
   that's what keeps it from being used to peek.
-- No game that has been played is replaced unless the player agrees, whichever tab played it.
+- No game that has been played is replaced unless the player agrees, whichever tab played it, or is
+  told that it couldn't be read.
+- The rest of the page's rules, above. Next week is pressed by mouse, finger and keys. The chart's
+  lines are followed as they're drawn, and its frame, the notices and the tags are measured in
+  windows of several sizes.
 - Once something that's being kept coils left, the hints win as soon as anyone could. Before that,
   they're only a fair guess.
 - The rest of each tank's story, the wording of the clues, and that a clue which names a descendant's
@@ -120,8 +124,9 @@ These are only tested.
 - Two R genes are never inked, since no clutch can tell them from an R that hides an L.
 - A clutch counts as observed only if it hatches in a jar.
 - The dice are fair, so a game can run long, and the L can be lost altogether. The page says when
-  that's likely. Taking every hint won the three tanks in a median of 5, 8 and 8 weeks over 200
-  seeds each, but 32 of the third tank's games went past week 25, and 6 of those past week 80.
+  that's likely. Playing as the hints would, even past that warning, won the three tanks in a median
+  of 5, 8 and 8 weeks over 200 seeds each. But 32 of the third tank's games went past week 25, and 6
+  of those past week 80.
 - Everyone's first game has the same seed. Later ones are random.
 - If a family gets too inbred for its odds to be worked out quickly, the page says so and gives none.
 
@@ -129,8 +134,10 @@ These are only tested.
 
 site/src/rules has no vars or views. Start with genes, records, family and marks, and then game. The
 hidden genes are private to family.stet, so the chart, the odds and the hints work from the records.
-care.stet is never run, and has the rules that the claims hold each move to.
-keeper.stet and trophies.stet have the page's state, and views/ draws it.
+care.stet is never run, and has the rules that the claims hold each move to. layout.stet places
+things on the chart, and viewport.stet works out what its frame shows.
+keeper.stet and trophies.stet have the page's state, and views/ draws it. The chart measures its
+frame, so the page's tests need Chromium.
 
 The page uses Stet's look, icons, dialog, tabs, toasts, tooltips, extra/zoomable and extra/undo. The
 chart isn't an extra/tree_view, since a snail has two parents, and there's no table for
