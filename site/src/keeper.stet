@@ -42,7 +42,7 @@ task watch_save {
 }
 
 // Puts the unread text aside, as a move would, so that a reload doesn't tell of it again. The slot
-// can't be asked to, since it only saves a value that has changed.
+// can't be asked to, since it leaves that text alone until the value changes.
 pub fn accept_stand_in() {
   @stand_in = none
   @saved.read_again()
