@@ -40,16 +40,46 @@ so the page asks first if anything has been done.
   then it's on in the first tank and off in the others.
 - A line on the chart passes clear of every snail and tag but those that it joins. It may cross other
   lines.
-- When a snail on the chart gets the keyboard's focus, the chart moves, at the same zoom, until it's
-  wholly in the frame. It stays put if the snail already is. So that there's always room, the chart
-  zooms in only until one snail fills the frame.
-- Wherever the page chooses the chart's zoom, names are at least 11 pixels high, and the snail whose
-  entry is open is in view, unless it's a dead end that the chart leaves out. The page chooses until
-  the player zooms, and again when the chart gains or loses a generation. Show all shows everything.
+- A clutch's tag on the chart opens an entry, by click or keys. It gives the mother, the father, the
+  week laid, the label, how it hatched, and who was lifted from it. Tab goes through the chart's tags
+  and snails a row at a time.
+- When a snail or a tag on the chart gets the keyboard's focus, the chart moves, at the same zoom,
+  until it's wholly in the frame. It stays put if it already is. The chart zooms in only until one
+  snail fills the frame, and a tag that's then too wide for the frame is centered.
+- Wherever the page chooses the chart's zoom, names are at least 11 pixels high, and the snail or tag
+  whose entry is open is in view, unless it's a dead end that the chart leaves out. The page chooses
+  until the player zooms, and again when the chart gains or loses a generation. Show all shows
+  everything.
 - A discovery's notice covers neither the open entry, the news nor any button. Notices go on the
   header, and take turns if the window is too narrow for them side by side.
 - On a phone, empty jars take little room. A name tag gives the same odds in a window of any width.
 - Typing a label may be slow in a family that's 160 rounds deep.
+
+## When the player keeps the chart
+
+"I keep the chart" is off for a new visitor, and can be turned on only while nothing has been done in
+the game. Once something has, turning it off asks first, and is final for that game, even for Undo.
+Until then it moves freely, and moving it isn't playing. A new tank starts with it as it stood. While
+it's on:
+
+- Every snail starts as "? ?". The page gives no odds, no hints and no gene that the player hasn't
+  inked, and the news doesn't say what a hatching proves. The Hints switch keeps its setting, and
+  can't be moved. The warning that the L may be lost stays.
+- Any snail can be claimed to have an R, an L or two Ls. A claim that the observed clutches prove is
+  inked, with its clue. The clue may say more, but only the claim is inked.
+- Any other claim is a blot, even if it's true. The notebook turns to the chart, and shows a what-if:
+  two genes for every snail, dead ends included, that fit every hatching and make the claim false. It
+  goes when it's closed, when anything is done to the game in any tab, or on a reload. Picking a snail
+  or opening an entry leaves it there.
+- The same refused claim about the same snail is one blot a week. A snail that takes the name of one
+  that was undone is another snail, unless both are strangers or both are from one clutch.
+- A guess of RR, RL or LL can be penciled for any snail, and is never checked against the clutches.
+  One that the snail's own ink contradicts can't be chosen, and is erased when that ink arrives.
+- Inking and penciling are moves, which Undo takes back. Nothing takes back a blot, and it counts as
+  having played. All of these are saved with the game, and so is the switch.
+- The score counts the inked genes, out of those that the page would ink, and the blots. A tank earns
+  a lasting Clean chart badge if everything is inked, with no blot, at the moment when it's won.
+- "A hidden carrier" is discovered only by inking an R and an L on one snail.
 
 ## The rules of the game, and what's proved
 
