@@ -10,7 +10,7 @@ import ./rules/looks
 import ./rules/luck { Seed }
 import ./rules/marks
 import ./rules/odds
-import ./rules/records { ClutchId, SnailId }
+import ./rules/records { ClutchId, SnailId, Subject }
 import ./rules/stories { Story, lefty }
 import ./trophies
 
@@ -64,10 +64,14 @@ var clicked: List<SnailId> = []
 // The snails that are to be paired, of which there are at most two.
 pub live picked = @clicked.filter(id => @game.is_in_tank(id))
 
-var inspected: SnailId = lefty
+var inspected = Subject.snail(lefty)
 
-// The snail whose entry the notebook is open at.
-pub live subject: SnailId = if @inspected < @records.snails.size { @inspected } else { lefty }
+// The entry that the notebook is open at. Undo can take away what was inspected.
+pub live subject: Subject = match @inspected {
+  :snail(id) if id < @records.snails.size => @inspected
+  :clutch(id) if id < @records.clutches.size => @inspected
+  else => :snail(lefty)
+}
 
 // The moves of this week can be taken back.
 var history = undo.History<Game>.new()
@@ -99,7 +103,7 @@ pub fn start(story: Story) -> Bool {
   forget_moves()
   end_celebration()
   @clicked = []
-  inspect(lefty)
+  inspect(:snail(lefty))
   true
 }
 
@@ -112,11 +116,11 @@ fn confirm_leaving() -> Bool {
   )
 }
 
-pub fn inspect(id: SnailId) { @inspected = id }
+pub fn inspect(entry: Subject) { @inspected = entry }
 
 // A third snail takes the second's place, so that several partners can be tried for the first.
 pub fn toggle_pick(id: SnailId) {
-  inspect(id)
+  inspect(:snail(id))
   @clicked = if @picked.has(id) {
     @picked.filter(other => other != id)
   } else {
@@ -150,7 +154,7 @@ pub fn play(move: Move) {
   @typing_in = typed_in
   match move {
     :pair(_, _) => @clicked = []
-    :lift(_) | :collect => inspect(@game.pets.size - 1)
+    :lift(_) | :collect => inspect(:snail(@game.pets.size - 1))
     :next_week => forget_moves()
     else => {}
   }

@@ -4,7 +4,7 @@ import ./rules/genes { Coil, Gene }
 import ./rules/looks { name_of }
 import ./rules/marks { LeftClue, Mark, TwoLeftsClue }
 import ./rules/odds { Odds, percent }
-import ./rules/records { ClutchId, Records, SnailId }
+import ./rules/records { Clutch, ClutchId, Records, SnailId }
 
 pub fn refusal(reason: Refusal) -> Text {
   match reason {
@@ -78,4 +78,13 @@ fn right_clue(records: Records, id: SnailId, proof_clutch: ClutchId) -> Text {
 // What the chart shows of a snail, for a screen reader.
 pub fn summary(coil: Coil, genes: [Gene?]) -> Text {
   "coils {coil.word}, genes {genes.map(gene => Text(gene?.letter else "unknown")).join(" and ")}"
+}
+
+pub fn hatching(coil: Coil?) -> Text { coil.map(it => "hatched {it.word}") else "not hatched" }
+
+// What the chart shows of a clutch, for a screen reader.
+pub fn tag_summary(clutch: Clutch, label: Str) -> Text {
+  name = "{name_of(clutch.mother)}'s clutch by {name_of(clutch.father)}"
+  labeled: Text = if label.is_blank() { "" } else { ", labeled {label}" }
+  "{name} on the chart: {hatching(clutch.coil)}{labeled}"
 }

@@ -2,11 +2,14 @@
 // above the snails that were lifted from it. Lines only move sideways between the rows, and cross
 // a row by a lane that's kept free for them.
 import ./game { Game }
-import ./records { ClutchId, Records, SnailId }
+import ./records { ClutchId, Records, SnailId, Subject }
 
 pub const snail_width = 70
 pub const tag_width = 122
 pub const tag_height = 20
+
+// A tag can be pressed a little way outside its paper, since that's thin for a finger.
+pub const tag_reach = 5
 
 // A snail is drawn on a plate, whose top and bottom are this far below its center.
 pub const plate_width = 66
@@ -56,6 +59,21 @@ pub fn lay_out(game: Game, shows_all: Bool) -> Layout {
 
   layout.left = -layout.width / 2
   layout
+}
+
+// This is none for a dead end that the chart leaves out.
+pub fn Layout.place_of(self, subject: Subject) -> Point? {
+  match subject {
+    :snail(id) => @snails.get(id)
+    :clutch(id) => @clutches.get(id)
+  }
+}
+
+// The snails and the tags, a row at a time from the top.
+pub fn Layout.reading_order(self) -> List<(Subject, Point)> {
+  snails = @snails.map((id, at) => (Subject.snail(id), at))
+  tags = @clutches.map((id, at) => (Subject.clutch(id), at))
+  (snails + tags).sorted_by(((_, at)) => (at.y, at.x))
 }
 
 // The lanes that a line takes from this parent down to a tag.

@@ -7,6 +7,9 @@ import ./genes { Coil, Genes, both_left }
 pub type SnailId = Size
 pub type ClutchId = Size
 
+// What an entry in the notebook is about.
+pub type Subject = snail(SnailId) | clutch(ClutchId)
+
 pub data Parents { mother: SnailId, father: SnailId }
 
 // A snail has no clutch if it was found in the garden.
@@ -97,6 +100,11 @@ pub fn Records.twin_of(self, id: ClutchId) -> Clutch {
   claim result.mother == @clutches[id].father and result.father == @clutches[id].mother
 
   @clutches[id ^ 1]
+}
+
+// The snails that were lifted from a clutch, oldest first.
+pub fn Records.young_of(self, clutch: ClutchId) -> List<SnailId> {
+  List<SnailId>.filled_by(@snails.size, id => id).filter(id => @snails[id].clutch == clutch)
 }
 
 pub fn Records.is_parent(self, parent: SnailId, child: SnailId) -> Bool {

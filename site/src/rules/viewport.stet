@@ -1,7 +1,8 @@
 // Which part of the family chart is in its frame. At a scale of 1 the whole chart just fits, in a
 // picture that's as wide as the frame and as tall as the chart.
 import extra/zoomable/zoom { Zoom }
-import ./layout { Layout, Point, plate_bottom, plate_top, plate_width }
+import ./layout { Layout, plate_bottom, plate_top, plate_width, tag_height, tag_reach, tag_width }
+import ./records { Subject }
 
 // The room that's left between a snail and the frame's edge, in the chart's units.
 const margin = 6
@@ -31,14 +32,21 @@ pub fn closest_scale(plan: Layout, frame: Frame) -> F64 {
   min(frame.width / F64(width), frame.height / F64(height)) / unit(plan, frame)
 }
 
-// Moves the view, at the same scale, until the snail that's drawn `at` that point is wholly in it.
-pub fn bring_in(view: Zoom, plan: Layout, frame: Frame, at: Point) -> Zoom {
+// Moves the view, at the same scale, until a snail or a tag is wholly in it. A dead end that the
+// chart leaves out doesn't move it.
+pub fn bring_in(view: Zoom, plan: Layout, frame: Frame, subject: Subject) -> Zoom {
+  at = plan.place_of(subject) else return view
+  (width, top, bottom) = match subject {
+    :snail(_) => (plate_width, plate_top, plate_bottom)
+    :clutch(_) => (tag_width + 2 * tag_reach, -tag_height / 2 - tag_reach, tag_height / 2 + tag_reach)
+  }
+
   (across, down) = axes(plan, frame, view.scale)
-  left = F64(at.x - plate_width / 2 - plan.left) + (across.picture - F64(plan.width)) / 2.0
+  left = F64(at.x - width / 2 - plan.left) + (across.picture - F64(plan.width)) / 2.0
   Zoom(
     scale: view.scale,
-    x: across.slide(view.x, left, left + F64(plate_width)),
-    y: down.slide(view.y, F64(at.y + plate_top), F64(at.y + plate_bottom)),
+    x: across.slide(view.x, left, left + F64(width)),
+    y: down.slide(view.y, F64(at.y + top), F64(at.y + bottom)),
   )
 }
 
@@ -59,13 +67,15 @@ fn Axis.within_edges(self, middle: F64) -> F64 {
   middle.clamp(reach, 1.0 - reach)
 }
 
-// The nearest middle from which all between `start` and `end` is in view.
+// The nearest middle from which all between `start` and `end` is in view. If that's too long to fit
+// with its margins, as a tag can be, it's centered.
 fn Axis.slide(self, middle: F64, start: F64, end: F64) -> F64 {
   (now, reach) = (middle * @picture, @shown / 2.0)
+  if now - reach <= start and end <= now + reach { return middle }
+  if end - start + F64(2 * margin) > @shown { return (start + end) / 2.0 / @picture }
   if start < now - reach {
     return @within_edges((start - F64(margin) + reach) / @picture)
   }
 
-  if end > now + reach { return @within_edges((end + F64(margin) - reach) / @picture) }
-  middle
+  @within_edges((end + F64(margin) - reach) / @picture)
 }

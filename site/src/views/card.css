@@ -7,7 +7,7 @@ header > button, .gone { flex: none; align-self: start }
 
 h2 { display: flex; flex-wrap: wrap; align-items: center; gap: 2px 10px; margin: 0; font: 700 1.3rem/1.3 var(--font-heading) }
 h2 :global(.coil) { font: 600 0.85rem var(--font-sans); letter-spacing: 0 }
-h3 { margin: 0 0 4px; color: var(--pencil); font: 600 0.7rem var(--font-sans); letter-spacing: 0.07em; text-transform: uppercase }
+h3, .facts dt { margin: 0 0 4px; color: var(--pencil); font: 600 0.7rem var(--font-sans); letter-spacing: 0.07em; text-transform: uppercase }
 .origin, .gone { margin: 0; color: var(--pencil); font-size: 0.85rem; line-height: 1.35 }
 .gone { font-style: italic }
 
@@ -27,6 +27,10 @@ dd { display: flex; align-items: center; gap: 6px; margin: 0; font-style: italic
   background: repeating-linear-gradient(120deg, var(--pencil) 0 1px, transparent 1px 4px);
   transition: width 0.4s;
 }
+
+.facts { display: grid; grid-template-columns: repeat(3, minmax(0, 1fr)); gap: 10px 12px; margin: 10px 0 0 }
+.facts dt { margin: 0 }
+.facts dd { display: block; font-size: 0.92rem; font-style: normal; line-height: 1.3; overflow-wrap: anywhere }
 
 @media (max-width: 640px) {
   .entry { padding-inline: 12px }

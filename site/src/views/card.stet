@@ -1,12 +1,14 @@
-// One snail's entry in the notebook: what's proved about it and why, and what's only likely.
+// The notebook's entries. A snail's has what's proved about it and why, and what's only likely. A
+// clutch's has what was seen of it.
 import icons { Icon }
 import ../keeper
 import ../rules/looks { name_of }
 import ../rules/odds { Odds, percent }
-import ../rules/records { SnailId }
+import ../rules/records { ClutchId, SnailId }
 import ../rules/stories { lefty }
 import ../words
 import ./badges { Bead, Beads, CoilBadge }
+import ./eggs { Eggs }
 import ./snail { Snail }
 
 pub view Card(id: SnailId) {
@@ -78,4 +80,36 @@ view Chance(pair: Str, chance: F64) {
       <span class="bar" style.width="{(chance * 70.0).round_to(1)}px"></span>{percent(chance)}
     </dd>
   </div>
+}
+
+pub view ClutchCard(id: ClutchId) {
+  clutch = keeper.records.clutches.get(id) else return
+  brood = keeper.game.broods[id]
+  title = "{name_of(clutch.mother)}'s clutch"
+  young = keeper.records.young_of(id).map(name_of)
+
+  <article class="entry" aria-label="The entry of {title}" tabindex="-1">
+    <header>
+      <svg viewBox="-50 -42 100 60" aria-hidden="true"><Eggs/></svg>
+      <h2>{title}</h2>
+    </header>
+    <dl class="facts">
+      <Fact name="Mother" text={name_of(clutch.mother)}/>
+      <Fact name="Father" text={name_of(clutch.father)}/>
+      <Fact
+        name="Laid"
+        text={if brood.laid_in == 0 { "before week 1" } else { "week {brood.laid_in}" }}
+      />
+      <Fact
+        name="Label"
+        text={if brood.label.text.is_blank() { "no label" } else { "“{brood.label.text}”" }}
+      />
+      <Fact name="Eggs" text={words.hatching(clutch.coil)}/>
+      <Fact name="Lifted out" text={if young.is_empty() { "nobody" } else { young.join(", ") }}/>
+    </dl>
+  </article>
+}
+
+view Fact(name: Str, text: Str) {
+  <div><dt>{name}</dt><dd>{text}</dd></div>
 }

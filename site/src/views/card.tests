@@ -1,5 +1,5 @@
 import test_tabs { BrowserTab, css, open_tab }
-import ../playing { click_all, first_hatching, inbred_game, left_hatching, open_saved }
+import ../playing { click_all, first_hatching, grow, inbred_game, left_hatching, open_saved }
 
 with test_tabs
 
@@ -63,4 +63,48 @@ test "a snail whose family is too tangled gets no odds, and the page says why" {
   tab = open_saved(game)
   tab.click(name_of(tangled))
   expect tab.is_visible("The family is too tangled to say.") and chances(tab) == []
+}
+
+fn facts(tab: BrowserTab) -> List<Text> { tab.texts(css(".entry .facts dd")) }
+
+test "a clutch's tag opens its entry, by the keys or by a click" {
+  tab = open_tab("/")
+  click_all(tab, ["Aster", "Basil", "Pair them", "Move to a jar: Aster's eggs"])
+  tab.type("Label for jar 1", "hope")
+  click_all(tab, ["Put outside: Basil's eggs", "Next week"])
+  grow(tab, 1)
+  tab.click("Lift one out: jar 1")
+  tab.focus(css("#member-5"))
+  tab.press("tab")
+  expect tab.is_focused("Aster's clutch by Basil on the chart: hatched right, labeled hope")
+  tab.press(each("enter", "space"))
+  expect tab.texts(css(".entry dt")) == ["Mother", "Father", "Laid", "Label", "Eggs", "Lifted out"]
+  expect facts(tab) == ["Aster", "Basil", "week 1", "“hope”", "hatched right", "Dill"]
+
+  tab.click("Mabel's clutch by Otto on the chart: hatched left")
+  expect facts(tab) == ["Mabel", "Otto", "before week 1", "no label", "hatched left", "Lefty"]
+  expect tab.texts(css(".opener[aria-current=true] .title")) == ["Mabel's"]
+  expect tab.attribute(css(".descent.lit"), "data-clutch") == "0"
+}
+
+test "a clutch's entry names its released young too" {
+  tab = open_tab("/")
+  click_all(tab, ["Aster", "Release", "Otto's clutch by Mabel on the chart: hatched right"])
+  expect facts(tab)[5] == "Aster, Basil"
+}
+
+test "an entry for eggs follows them until they hatch, and closes if their pairing is undone" {
+  tab = open_tab("/")
+  pairing: List<Text> = [
+    "Basil",
+    "Clover",
+    "Pair them",
+    "Clover's clutch by Basil on the chart: not hatched",
+  ]
+  click_all(tab, ["Next week"] + pairing)
+  expect facts(tab) == ["Clover", "Basil", "week 2", "no label", "not hatched", "nobody"]
+  tab.click("Undo")
+  expect tab.attribute(css(".entry"), "aria-label") == "Lefty's entry"
+  click_all(tab, pairing + ["Move to a jar: Clover's eggs", "Next week"])
+  expect facts(tab)[2..5] == ["week 2", "no label", "hatched right"]
 }

@@ -1,8 +1,8 @@
 .chart { display: grid; grid-template: minmax(0, 1fr) auto / minmax(0, 1fr); height: 100% }
 .sheet { min-height: 0; margin: 8px 10px 0 }
 
-/* The page is scrolled to a snail as it gets the focus, so it mustn't still be gliding. */
-.sheet :global(.zoomable-picture):has(.member:focus) { transition: none }
+/* The page is scrolled to a snail or a tag as it gets the focus, so it mustn't still be gliding. */
+.sheet :global(.zoomable-picture):has(.opener:focus) { transition: none }
 
 .tree { display: block; width: 100%; height: 100% }
 text { fill: var(--ink); text-anchor: middle }
@@ -20,7 +20,12 @@ text { fill: var(--ink); text-anchor: middle }
 .hatched.left, .gene.left circle { fill: var(--left); stroke: none }
 .hatched.right, .gene.right circle { fill: var(--right); stroke: none }
 
-.member { cursor: pointer; outline: none; scroll-margin: 100px 0 8px }
+.opener { cursor: pointer; outline: none; scroll-margin: 100px 0 8px }
+.reach { fill: transparent }
+.clutch:hover .paper { stroke: var(--pencil) }
+.clutch[aria-current=true] .reach { stroke: #d9a520; stroke-width: 1.5 }
+.clutch:focus-visible .reach { stroke: var(--ink); stroke-width: 2 }
+
 .plate { fill: var(--paper) }
 .member:hover .plate { fill: #fff }
 .member[aria-current=true] .plate { fill: #fff8d8; stroke: #d9a520; stroke-width: 1.5 }

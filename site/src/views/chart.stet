@@ -4,10 +4,11 @@ import extra/zoomable { Zoom, Zoomable }
 import ../keeper
 import ../rules/genes { Gene }
 import ../rules/layout {
-  Layout, Point, lay_out, plate_bottom, plate_top, plate_width, tag_height, tag_to_snail, tag_width,
+  Layout, Point, lay_out, plate_bottom, plate_top, plate_width, tag_height, tag_reach, tag_to_snail,
+  tag_width,
 }
 import ../rules/looks { name_of }
-import ../rules/records { ClutchId, SnailId }
+import ../rules/records { ClutchId, SnailId, Subject }
 import ../rules/viewport { Frame, bring_in, closest_scale, readable_view }
 import ../words
 import ./snail { Shell }
@@ -19,7 +20,7 @@ pub view Chart() {
   live width = @plan.width
 
   // A dead end's entry can be open while the chart leaves it out.
-  live subject_at = @plan.snails.get(keeper.subject)
+  live subject_at = @plan.place_of(keeper.subject)
   var zoom = Zoom()
 
   // The zoom is the page's to choose for as long as it has this scale, and then it's the player's.
@@ -48,7 +49,7 @@ pub view Chart() {
 
     if @zoom.scale == @chosen_scale {
       choose_zoom(@zoom.x, @zoom.y)
-    } else if page.exists("#member-{keeper.subject}:focus-visible") {
+    } else if page.exists("#{element_id(keeper.subject)}:focus-visible") {
       bring_in_subject()
     }
   }
@@ -59,20 +60,18 @@ pub view Chart() {
     bring_in_subject()
   }
 
-  fn bring_in_subject() {
-    if @subject_at is some(at) { @zoom = bring_in(@zoom, @plan, @frame, at) }
-  }
+  fn bring_in_subject() { @zoom = bring_in(@zoom, @plan, @frame, keeper.subject) }
 
-  action follow_focus(id: SnailId) {
+  action follow_focus(subject: Subject) {
     restart if running
 
-    // A press gives the focus too, but then the snail mustn't slide out from under the pointer.
-    if page.exists(".member:active") { return }
-    @zoom = bring_in(@zoom, @plan, @frame, @plan.snails[id])
+    // A press gives the focus too, but then nothing must slide out from under the pointer.
+    if page.exists(".opener:active") { return }
+    @zoom = bring_in(@zoom, @plan, @frame, subject)
 
-    // The browser has scrolled the page to where the snail was.
+    // The browser has scrolled the page to where it was before the chart moved.
     await next_draw()
-    Window.scroll_into_view("member-{id}")
+    Window.scroll_into_view(element_id(subject))
   }
 
   <div class="chart">
@@ -88,9 +87,11 @@ pub view Chart() {
           for id in @plan.clutches.keys().sorted_by(id => is_lit(id)) key id {
             <Descent id={id} plan={@plan}/>
           }
-          for id, at in @plan.clutches key id { <Tag id={id} at={at}/> }
-          for id, at in @plan.snails key id {
-            <Member id={id} at={at} on.focus={follow_focus(id)}/>
+          for (subject, at) in @plan.reading_order() key element_id(subject) {
+            match subject {
+              :snail(id) => <Member id={id} at={at} on.focus={follow_focus(subject)}/>
+              :clutch(id) => <Tag id={id} at={at} on.focus={follow_focus(subject)}/>
+            }
           }
         </svg>
       </Zoomable>
@@ -101,6 +102,31 @@ pub view Chart() {
       <label><input type="checkbox" checked={edit @shows_all}/>"Show dead ends"</label>
     </div>
   </div>
+}
+
+fn element_id(subject: Subject) -> HtmlName {
+  match subject {
+    :snail(id) => "member-{id}"
+    :clutch(id) => "clutch-{id}"
+  }
+}
+
+// A snail or a tag, as a button that opens its entry.
+view Opener(subject: Subject, at: Point, children: view(), ...g) {
+  <g
+    id={element_id(subject)}
+    class="opener"
+    transform="translate({at.x} {at.y})"
+    role="button"
+    tabindex="0"
+    aria-current={keeper.subject == subject}
+    on.click={keeper.inspect(subject)}
+    on.keydown.enter={keeper.inspect(subject)}
+    on.keydown.space.prevent={keeper.inspect(subject)}
+    ...
+  >
+    children()
+  </g>
 }
 
 // The lines from a clutch's parents down to its tag, and from there to its young.
@@ -123,11 +149,14 @@ view Descent(id: ClutchId, plan: Layout) {
   </g>
 }
 
-// Whether the snail whose entry is open is one of the clutch, or one of its parents.
+// Whether the entry that's open is the clutch's own, or that of one of its parents or its young.
 fn is_lit(id: ClutchId) -> Bool {
   clutch = keeper.records.clutches.get(id) else return false
-  [clutch.mother, clutch.father].has(keeper.subject)
-    or keeper.records.snails[keeper.subject].clutch == id
+  match keeper.subject {
+    :snail(snail) =>
+      [clutch.mother, clutch.father].has(snail) or keeper.records.snails[snail].clutch == id
+    :clutch(open) => open == id
+  }
 }
 
 // A mother's lines and a father's are nudged apart, so that neither hides the other.
@@ -147,12 +176,18 @@ fn curve(from: Point, to: Point) -> Text {
   "C {from.x} {from.y + 26} {to.x} {to.y - 26} {to.x} {to.y}"
 }
 
-view Tag(id: ClutchId, at: Point) {
+view Tag(id: ClutchId, at: Point, on.focus) {
   clutch = keeper.records.clutches.get(id) else return
   label = keeper.game.broods[id].label
   title = if label.text.is_blank() { "{name_of(clutch.mother)}'s" } else { label.text }
 
-  <g class="clutch tape-{label.tape.name}" transform="translate({at.x} {at.y})">
+  <Opener
+    subject={:clutch(id)}
+    at={at}
+    class="clutch tape-{label.tape.name}"
+    aria-label={words.tag_summary(clutch, label.text)}
+    on.focus={on.focus()}
+  >
     <rect
       class="paper"
       x={-tag_width / 2}
@@ -179,7 +214,15 @@ view Tag(id: ClutchId, at: Point) {
       {title}
     </text>
     <text class="verdict" x={tag_width / 2 - 17} y="3.5">{clutch.coil?.word else "eggs"}</text>
-  </g>
+    <rect
+      class="reach"
+      x={-tag_width / 2 - tag_reach}
+      y={-tag_height / 2 - tag_reach}
+      width={tag_width + 2 * tag_reach}
+      height={tag_height + 2 * tag_reach}
+      rx="7"
+    />
+  </Opener>
 }
 
 // Five of the widest letters fit on a tape. A longer title is drawn to a width that's guessed from
@@ -202,19 +245,13 @@ view Member(id: SnailId, at: Point, on.focus) {
   snail = keeper.records.snails.get(id) else return
   genes = keeper.chart[id].genes()
 
-  <g
-    id="member-{id}"
+  <Opener
+    subject={:snail(id)}
+    at={at}
     class="member"
     class.gone={not keeper.game.is_in_tank(id)}
-    transform="translate({at.x} {at.y})"
-    role="button"
-    tabindex="0"
     aria-label="{name_of(id)} on the chart: {words.summary(snail.coil, genes)}"
-    aria-current={keeper.subject == id}
     on.focus={on.focus()}
-    on.click={keeper.inspect(id)}
-    on.keydown.enter={keeper.inspect(id)}
-    on.keydown.space.prevent={keeper.inspect(id)}
   >
     <rect
       class="plate"
@@ -232,7 +269,7 @@ view Member(id: SnailId, at: Point, on.focus) {
     </g>
     for i, gene in genes key i { <GeneMark gene={gene} y={i * 17 - 9}/> }
     <text class="name" y="29">{name_of(id)}</text>
-  </g>
+  </Opener>
 }
 
 view GeneMark(gene: Gene?, y: Int) {

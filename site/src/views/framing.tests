@@ -36,19 +36,29 @@ test "the chart moves to a snail that Tab reaches, at the same zoom" {
   expect is_near(tab.bounding_box(member("Mabel")).width, before.width)
 }
 
-// Presses a key that takes the focus to the chart's snail at `index`.
+// Presses a key that takes the focus to the chart's snail or tag at `index`.
 fn expect_to_follow(tab: BrowserTab, key: Str, index: Int, window: BoundingBox) {
-  (old_frame, before) = (tab.bounding_box(css(".sheet")), tab.bounding_boxes(css(".plate"))[index])
+  old_frame = tab.bounding_box(css(".sheet"))
+  before = tab.bounding_boxes(css(".plate, .reach"))[index]
   tab.press(key)
   wait(400ms)
-  (frame, after) = (tab.bounding_box(css(".sheet")), tab.bounding_box(css(":focus > .plate")))
-  expect holds(frame, after) and holds(window, after) and is_near(after.width, before.width)
+  frame = tab.bounding_box(css(".sheet"))
+  var after = tab.bounding_box(css(":focus > :is(.plate, .reach)"))
+  expect is_near(after.width, before.width)
+
+  // A tag that's wider than the frame is centered, so its middle stands for it.
+  if tab.count(css(".clutch:focus")) == 1 and after.width > frame.width {
+    after = BoundingBox { ..after, x: after.x + after.width / 2.0, width: 0.0 }
+    expect (after.x - frame.x - frame.width / 2.0).abs() < 1.0
+  }
+
+  expect holds(frame, after) and holds(window, after)
   if holds(old_frame, before) {
     expect is_near(after.x, before.x) and is_near(after.y - frame.y, before.y - old_frame.y)
   }
 }
 
-test "at any zoom, the snail with the focus is in the frame, which only moves if it has to" {
+test "at any zoom, the snail or tag with the focus is in the frame, which only moves if it has to" {
   set_time_limit(120s)
   (story, tries, width, zooms) = each(
     (Story.siblings, 0, 1280, 5),
@@ -65,9 +75,9 @@ test "at any zoom, the snail with the focus is in the frame, which only moves if
 
   // This leaves out the header, which stays at the top.
   window = BoundingBox { x: 0.0, y: 50.0, width: F64(width), height: 750.0 }
-  snails = tab.count(css(".member"))
-  for index in 0..snails { expect_to_follow(tab, "tab", index, window) }
-  for index in reverse 0..snails - 1 { expect_to_follow(tab, "shift+tab", index, window) }
+  stops = tab.count(css(".member, .clutch"))
+  for index in 0..stops { expect_to_follow(tab, "tab", index, window) }
+  for index in reverse 0..stops - 1 { expect_to_follow(tab, "shift+tab", index, window) }
 }
 
 test "a snail that's partly in the frame stays under the pointer that presses it" {

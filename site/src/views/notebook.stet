@@ -3,7 +3,7 @@ import widgets/tabs
 import ../keeper
 import ../rules/discoveries { Discovery }
 import ../trophies
-import ./card { Card }
+import ./card { Card, ClutchCard }
 import ./chart { Chart }
 import ./finds { Finds }
 import ./primer { Primer }
@@ -39,6 +39,9 @@ pub view Notebook() {
         :finds => <Finds/>
       }
     </tabs.Panel>
-    <Card id={keeper.subject}/>
+    match keeper.subject {
+      :snail(id) => <Card id={id}/>
+      :clutch(id) => <ClutchCard id={id}/>
+    }
   </section>
 }
