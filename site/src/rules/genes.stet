@@ -24,6 +24,21 @@ pub fn Genes.coil_of_young(self) -> Coil {
   if @has(:right) { :right } else { :left }
 }
 
+// What a player can claim about a snail's genes.
+pub table Claim | caption: Str {
+  right | "Has an R"
+  left | "Has an L"
+  two_lefts | "Has two Ls"
+}
+
+pub spec fn Claim.is_true_of(self, genes: Genes) -> Bool {
+  match self {
+    :right => genes.from_mother == :right or genes.from_father == :right
+    :left => genes.from_mother == :left or genes.from_father == :left
+    :two_lefts => genes.from_mother == :left and genes.from_father == :left
+  }
+}
+
 // Which of its two genes a parent passes on.
 pub type Toss = first | second
 

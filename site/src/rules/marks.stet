@@ -2,7 +2,7 @@
 // the clue that proves it.
 //
 // No mark says "two R genes", since no clutch can tell those from an R that hides an L.
-import ./genes { Gene, Genes, both_left }
+import ./genes { Claim, Gene, Genes, both_left }
 import ./records { ClutchId, Records, SnailId }
 
 pub type TwoLeftsClue = laid_left(ClutchId) | both_parents
@@ -21,6 +21,14 @@ pub fn Mark.is_true_of(self, genes: Genes) -> Bool {
   (@two_lefts is none or genes == both_left)
     and (@left is none or genes.has(:left))
     and (@right is none or genes.has(:right))
+}
+
+pub fn Mark.proves(self, claimed: Claim) -> Bool {
+  match claimed {
+    :right => @right is not none
+    :left => @left is not none or @two_lefts is not none
+    :two_lefts => @two_lefts is not none
+  }
 }
 
 // The two genes as the chart writes them, with R first, and none for one that isn't proved.
@@ -256,6 +264,27 @@ pub proof fn marks_all_that_is_proved(records: Records, real: List<Genes>, id: S
   if mark.right is none { witness_fits(records, suppose(records, certain, id), none) }
 }
 
+// Why the clutches don't prove a claim: two genes for each snail, with which it would be false.
+pub fn what_if(records: Records, id: SnailId, claimed: Claim) -> List<Genes>? {
+  require id < records.snails.size
+  claim (result is none) == marks(records)[id].proves(claimed)
+
+  // `real` only shows that the records are possible.
+  claim every real: List<Genes> {
+    if records.allow(real) and result is some(genes) {
+      records.allow(genes) and not claimed.is_true_of(genes[id])
+    }
+  }
+
+  certain = certain_of(records)
+  if mark_of(records, certain, id).proves(claimed) { return none }
+  match claimed {
+    :right => witnesses(records, suppose(records, certain, id), none)
+    :left => witnesses(records, certain, id)
+    :two_lefts => witnesses(records, certain, none)
+  }
+}
+
 // Whether the flagged snails could be all that have two L genes.
 spec fn could_be_all(records: Records, flags: [Bool]) -> Bool {
   flags.size == records.snails.size
@@ -268,7 +297,7 @@ spec fn could_be_all(records: Records, flags: [Bool]) -> Bool {
 }
 
 // Gives the flagged snails two L genes, `bare` two R genes, and every other snail one of each.
-spec fn witness(records: Records, flags: [Bool], bare: SnailId?, id: SnailId) -> Genes {
+fn witness(records: Records, flags: [Bool], bare: SnailId?, id: SnailId) -> Genes {
   require id < flags.size == records.snails.size
 
   if flags[id] { return both_left }
@@ -280,7 +309,7 @@ spec fn witness(records: Records, flags: [Bool], bare: SnailId?, id: SnailId) ->
   }
 }
 
-spec fn witnesses(records: Records, flags: [Bool], bare: SnailId?) -> List<Genes> {
+fn witnesses(records: Records, flags: [Bool], bare: SnailId?) -> List<Genes> {
   require flags.size == records.snails.size
 
   List.filled_by(flags.size, id => witness(records, flags, bare, id))

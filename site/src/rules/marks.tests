@@ -95,3 +95,28 @@ test "the clutch that proves an R is the snail's own, or one whose R must have c
   // Few families have a clue in a descendant's clutch, and those are the ones that matter here.
   expect indirect >= 20
 }
+
+fn bears_out(genes: Genes, claimed: Claim) -> Bool {
+  lefts = [genes.from_mother, genes.from_father].count(gene => gene == :left)
+  match claimed {
+    :right => lefts < 2
+    :left => lefts > 0
+    :two_lefts => lefts == 2
+  }
+}
+
+test "a claim has a what-if just when it could be false, and that's a world in which it is" (
+  founders: [Genes; 3],
+  steps: [Step; 5],
+) {
+  records = breed(founders, steps).records
+  worlds = possible_worlds(records)
+  for id in 0..records.snails.size {
+    for claimed in Claim.all {
+      match what_if(records, id, claimed) {
+        none => expect worlds.all(world => bears_out(world[id], claimed))
+        some(world) => expect worlds.has(world) and not bears_out(world[id], claimed)
+      }
+    }
+  }
+}
