@@ -2,7 +2,9 @@
 import json { Json }
 import ./care
 import ./family { Family }
+import ./genes { Claim }
 import ./luck { Seed }
+import ./own_chart { Charting, OwnChart }
 import ./records { Clutch, ClutchId, Records, SnailId }
 import ./stories { Story, lefty }
 import ./tank { Brood, Label, Leaves, Pet, Spot, Tape, Week, free_jar, free_spot }
@@ -42,6 +44,7 @@ pub type Game {
   pub readonly week: Week = 1,
   pub readonly leaves: Leaves = tank.leaves_a_week,
   pub readonly has_collected: Bool = false,
+  pub readonly charting: Charting = :by_page,
 }
   claim @pets.size == @family.records.snails.size
   claim @broods.size == @family.records.clutches.size
@@ -67,6 +70,8 @@ pub type Game {
   claim every id, brood in @broods {
     brood.is_possible(@family.records.clutches[id].coil is not none, @week)
   }
+  // The player's chart has no ink that the observed clutches don't prove.
+  claim if @charting is :by_player(own) { own.rests_on(@family.records) }
   // No move rewrites the past, or changes the luck that's still to come.
   claim every pub method {
     @family.carries_on(old @family) and @seed == old @seed and @story == old @story
@@ -244,6 +249,43 @@ fn Game.advance(edit self, id: ClutchId) {
   } else {
     @family.hatch(id)
     @broods[id].hatched_in = @week
+  }
+}
+
+// This is none while the page keeps the chart.
+pub fn Game.own_chart(self) -> read OwnChart? {
+  if @charting is :by_player(own) { own } else { none }
+}
+
+// Whether nothing has been done. Choosing who keeps the chart doesn't count.
+pub fn Game.is_untouched(self) -> Bool {
+  if @week > 1 { return false }
+  fresh = Game(@story, @seed)
+  self == fresh or self == Game { ..fresh, charting: :by_player(OwnChart()) }
+}
+
+pub fn Game.take_chart(edit self) {
+  require @is_untouched()
+
+  @charting = :by_player(OwnChart())
+}
+
+pub fn Game.give_up_chart(edit self) {
+  @charting = if @is_untouched() { :by_page } else { :given_up }
+}
+
+// Returns true if the claim is inked, and false if it's a blot.
+pub fn Game.claim_gene(edit self, id: SnailId, claimed: Claim) -> Bool {
+  require @charting is :by_player(_) and id < @pets.size
+
+  if edit @charting is :by_player(own) { return own.judge(@family.records, @week, id, claimed) }
+  panic("the player keeps the chart")
+}
+
+// Undo goes back to an earlier game, and the blots come along.
+pub fn Game.keep_blots_of(edit self, later: Game) {
+  if edit @charting is :by_player(own) and later.charting is :by_player(blotted) {
+    own.keep_blots_of(blotted)
   }
 }
 

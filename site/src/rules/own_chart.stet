@@ -1,0 +1,77 @@
+// The chart as a player keeps it. Like the marks, it works from the records alone, so no verdict
+// can depend on a hidden gene.
+import json { Json }
+import ./genes { Claim, Gene, Genes }
+import ./marks { Mark, describes, marks }
+import ./records { ClutchId, Records, SnailId }
+import ./tank { Week }
+
+// Who keeps the chart. Once a player has given it up, the page does for the rest of that game.
+pub type Charting = by_page | by_player(OwnChart) | given_up
+
+pub data Ink { snail: SnailId, claimed: Claim }
+
+// After an Undo another snail can have the same number, so `clutch` says which one this was.
+pub data Blot { week: Week, snail: SnailId, clutch: ClutchId?, claimed: Claim }
+
+pub type OwnChart { pub readonly ink: List<Ink>, pub readonly blots: List<Blot> }
+
+pub OwnChart is Json
+
+pub fn OwnChart.new() -> OwnChart { OwnChart { ink: [], blots: [] } }
+
+// Whether these records prove all of the ink.
+pub fn OwnChart.rests_on(self, records: Records) -> Bool {
+  proved = marks(records)
+  @ink.all(it => it.snail < proved.size and proved[it.snail].proves(it.claimed))
+}
+
+// Two Ls in ink are an L in ink too.
+pub fn OwnChart.has_inked(self, snail: SnailId, claimed: Claim) -> Bool {
+  @ink.has(Ink { snail, claimed })
+    or (claimed == :left and @ink.has(Ink { snail, claimed: :two_lefts }))
+}
+
+// A snail's two genes as this chart writes them, with R first, and none for one that isn't inked.
+pub fn OwnChart.genes(self, snail: SnailId) -> [Gene?; 2] {
+  if @has_inked(snail, :two_lefts) { return [:left, :left] }
+  [
+    if @has_inked(snail, :right) { :right } else { none },
+    if @has_inked(snail, :left) { :left } else { none },
+  ]
+}
+
+// Returns true if the claim is inked, and false if it's a blot.
+pub fn OwnChart.judge(
+  edit self,
+  records: Records,
+  week: Week,
+  snail: SnailId,
+  claimed: Claim,
+) -> Bool {
+  require snail < records.snails.size
+
+  if not marks(records)[snail].proves(claimed) {
+    blot = Blot { week, snail, clutch: records.snails[snail].clutch, claimed }
+    if not @blots.has(blot) { @blots.push(blot) }
+    return false
+  }
+
+  if not @has_inked(snail, claimed) { @ink.push(Ink { snail, claimed }) }
+  true
+}
+
+pub fn OwnChart.keep_blots_of(edit self, later: OwnChart) { @blots = later.blots }
+
+// The first two count genes, so two Ls are two.
+pub data Score { inked: Int, proved: Int, blots: Int }
+
+pub fn OwnChart.score(self, proved: [Mark]) -> Score {
+  Score {
+    inked: List.filled_by(proved.size, id => count_written(@genes(id))).sum(),
+    proved: proved.sum(mark => count_written(mark.genes())),
+    blots: @blots.size,
+  }
+}
+
+fn count_written(genes: [Gene?]) -> Int { genes.count(gene => gene is not none) }

@@ -1,0 +1,94 @@
+import json
+import random
+import ./family { real_genes }
+import ./game { Game, Move }
+import ./luck { Seed }
+import ./stories { Story }
+import ./wander { wander_on }
+
+// In the first tank, Mabel is snail 0, Otto is 1, Aster is 3 and Clover is 5.
+pub fn own_game(story: Story = :siblings, seed: Seed = 1) -> Game {
+  var game = Game(story, seed)
+  game.take_chart()
+  game
+}
+
+fn chart_of(game: Game) -> OwnChart { game.own_chart() else panic("the player keeps the chart") }
+
+fn score_of(game: Game) -> Score { chart_of(game).score(marks(game.records())) }
+
+test "only the claim is inked, and two Ls count as two in whichever order they come" {
+  var game = own_game()
+  claims = each([Claim.left, :two_lefts], [Claim.two_lefts, :left])
+  expect game.claim_gene(0, claims[0])
+  expect score_of(game).inked == if claims[0] == :left { 1 } else { 2 }
+  expect game.claim_gene(0, claims[1]) and game.claim_gene(0, claims[1])
+  expect chart_of(game).genes(0) == [:left, :left] and chart_of(game).genes(3) == [none, none]
+  expect score_of(game) == Score { inked: 2, proved: 6, blots: 0 }
+}
+
+test "a refused claim is one blot a week, for each snail and each claim" {
+  var game = own_game()
+  for (id, claimed) in [(5, Claim.right), (5, :left), (3, :right), (5, :right)] {
+    expect not game.claim_gene(id, claimed)
+  }
+
+  expect score_of(game) == Score { inked: 0, proved: 6, blots: 3 }
+  game.play(:next_week)
+  expect not game.claim_gene(5, :right) and score_of(game).blots == 4
+}
+
+test "the chart can be taken back up only if nothing had been done when it was given up" {
+  var game = own_game()
+  expect game.is_untouched()
+  game.give_up_chart()
+  expect game == Game(:siblings, 1)
+
+  game.take_chart()
+  _ = game.claim_gene(each(3, 5), :left)
+  expect not game.is_untouched()
+  game.give_up_chart()
+  expect game.own_chart() is none and not game.is_untouched()
+}
+
+test "a saved chart isn't believed if its ink isn't proved" {
+  var game = own_game()
+  _ = game.claim_gene(3, :left)
+  (text, real) = (json.encode(game), `"snail":3,"claimed":"left"`)
+  forgery =
+    each(`"snail":3,"claimed":"right"`, `"snail":5,"claimed":"left"`, `"snail":6,"claimed":"left"`)
+  expect text.contains(real) and json.try_decode<Game>(text) == game
+  expect json.try_decode<Game>(text.replace(real, forgery)) is none
+}
+
+test "claims change no snail and no hatching, and what they ink is true" (
+  story: Story,
+  seed: Seed,
+) {
+  var own = own_game(story, seed), plain = Game(story, seed), rng = random.new(seed)
+  for _ in 0..40 {
+    turn = Seed.wrap(rng.next())
+    (own, plain) = (wander_on(own, turn, 4), wander_on(plain, turn, 4))
+    _ = own.claim_gene(rng.below(own.pets.size), Claim.all[rng.below(3)])
+  }
+
+  expect own.family == plain.family and own.pets == plain.pets and own.broods == plain.broods
+  expect json.try_decode<Game>(json.encode(own)) == own
+  for id, genes in real_genes(own.family) {
+    written = chart_of(own).genes(id)
+    for gene in Gene.all {
+      expect written.count(it => it == gene)
+        <= [genes.from_mother, genes.from_father].count(it => it == gene)
+    }
+  }
+}
+
+test "making every claim gives the page's own chart, and a full score" (story: Story, seed: Seed) {
+  var game = wander_on(own_game(story, seed), seed, 120)
+  for id in 0..game.pets.size {
+    for claimed in Claim.all { _ = game.claim_gene(id, claimed) }
+  }
+
+  expect every id, mark in marks(game.records()) { chart_of(game).genes(id) == mark.genes() }
+  expect score_of(game).inked == score_of(game).proved
+}
