@@ -20,7 +20,12 @@ live saved = storage.slot("game", Game(:siblings, 1), on.outside_change: forget_
 
 pub live game = @saved.value
 pub live records = @game.family.records
-pub live chart = marks.marks(@records)
+pub live is_own_chart = @game.own_chart() is not none
+
+// All that the clutches prove, and as much of that as is in ink.
+pub live proved = marks.marks(@records)
+pub live written = @game.written_genes()
+
 pub live all_looks = looks.looks(@records, @game.seed)
 
 live residents = @game.residents()
@@ -95,9 +100,10 @@ pub fn start(story: Story) -> Bool {
   seed = Seed.wrap(Random.below(1 << 32))
   loop {
     seen = copy @game
-    is_untouched = seen == Game(seen.story, seen.seed)
-    if not is_untouched and @just_won != seen and not await confirm_leaving() { return false }
-    if replace_game(seen, Game(story, seed)) { break }
+    if not seen.is_untouched() and @just_won != seen and not await confirm_leaving() { return false }
+    var next = Game(story, seed)
+    if seen.own_chart() is not none { next.take_chart() }
+    if replace_game(seen, next) { break }
   }
 
   forget_moves()
@@ -112,6 +118,33 @@ fn confirm_leaving() -> Bool {
     "Leave this tank?",
     detail: "Its snails and its chart will be gone.",
     accept: "Leave it",
+    is_destructive: true,
+  )
+}
+
+pub live can_switch_chart = @is_own_chart or @game.is_untouched()
+
+// The switch stays as it is if the player declines, or if another tab turns out to have moved on.
+pub action switch_chart() {
+  skip if running
+
+  seen = copy @game
+  var next = copy seen
+  if @is_own_chart {
+    if not seen.is_untouched() and not await confirm_giving_up() { return }
+    next.give_up_chart()
+  } else {
+    next.take_chart()
+  }
+
+  if replace_game(seen, next) { forget_moves() }
+}
+
+fn confirm_giving_up() -> Bool {
+  await dialog.confirm(
+    "Let the page keep the chart?",
+    detail: "It will ink all that's proved, and give the odds. Your own chart will be gone, and you can't take it back in this game.",
+    accept: "Give it up",
     is_destructive: true,
   )
 }
@@ -148,7 +181,7 @@ pub fn play(move: Move) {
     trophies.record_win(@game.story, @game.week)
   }
 
-  trophies.record_discoveries(discoveries.found_in(@game, @chart))
+  trophies.record_discoveries(discoveries.found_in(@game, @proved))
   typed_in = label_typed_in(before, move)
   if typed_in is none or typed_in != @typing_in { @history.record(before) }
   @typing_in = typed_in

@@ -51,8 +51,11 @@ fn hatching(game: Game, coil: Coil) -> Text? {
   names = mothers.keys().map(name_of)
   eggs = "{try joined(names.map(name => "{name}'s"))} eggs"
   who: Text = if names is [name] { name } else { "each" }
+  is_own_chart = game.own_chart() is not none
   match coil {
+    :left if is_own_chart => "{eggs} hatched left!"
     :left => "{eggs} hatched left! So {who} has two L genes."
+    :right if is_own_chart => "{eggs} hatched right."
     :right => "{eggs} hatched right, so {who} has an R."
   }
 }

@@ -20,17 +20,25 @@ pub fn grow(tab: BrowserTab, jar: Int) {
   click_all(tab, ["Feed 0/2: jar {jar}", "Feed 1/2: jar {jar}", "Next week"])
 }
 
-// Week 2, with Aster's clutch hatched in jar 1 and Basil's in jar 2.
-pub fn first_hatching() -> BrowserTab {
+pub const chart_switch = "I keep the chart"
+
+pub fn first_game(keeps_chart: Bool = false) -> BrowserTab {
   tab = open_tab("/")
+  if keeps_chart { tab.click(chart_switch) }
+  tab
+}
+
+// Week 2, with Aster's clutch hatched in jar 1 and Basil's in jar 2.
+pub fn first_hatching(keeps_chart: Bool = false) -> BrowserTab {
+  tab = first_game(keeps_chart)
   pair_into_jars(tab, "Aster", "Basil")
   tab.click("Next week")
   tab
 }
 
 // Week 4, with Dill's left-coiled clutch in jar 3 and Elm's right-coiled one in jar 4.
-pub fn left_hatching() -> BrowserTab {
-  tab = first_hatching()
+pub fn left_hatching(keeps_chart: Bool = false) -> BrowserTab {
+  tab = first_hatching(keeps_chart)
   grow(tab, 1)
   click_all(tab, ["Lift one out: jar 1", "Lift one out: jar 1"])
   pair_into_jars(tab, "Dill", "Elm")

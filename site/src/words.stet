@@ -1,5 +1,5 @@
 // The page's sentences that depend on the state of the game.
-import ./rules/game { Refusal }
+import ./rules/game { Game, Refusal }
 import ./rules/genes { Coil, Gene }
 import ./rules/looks { name_of }
 import ./rules/marks { LeftClue, Mark, TwoLeftsClue }
@@ -27,11 +27,13 @@ pub fn chance_of_two_lefts(found: Odds?) -> Text {
   found.map(odds => percent(odds.two_lefts)) else "too tangled to say"
 }
 
-pub fn origin(records: Records, id: SnailId) -> Text {
-  parents = records.parents(id) else return "Found in the garden, so its parents are unknown."
-  genes = if records.snails[id].coil == :left { "two L genes" } else { "an R" }
+pub fn origin(game: Game, id: SnailId) -> Text {
+  parents = game.records().parents(id) else return "Found in the garden, so its parents are unknown."
   mother = name_of(parents.mother)
-  "Laid by {mother}, fathered by {name_of(parents.father)}. This shell shows that {mother} has {genes}."
+  laid = "Laid by {mother}, fathered by {name_of(parents.father)}."
+  if game.own_chart() is not none { return laid }
+  genes = if game.records().snails[id].coil == :left { "two L genes" } else { "an R" }
+  "{laid} This shell shows that {mother} has {genes}."
 }
 
 // Each gene that's proved, with the reason, and then what it would take to prove the rest.

@@ -2,8 +2,9 @@
 import json { Json }
 import ./care
 import ./family { Family }
-import ./genes { Claim }
+import ./genes { Claim, Gene }
 import ./luck { Seed }
+import ./marks { marks }
 import ./own_chart { Charting, OwnChart }
 import ./records { Clutch, ClutchId, Records, SnailId }
 import ./stories { Story, lefty }
@@ -255,6 +256,12 @@ fn Game.advance(edit self, id: ClutchId) {
 // This is none while the page keeps the chart.
 pub fn Game.own_chart(self) -> read OwnChart? {
   if @charting is :by_player(own) { own } else { none }
+}
+
+// Each snail's two genes as the chart writes them, whoever keeps it.
+pub fn Game.written_genes(self) -> List<[Gene?; 2]> {
+  own = @own_chart() else return marks(@records()).map(mark => mark.genes())
+  List.filled_by(@pets.size, id => own.genes(id))
 }
 
 // Whether nothing has been done. Choosing who keeps the chart doesn't count.

@@ -1,7 +1,6 @@
 // The small signs that stand for a coil and for a pair of genes, all over the page.
 import icons { Icon }
 import ../rules/genes { Coil, Gene }
-import ../rules/marks { Mark }
 
 pub view CoilBadge(coil: Coil) {
   <span class="coil coil-{coil.name}">
@@ -10,13 +9,13 @@ pub view CoilBadge(coil: Coil) {
   </span>
 }
 
-pub view Beads(mark: Mark) {
+pub view Beads(genes: [Gene?]) {
   <span class="beads">
-    for i, gene in mark.genes() key i { <Bead gene={gene}/> }
+    for i, gene in genes key i { <Bead gene={gene}/> }
   </span>
 }
 
-// A gene that isn't proved is a question mark.
+// A gene that isn't inked is a question mark.
 pub view Bead(gene: Gene?) {
   <span class="bead" class.gene-left={gene == :left} class.gene-right={gene == :right}>
     {gene?.letter else "?"}

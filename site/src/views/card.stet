@@ -20,8 +20,8 @@ pub view Card(id: SnailId) {
         <Snail coil={snail.coil} look={keeper.all_looks[id]} has_scarf={id == lefty}/>
       </svg>
       <div>
-        <h2>{name_of(id)}<Beads mark={keeper.chart[id]}/><CoilBadge coil={snail.coil}/></h2>
-        <p class="origin">{words.origin(keeper.records, id)}</p>
+        <h2>{name_of(id)}<Beads genes={keeper.written[id]}/><CoilBadge coil={snail.coil}/></h2>
+        <p class="origin">{words.origin(keeper.game, id)}</p>
       </div>
       if keeper.can(:release(id)) {
         <button class="small" on.click={keeper.play(:release(id))}>
@@ -32,15 +32,17 @@ pub view Card(id: SnailId) {
         <span class="gone">"In the garden"</span>
       }
     </header>
-    <div class="findings">
-      <Ink id={id}/>
-      <Pencil id={id}/>
-    </div>
+    if not keeper.is_own_chart {
+      <div class="findings">
+        <Ink id={id}/>
+        <Pencil id={id}/>
+      </div>
+    }
   </article>
 }
 
 view Ink(id: SnailId) {
-  mark = keeper.chart.get(id) else return
+  mark = keeper.proved.get(id) else return
 
   <div>
     <h3>"In ink: proved"</h3>

@@ -243,7 +243,7 @@ fn fitted_width(title: Str) -> Int? {
 
 view Member(id: SnailId, at: Point, on.focus) {
   snail = keeper.records.snails.get(id) else return
-  genes = keeper.chart[id].genes()
+  genes = keeper.written[id]
 
   <Opener
     subject={:snail(id)}

@@ -7,10 +7,12 @@ p { margin: 0 }
 .aside button { flex: none }
 .unread { margin: 0 0 6px; color: #ffb4a6; font-weight: 600 }
 .cold { color: #ffb4a6; font-size: 0.95rem }
-label { flex: none; color: var(--dim-chalk) }
+.switches { flex: none; display: grid; gap: 4px 20px }
+label { color: var(--dim-chalk) }
 
 @media (max-width: 640px) {
   .note { display: grid; gap: 4px; min-height: 124px; align-content: space-between }
+  .switches { display: flex; flex-wrap: wrap }
   .news { font-size: 1rem }
   .hint { font-size: 0.88rem }
 }

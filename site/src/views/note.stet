@@ -1,4 +1,4 @@
-// The keeper's note, with the week's news and a hint.
+// The keeper's note, with the week's news, a hint, and the switches for how much help is given.
 import icons { Icon }
 import storage
 import ../keeper
@@ -16,18 +16,37 @@ pub view Note() {
     <div aria-live="polite">
       if keeper.stand_in is some(kind) { <UnreadSave stand_in={kind}/> }
       <p class="news">{narration.news(keeper.game)}</p>
-      if @is_cold { <Warning/> } else if @wants_hints { <Hint/> }
+      if @is_cold { <Warning/> } else if @wants_hints and not keeper.is_own_chart { <Hint/> }
     </div>
-    <label>
-      <input
-        type="checkbox"
-        role="switch"
-        checked={@wants_hints}
-        on.change={@saved_switch.set(checked)}
-      />
-      "Hints"
-    </label>
+    <div class="switches">
+      <label>
+        <input
+          type="checkbox"
+          role="switch"
+          checked={@wants_hints}
+          disabled={keeper.is_own_chart}
+          on.change={@saved_switch.set(checked)}
+        />
+        "Hints"
+      </label>
+      <ChartSwitch/>
+    </div>
   </section>
+}
+
+view ChartSwitch() {
+  <label
+    data-tip={if keeper.can_switch_chart { none } else { "Start a tank afresh to keep its chart" }}
+  >
+    <input
+      type="checkbox"
+      role="switch"
+      checked={keeper.is_own_chart}
+      disabled={not keeper.can_switch_chart}
+      on.change={keeper.switch_chart()}
+    />
+    "I keep the chart"
+  </label>
 }
 
 view UnreadSave(stand_in: narration.StandIn) {

@@ -44,6 +44,8 @@ view Couple(one: SnailId, other: SnailId) {
       <h2>"{name_of(one)} and {name_of(other)}"</h2>
       if keeper.game.refusal(:pair(one, other)) is some(reason) {
         <p class="refusal" role="status">{words.refusal(reason)}</p>
+      } else if keeper.is_own_chart {
+        <p>"Each will lay a clutch that the other has fathered."</p>
       } else {
         <Forecast one={one} other={other}/>
       }

@@ -82,7 +82,9 @@ view Outlook(clutch: Clutch) {
   <p class="outlook">
     if clutch.coil is some(coil) {
       <CoilBadge coil={coil}/>
-      <span class="chance">"LL: {words.chance_of_two_lefts(@young)}"</span>
+      if not keeper.is_own_chart {
+        <span class="chance">"LL: {words.chance_of_two_lefts(@young)}"</span>
+      }
     } else {
       <span class="dim">"Hatches next week"</span>
     }

@@ -42,7 +42,7 @@ view Resident(id: SnailId) {
   <button
     class="resident plain"
     aria-label={name_of(id)}
-    aria-description={words.summary(snail.coil, keeper.chart[id].genes())}
+    aria-description={words.summary(snail.coil, keeper.written[id])}
     aria-pressed={keeper.picked.has(id)}
     style.--stir="{2100 + id * 370 % 1300}ms"
     on.click={keeper.toggle_pick(id)}
@@ -61,8 +61,8 @@ view NameTag(id: SnailId) {
 
   <span class="tag tape-{tape?.name else "none"}">
     <span class="name">{name_of(id)}</span>
-    <Beads mark={keeper.chart[id]}/>
-    if keeper.odds_in_tank.get(id)?.two_lefts is some(chance) and 0.0 < chance < 1.0 {
+    <Beads genes={keeper.written[id]}/>
+    if not keeper.is_own_chart and keeper.odds_in_tank.get(id)?.two_lefts is some(chance) and 0.0 < chance < 1.0 {
       <span class="odds">"LL {percent(chance)}"</span>
     }
 
