@@ -6,6 +6,7 @@ import widgets/dialog
 import ./narration { StandIn }
 import ./rules/discoveries
 import ./rules/game { Game, Move }
+import ./rules/genes { Claim }
 import ./rules/looks
 import ./rules/luck { Seed }
 import ./rules/marks
@@ -20,11 +21,13 @@ live saved = storage.slot("game", Game(:siblings, 1), on.outside_change: forget_
 
 pub live game = @saved.value
 pub live records = @game.family.records
-pub live is_own_chart = @game.own_chart() is not none
+pub live own_chart = @game.own_chart()
+pub live is_own_chart = @own_chart is not none
 
 // All that the clutches prove, and as much of that as is in ink.
 pub live proved = marks.marks(@records)
 pub live written = @game.written_genes()
+pub live score = @own_chart?.score(@proved)
 
 pub live all_looks = looks.looks(@records, @game.seed)
 
@@ -193,6 +196,16 @@ pub fn play(move: Move) {
   }
 }
 
+// A blot is no step to undo, and nor is a claim that's already in ink.
+pub fn claim_gene(id: SnailId, claimed: Claim) {
+  seen = copy @game
+  var next = copy seen
+  is_inked = next.claim_gene(id, claimed)
+  if not replace_game(seen, next) { return }
+  if is_inked and next != seen { @history.record(seen) }
+  end_typing()
+}
+
 fn label_typed_in(before: Game, move: Move) -> ClutchId? {
   :relabel(id, label) = move else return none
   if label.tape == before.broods[id].label.tape { id } else { none }
@@ -202,7 +215,11 @@ pub fn end_typing() { @typing_in = none }
 
 pub fn take_back() {
   var earlier = copy @game
-  if @history.undo(edit earlier) { _ = replace_game(@game, earlier) }
+  if @history.undo(edit earlier) {
+    earlier.keep_blots_of(@game)
+    _ = replace_game(@game, earlier)
+  }
+
   end_typing()
   @clicked = []
 }

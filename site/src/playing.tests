@@ -2,7 +2,7 @@
 // the first four to be lifted from their clutch are Dill (LL), Elm, Fern (LL) and Gorse.
 import json
 import random
-import test_tabs { BrowserTab, open_tab }
+import test_tabs { BrowserTab, css, open_tab }
 import ./rules/game { Game, Move }
 import ./rules/luck { Seed }
 import ./rules/stories { lefty }
@@ -101,3 +101,16 @@ pub fn inbred_game(seed: Seed, rounds: Int) -> Game {
 
   game
 }
+
+// Opens a snail's entry from the chart, and presses one of its buttons.
+pub fn press_for(tab: BrowserTab, name: Str, button: Str) {
+  tab.press_in(css(`.member[aria-label^="` + name + ` on"]`), "enter")
+  tab.click(button)
+}
+
+// The two letters that the chart has in ink for a snail.
+pub fn ink_of(tab: BrowserTab, name: Str) -> Text {
+  tab.texts(css(`.member[aria-label^="` + name + ` on"] .gene`)).join(" ")
+}
+
+pub fn score(tab: BrowserTab) -> Text { tab.texts(css(".score")).join("") }

@@ -4,6 +4,7 @@ import ./rules/genes { Coil, Gene }
 import ./rules/looks { name_of }
 import ./rules/marks { LeftClue, Mark, TwoLeftsClue }
 import ./rules/odds { Odds, percent }
+import ./rules/own_chart { OwnChart, Score }
 import ./rules/records { Clutch, ClutchId, Records, SnailId }
 
 pub fn refusal(reason: Refusal) -> Text {
@@ -49,6 +50,15 @@ pub fn clues(records: Records, id: SnailId, mark: Mark) -> List<(Gene?, Text)> {
   }
 
   found
+}
+
+// The reason for each gene that the player has inked, and no word of any other.
+pub fn own_clues(records: Records, id: SnailId, mark: Mark, own: OwnChart) -> List<(Gene?, Text)> {
+  clues(records, id, mark).filter(((gene, _)) => gene is not none and own.genes(id).has(gene))
+}
+
+pub fn score(tally: Score) -> Text {
+  "Inked {tally.inked} of {tally.proved}, {tally.blots.with_noun("blot", "blots")}"
 }
 
 fn two_lefts_clue(records: Records, clue: TwoLeftsClue) -> Text {

@@ -1,4 +1,4 @@
-.entry { min-height: 190px; padding: 12px 18px 14px; border-top: 1px solid var(--rule); outline: none }
+.entry { display: flex; flex-direction: column; min-height: 190px; padding: 12px 18px 14px; border-top: 1px solid var(--rule); outline: none }
 
 header { display: flex; align-items: center; gap: 12px }
 header > svg { flex: none; width: 84px }
@@ -15,6 +15,10 @@ h3, .facts dt { margin: 0 0 4px; color: var(--pencil); font: 600 0.7rem var(--fo
 .clues { display: grid; gap: 5px; margin: 0; padding: 0 }
 .clues li { display: grid; grid-template-columns: auto 1fr; gap: 8px; margin: 0 }
 .reason { font-size: 0.88rem; line-height: 1.35 }
+
+.own-findings { flex: 1; display: grid; grid-template-rows: 1fr; gap: 6px; margin-top: 8px }
+.tools { display: flex; flex-wrap: wrap; align-items: center; gap: 6px }
+.tools h3 { width: 3.1rem; margin: 0 }
 
 .chances { display: grid; gap: 3px; margin: 0; color: var(--pencil); font-size: 0.85rem }
 .chances div { display: grid; grid-template-columns: 26px 1fr }

@@ -2,8 +2,10 @@
 // clutch's has what was seen of it.
 import icons { Icon }
 import ../keeper
+import ../rules/genes { Claim, Gene }
 import ../rules/looks { name_of }
 import ../rules/odds { Odds, percent }
+import ../rules/own_chart { OwnChart }
 import ../rules/records { ClutchId, SnailId }
 import ../rules/stories { lefty }
 import ../words
@@ -32,7 +34,9 @@ pub view Card(id: SnailId) {
         <span class="gone">"In the garden"</span>
       }
     </header>
-    if not keeper.is_own_chart {
+    if keeper.own_chart is some(own) {
+      <OwnFindings id={id} own={own}/>
+    } else {
       <div class="findings">
         <Ink id={id}/>
         <Pencil id={id}/>
@@ -46,11 +50,37 @@ view Ink(id: SnailId) {
 
   <div>
     <h3>"In ink: proved"</h3>
-    <ul class="clues">
-      for i, (gene, reason) in words.clues(keeper.records, id, mark) key i {
-        <li><Bead gene={gene}/><span class="reason">{reason}</span></li>
+    <Clues clues={words.clues(keeper.records, id, mark)}/>
+  </div>
+}
+
+view Clues(clues: [(Gene?, Text)]) {
+  <ul class="clues">
+    for i, (gene, reason) in clues key i {
+      <li><Bead gene={gene}/><span class="reason">{reason}</span></li>
+    }
+  </ul>
+}
+
+// The buttons go last, at the notebook's foot, so a new clue doesn't move them under the pointer.
+view OwnFindings(id: SnailId, own: OwnChart) {
+  mark = keeper.proved.get(id) else return
+
+  <div class="own-findings">
+    <div key={id} aria-live="polite">
+      <Clues clues={words.own_clues(keeper.records, id, mark, own)}/>
+    </div>
+    <div class="tools" role="group" aria-label="Claim a gene for {name_of(id)}">
+      <h3>"Ink"</h3>
+      for claimed in Claim.all {
+        is_inked = own.has_inked(id, claimed)
+
+        // It isn't really disabled, so that it keeps the keyboard's focus.
+        <button class="small" aria-disabled={is_inked} on.click={keeper.claim_gene(id, claimed)}>
+          {claimed.caption}
+        </button>
       }
-    </ul>
+    </div>
   </div>
 }
 

@@ -1,6 +1,6 @@
 .notebook {
-  display: grid;
-  grid-template: auto minmax(0, 1fr) auto / minmax(0, 1fr);
+  display: flex;
+  flex-direction: column;
   height: 0;
   min-height: 100%;
   overflow: hidden;
@@ -11,7 +11,9 @@
 }
 
 .notebook :global([role=tablist]) { padding: 4px 18px 0 }
-.open-leaf { margin: 0; padding: 0; overflow-y: auto }
+.notebook > :global(*) { flex: none }
+.score { margin: 0; padding: 6px 18px 0; font: italic 600 1rem/1.2 var(--font-heading) }
+.notebook > .open-leaf { flex: 1 1 0; min-height: 0; margin: 0; padding: 0; overflow-y: auto }
 
 @media (max-width: 1020px) {
   .notebook { height: 760px }

@@ -3,6 +3,7 @@ import widgets/tabs
 import ../keeper
 import ../rules/discoveries { Discovery }
 import ../trophies
+import ../words
 import ./card { Card, ClutchCard }
 import ./chart { Chart }
 import ./finds { Finds }
@@ -32,6 +33,7 @@ pub view Notebook() {
         }
       }
     </tabs.Tabs>
+    if keeper.score is some(score) { <p class="score" role="status">{words.score(score)}</p> }
     <tabs.Panel id="leaves" class="open-leaf">
       match @open {
         :chart => <Chart/>
