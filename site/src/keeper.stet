@@ -6,7 +6,7 @@ import widgets/dialog
 import ./narration { StandIn }
 import ./rules/discoveries
 import ./rules/game { Game, Move }
-import ./rules/genes { Claim }
+import ./rules/genes { Claim, Genes }
 import ./rules/looks
 import ./rules/luck { Seed }
 import ./rules/marks
@@ -89,6 +89,14 @@ var typing_in: ClutchId? = none
 
 pub live can_undo = @history.can_undo()
 
+// Genes for every snail, with which a claim about this one would be false.
+pub data WhatIf { snail: SnailId, genes: List<Genes> }
+
+// Why the last claim was a blot, until that's closed or anything else is done to the game.
+pub var what_if: WhatIf? = none
+
+pub fn close_what_if() { @what_if = none }
+
 // The game as it was when it was won here, until the player has seen the ending.
 var just_won: Game? = none
 
@@ -168,6 +176,7 @@ pub fn can(move: Move) -> Bool { @game.refusal(move) is none }
 
 pub fn play(move: Move) {
   check_save()
+  close_what_if()
 
   // The page only offers moves that can be made, so one is refused only if another tab got in
   // first.
@@ -204,6 +213,7 @@ pub fn claim_gene(id: SnailId, claimed: Claim) {
   if not replace_game(seen, next) { return }
   if is_inked and next != seen { @history.record(seen) }
   end_typing()
+  @what_if = marks.what_if(@records, id, claimed).map(genes => WhatIf { snail: id, genes })
 }
 
 fn label_typed_in(before: Game, move: Move) -> ClutchId? {
@@ -228,6 +238,7 @@ pub fn take_back() {
 // hearing of it, the page catches up instead.
 fn replace_game(take seen: Game, take next: Game) -> Bool {
   check_save()
+  close_what_if()
   @saved.change(it => {
     if it != seen { fail Overtaken {} }
     it = copy next
@@ -242,5 +253,6 @@ type Overtaken {}
 
 fn forget_moves() {
   @history.clear()
+  close_what_if()
   end_typing()
 }

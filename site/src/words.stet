@@ -1,6 +1,6 @@
 // The page's sentences that depend on the state of the game.
 import ./rules/game { Game, Refusal }
-import ./rules/genes { Coil, Gene }
+import ./rules/genes { Coil, Gene, Genes }
 import ./rules/looks { name_of }
 import ./rules/marks { LeftClue, Mark, TwoLeftsClue }
 import ./rules/odds { Odds, percent }
@@ -91,6 +91,8 @@ fn right_clue(records: Records, id: SnailId, proof_clutch: ClutchId) -> Text {
 pub fn summary(coil: Coil, genes: [Gene?]) -> Text {
   "coils {coil.word}, genes {genes.map(gene => Text(gene?.letter else "unknown")).join(" and ")}"
 }
+
+pub fn letters(genes: Genes) -> Text { genes.in_order().map(gene => gene.letter).join("") }
 
 pub fn hatching(coil: Coil?) -> Text { coil.map(it => "hatched {it.word}") else "not hatched" }
 

@@ -17,6 +17,11 @@ pub const both_left = Genes { from_mother: :left, from_father: :left }
 
 pub fn Genes.has(self, gene: Gene) -> Bool { @from_mother == gene or @from_father == gene }
 
+// The two genes as the chart writes them, with R first.
+pub fn Genes.in_order(self) -> [Gene; 2] {
+  if @from_mother == :right { [:right, @from_father] } else { [@from_father, :left] }
+}
+
 // How every egg coils that a snail with these genes lays. One R is enough to turn them all right.
 pub fn Genes.coil_of_young(self) -> Coil {
   claim (result == :left) == (@from_mother == :left and @from_father == :left)
@@ -26,9 +31,9 @@ pub fn Genes.coil_of_young(self) -> Coil {
 
 // What a player can claim about a snail's genes.
 pub table Claim | caption: Str {
-  right | "Has an R"
-  left | "Has an L"
-  two_lefts | "Has two Ls"
+  right         | "Has an R"
+  left          | "Has an L"
+  two_lefts     | "Has two Ls"
 }
 
 pub spec fn Claim.is_true_of(self, genes: Genes) -> Bool {

@@ -15,3 +15,8 @@ test "an egg gets one gene from each parent" {
   expect outcomes(both_left, both_right).map(letters) == ["LR", "LR", "LR", "LR"]
   expect outcomes(both_right, both_left).map(letters) == ["RL", "RL", "RL", "RL"]
 }
+
+test "a pair is written with its R first, whichever parent that came from" {
+  expect outcomes(one_of_each, one_of_each).map(genes => genes.in_order())
+    == [[:right, :right], [:right, :left], [:right, :left], [:left, :left]]
+}

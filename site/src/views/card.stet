@@ -13,7 +13,7 @@ import ./badges { Bead, Beads, CoilBadge }
 import ./eggs { Eggs }
 import ./snail { Snail }
 
-pub view Card(id: SnailId) {
+pub view Card(id: SnailId, on.blot) {
   snail = keeper.records.snails.get(id) else return
 
   <article class="entry" aria-label="{name_of(id)}'s entry" tabindex="-1">
@@ -35,7 +35,7 @@ pub view Card(id: SnailId) {
       }
     </header>
     if keeper.own_chart is some(own) {
-      <OwnFindings id={id} own={own}/>
+      <OwnFindings id={id} own={own} on.blot={on.blot()}/>
     } else {
       <div class="findings">
         <Ink id={id}/>
@@ -63,7 +63,14 @@ view Clues(clues: [(Gene?, Text)]) {
 }
 
 // The buttons go last, at the notebook's foot, so a new clue doesn't move them under the pointer.
-view OwnFindings(id: SnailId, own: OwnChart) {
+view OwnFindings(id: SnailId, own: OwnChart, on.blot) {
+  // A blot is for good, so it mustn't come of the second half of a double click on a dialog.
+  fn make_claim(claimed: Claim, click: PointerEvent) {
+    if click.click_count > 1 { return }
+    keeper.claim_gene(id, claimed)
+    if keeper.what_if is not none { on.blot() }
+  }
+
   mark = keeper.proved.get(id) else return
 
   <div class="own-findings">
@@ -76,7 +83,7 @@ view OwnFindings(id: SnailId, own: OwnChart) {
         is_inked = own.has_inked(id, claimed)
 
         // It isn't really disabled, so that it keeps the keyboard's focus.
-        <button class="small" aria-disabled={is_inked} on.click={keeper.claim_gene(id, claimed)}>
+        <button class="small" aria-disabled={is_inked} on.click={make_claim(claimed, event)}>
           {claimed.caption}
         </button>
       }

@@ -38,6 +38,16 @@ text { fill: var(--ink); text-anchor: middle }
 .gene text { fill: #fff; font: 700 10px var(--font-sans) }
 .gene.unknown text { fill: var(--pencil) }
 
+.supposing { --what-if: #6b3fa0 }
+.supposing .sheet { border-radius: 8px; outline: 2px dashed var(--what-if) }
+.supposed rect { fill: #fff; stroke: var(--what-if) }
+.supposed.left rect { fill: #e6d8f7 }
+.supposed text { fill: var(--what-if); font: italic 700 11.5px var(--font-sans) }
+
+.blot { display: flex; align-items: center; gap: 12px; padding: 6px 18px; background: #efe6f8; color: #42236b }
+.blot p { flex: 1; margin: 0; font-size: 0.85rem; line-height: 1.3 }
+.blot strong { display: block }
+
 /* The zoom's buttons go beside the legend, where they can't hide a snail. */
 .sheet :global(.zoomable-buttons) { inset: calc(100% + 4px) 8px auto auto }
 

@@ -1,7 +1,7 @@
 // The family chart.
 import page
 import extra/zoomable { Zoom, Zoomable }
-import ../keeper
+import ../keeper { WhatIf }
 import ../rules/genes { Gene }
 import ../rules/layout {
   Layout, Point, lay_out, plate_bottom, plate_top, plate_width, tag_height, tag_reach, tag_to_snail,
@@ -14,7 +14,11 @@ import ../words
 import ./snail { Shell }
 
 pub view Chart() {
-  var shows_all = false
+  var wants_dead_ends = false
+
+  // A what-if has to be seen to fit every hatching.
+  live is_supposing = keeper.what_if is not none
+  live shows_all = @wants_dead_ends or @is_supposing
   live plan = lay_out(keeper.game, @shows_all)
   live height = @plan.height
   live width = @plan.width
@@ -54,6 +58,12 @@ pub view Chart() {
     }
   }
 
+  task go_to_blot {
+    restart on keeper.what_if
+
+    if @is_supposing { bring_in_subject() }
+  }
+
   fn choose_zoom(x: F64, y: F64) {
     @zoom = readable_view(@plan, @frame, x, y)
     @chosen_scale = @zoom.scale
@@ -74,7 +84,7 @@ pub view Chart() {
     Window.scroll_into_view(element_id(subject))
   }
 
-  <div class="chart">
+  <div class="chart" class.supposing={@is_supposing}>
     <div class="sheet">
       <Zoomable
         label="The family chart"
@@ -99,8 +109,23 @@ pub view Chart() {
     <div class="legend">
       <span><i class="sample"></i>"mother"</span>
       <span><i class="sample dashed"></i>"father"</span>
-      <label><input type="checkbox" checked={edit @shows_all}/>"Show dead ends"</label>
+      <label>
+        <input type="checkbox" checked={@shows_all} disabled={@is_supposing} on.change={@wants_dead_ends = checked}/>
+        "Show dead ends"
+      </label>
     </div>
+    if keeper.what_if is some(what_if) { <Blot what_if={what_if}/> }
+  </div>
+}
+
+view Blot(what_if: WhatIf) {
+  <div class="blot">
+    <p role="alert">
+      <strong>"The clutches don't prove that."</strong>
+      " What if {name_of(what_if.snail)} were {words.letters(what_if.genes[what_if.snail])}? "
+      "The genes in squares fit every hatching, but they're only one possibility."
+    </p>
+    <button class="small" aria-label="Close the what-if" on.click={keeper.close_what_if()}>"Close"</button>
   </div>
 }
 
@@ -244,13 +269,15 @@ fn fitted_width(title: Str) -> Int? {
 view Member(id: SnailId, at: Point, on.focus) {
   snail = keeper.records.snails.get(id) else return
   genes = keeper.written[id]
+  supposed = keeper.what_if?.genes.get(id)
+  aside = supposed.map(it => ", {words.letters(it)} in this what-if") else ""
 
   <Opener
     subject={:snail(id)}
     at={at}
     class="member"
     class.gone={not keeper.game.is_in_tank(id)}
-    aria-label="{name_of(id)} on the chart: {words.summary(snail.coil, genes)}"
+    aria-label="{name_of(id)} on the chart: {words.summary(snail.coil, genes)}{aside}"
     on.focus={on.focus()}
   >
     <rect
@@ -267,7 +294,11 @@ view Member(id: SnailId, at: Point, on.focus) {
     >
       <Shell coil={snail.coil} look={keeper.all_looks[id]}/>
     </g>
-    for i, gene in genes key i { <GeneMark gene={gene} y={i * 17 - 9}/> }
+    if supposed is some(pair) {
+      for i, gene in pair.in_order() key i { <SupposedGene gene={gene} y={i * 17 - 9}/> }
+    } else {
+      for i, gene in genes key i { <GeneMark gene={gene} y={i * 17 - 9}/> }
+    }
     <text class="name" y="29">{name_of(id)}</text>
   </Opener>
 }
@@ -276,5 +307,13 @@ view GeneMark(gene: Gene?, y: Int) {
   <g class="gene {gene?.name else "unknown"}" transform="translate(20 {y})">
     <circle r="7.6"/>
     <text y="3.6">{gene?.letter else "?"}</text>
+  </g>
+}
+
+// It's hollow and square, where ink is solid and round.
+view SupposedGene(gene: Gene, y: Int) {
+  <g class="supposed {gene.name}" transform="translate(20 {y})">
+    <rect x="-7.5" y="-7.5" width="15" height="15"/>
+    <text y="4">{gene.letter}</text>
   </g>
 }

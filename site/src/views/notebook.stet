@@ -18,7 +18,7 @@ table Leaf | title: Str {
 pub view Notebook() {
   var open = Leaf.chart
 
-  <section class="notebook" aria-label="The notebook">
+  <section class="notebook" aria-label="The notebook" on.keydown.escape={keeper.close_what_if()}>
     <tabs.Tabs
       id="leaves"
       aria-label="Notebook pages"
@@ -42,7 +42,7 @@ pub view Notebook() {
       }
     </tabs.Panel>
     match keeper.subject {
-      :snail(id) => <Card id={id}/>
+      :snail(id) => <Card id={id} on.blot={@open = :chart}/>
       :clutch(id) => <ClutchCard id={id}/>
     }
   </section>
