@@ -6,7 +6,7 @@ import widgets/dialog
 import ./narration { StandIn }
 import ./rules/discoveries
 import ./rules/game { Game, Move }
-import ./rules/genes { Claim, Genes }
+import ./rules/genes { Claim, Genes, Pair }
 import ./rules/looks
 import ./rules/luck { Seed }
 import ./rules/marks
@@ -214,6 +214,16 @@ pub fn claim_gene(id: SnailId, claimed: Claim) {
   if is_inked and next != seen { @history.record(seen) }
   end_typing()
   @what_if = marks.what_if(@records, id, claimed).map(genes => WhatIf { snail: id, genes })
+}
+
+pub fn guess_for(id: SnailId) -> Pair? { @own_chart?.guesses.get(id) }
+
+pub fn pencil(id: SnailId, guess: Pair?) {
+  seen = copy @game
+  var next = copy seen
+  next.pencil(id, guess)
+  if next != seen and replace_game(seen, next) { @history.record(seen) }
+  end_typing()
 }
 
 fn label_typed_in(before: Game, move: Move) -> ClutchId? {

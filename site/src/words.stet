@@ -1,6 +1,6 @@
 // The page's sentences that depend on the state of the game.
 import ./rules/game { Game, Refusal }
-import ./rules/genes { Coil, Gene, Genes }
+import ./rules/genes { Coil, Gene, Genes, Pair }
 import ./rules/looks { name_of }
 import ./rules/marks { LeftClue, Mark, TwoLeftsClue }
 import ./rules/odds { Odds, percent }
@@ -88,8 +88,10 @@ fn right_clue(records: Records, id: SnailId, proof_clutch: ClutchId) -> Text {
 }
 
 // What the chart shows of a snail, for a screen reader.
-pub fn summary(coil: Coil, genes: [Gene?]) -> Text {
-  "coils {coil.word}, genes {genes.map(gene => Text(gene?.letter else "unknown")).join(" and ")}"
+pub fn summary(coil: Coil, genes: [Gene?], guess: Pair?) -> Text {
+  inked = genes.map(gene => Text(gene?.letter else "unknown")).join(" and ")
+  penciled = guess.map(it => ", {it.letters} in pencil") else ""
+  "coils {coil.word}, genes {inked}{penciled}"
 }
 
 pub fn letters(genes: Genes) -> Text { genes.in_order().map(gene => gene.letter).join("") }

@@ -2,7 +2,7 @@
 import json { Json }
 import ./care
 import ./family { Family }
-import ./genes { Claim, Gene }
+import ./genes { Claim, Gene, Pair }
 import ./luck { Seed }
 import ./marks { marks }
 import ./own_chart { Charting, OwnChart }
@@ -287,6 +287,13 @@ pub fn Game.claim_gene(edit self, id: SnailId, claimed: Claim) -> Bool {
 
   if edit @charting is :by_player(own) { return own.judge(@family.records, @week, id, claimed) }
   panic("the player keeps the chart")
+}
+
+// A guess of none erases the one that's there.
+pub fn Game.pencil(edit self, id: SnailId, guess: Pair?) {
+  require id < @pets.size and @charting is :by_player(own) and if guess is some(pair) { own.can_guess(id, pair) }
+
+  if edit @charting is :by_player(own) { own.pencil(id, guess) }
 }
 
 // Undo goes back to an earlier game, and the blots come along.

@@ -1,8 +1,8 @@
 // The chart as a player keeps it. Like the marks, it works from the records alone, so no verdict
 // can depend on a hidden gene.
 import json { Json }
-import ./genes { Claim, Gene, Genes }
-import ./marks { Mark, describes, marks }
+import ./genes { Claim, Gene, Pair }
+import ./marks { Mark, marks }
 import ./records { ClutchId, Records, SnailId }
 import ./tank { Week }
 
@@ -14,16 +14,23 @@ pub data Ink { snail: SnailId, claimed: Claim }
 // After an Undo another snail can have the same number, so `clutch` says which one this was.
 pub data Blot { week: Week, snail: SnailId, clutch: ClutchId?, claimed: Claim }
 
-pub type OwnChart { pub readonly ink: List<Ink>, pub readonly blots: List<Blot> }
+pub type OwnChart {
+  pub readonly ink: List<Ink>,
+  pub readonly guesses: Map<SnailId, Pair>,
+  pub readonly blots: List<Blot>,
+}
+  // No guess stands against its snail's ink.
+  claim every snail, guess in @guesses { fits_ink(@ink, snail, guess) }
 
 pub OwnChart is Json
 
-pub fn OwnChart.new() -> OwnChart { OwnChart { ink: [], blots: [] } }
+pub fn OwnChart.new() -> OwnChart { OwnChart { ink: [], guesses: Map(), blots: [] } }
 
-// Whether these records prove all of the ink.
+// Whether these records prove all of the ink, and have a snail for each guess.
 pub fn OwnChart.rests_on(self, records: Records) -> Bool {
   proved = marks(records)
   @ink.all(it => it.snail < proved.size and proved[it.snail].proves(it.claimed))
+    and @guesses.all((snail, _) => snail < proved.size)
 }
 
 // Two Ls in ink are an L in ink too.
@@ -57,8 +64,42 @@ pub fn OwnChart.judge(
     return false
   }
 
-  if not @has_inked(snail, claimed) { @ink.push(Ink { snail, claimed }) }
+  if not @has_inked(snail, claimed) {
+    @guesses.retain((other, guess) => other != snail or agrees(claimed, guess))
+    @ink.push(Ink { snail, claimed })
+  }
+
   true
+}
+
+table agrees(claimed: Claim, guess: Pair) -> Bool {
+  :right     | :both_right or :one_of_each => true
+  :left      | :one_of_each or :both_left  => true
+  :two_lefts | :both_left                  => true
+  _          | _                           => false
+}
+
+claim every claimed: Claim {
+  every guess: Pair { agrees(claimed, guess) == claimed.is_true_of(guess.genes) }
+}
+
+// A guess is held to the player's own ink, and never to the clutches.
+pub fn OwnChart.can_guess(self, snail: SnailId, guess: Pair) -> Bool {
+  fits_ink(@ink, snail, guess)
+}
+
+fn fits_ink(ink: [Ink], snail: SnailId, guess: Pair) -> Bool {
+  ink.all(it => it.snail != snail or agrees(it.claimed, guess))
+}
+
+// A guess of none erases the one that's there.
+pub fn OwnChart.pencil(edit self, snail: SnailId, guess: Pair?) {
+  require if guess is some(pair) { @can_guess(snail, pair) }
+
+  match guess {
+    some(pair) => @guesses[snail] = pair
+    none => _ = @guesses.swap_remove(snail)
+  }
 }
 
 pub fn OwnChart.keep_blots_of(edit self, later: OwnChart) { @blots = later.blots }

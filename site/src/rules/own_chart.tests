@@ -92,3 +92,29 @@ test "making every claim gives the page's own chart, and a full score" (story: S
   expect every id, mark in marks(game.records()) { chart_of(game).genes(id) == mark.genes() }
   expect score_of(game).inked == score_of(game).proved
 }
+
+test "ink erases just the guess that it contradicts" {
+  (id, claimed, survivors) = each(
+    (1, Claim.right, [Pair.both_right, :one_of_each].list()),
+    (0, Claim.left, [Pair.one_of_each, :both_left].list()),
+    (0, Claim.two_lefts, [Pair.both_left].list()),
+  )
+  for guess in Pair.all {
+    var game = own_game()
+    game.pencil(id, guess)
+    game.pencil(5, guess)
+    expect game.claim_gene(id, claimed)
+    expect chart_of(game).guesses.has(id) == survivors.has(guess) and chart_of(game).guesses.has(5)
+    expect Pair.all.filter(it => chart_of(game).can_guess(id, it)) == survivors
+  }
+}
+
+test "a saved guess isn't believed if it's against its ink, or for no snail" {
+  var game = own_game()
+  _ = game.claim_gene(3, :left)
+  game.pencil(3, :both_left)
+  (text, real) = (json.encode(game), `[3,"both_left"]`)
+  expect text.contains(real) and json.try_decode<Game>(text) == game
+  expect json.try_decode<Game>(text.replace(real, each(`[3,"both_right"]`, `[6,"both_left"]`)))
+    is none
+}

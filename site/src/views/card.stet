@@ -2,7 +2,7 @@
 // clutch's has what was seen of it.
 import icons { Icon }
 import ../keeper
-import ../rules/genes { Claim, Gene }
+import ../rules/genes { Claim, Gene, Pair }
 import ../rules/looks { name_of }
 import ../rules/odds { Odds, percent }
 import ../rules/own_chart { OwnChart }
@@ -88,6 +88,29 @@ view OwnFindings(id: SnailId, own: OwnChart, on.blot) {
         </button>
       }
     </div>
+    <Guesses id={id} own={own}/>
+  </div>
+}
+
+view Guesses(id: SnailId, own: OwnChart) {
+  <div class="tools" role="group" aria-label="Pencil a guess for {name_of(id)}">
+    <h3>"Pencil"</h3>
+    <div class="segmented">
+      for guess in Pair.all {
+        <button
+          class="small"
+          aria-pressed={keeper.guess_for(id) == guess}
+          disabled={not own.can_guess(id, guess)}
+          on.click={keeper.pencil(id, guess)}
+        >
+          {guess.letters}
+        </button>
+      }
+    </div>
+    <button class="small" aria-disabled={keeper.guess_for(id) is none} on.click={keeper.pencil(id, none)}>
+      <Icon name={icons.eraser}/>
+      "Erase"
+    </button>
   </div>
 }
 

@@ -38,6 +38,9 @@ text { fill: var(--ink); text-anchor: middle }
 .gene text { fill: #fff; font: 700 10px var(--font-sans) }
 .gene.unknown text { fill: var(--pencil) }
 
+.guess rect { fill: #fffdf6; stroke: var(--pencil); stroke-width: 0.6 }
+.guess text { fill: var(--pencil); font: italic 600 12px var(--font-sans) }
+
 .supposing { --what-if: #6b3fa0 }
 .supposing .sheet { border-radius: 8px; outline: 2px dashed var(--what-if) }
 .supposed rect { fill: #fff; stroke: var(--what-if) }

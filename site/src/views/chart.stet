@@ -269,6 +269,7 @@ fn fitted_width(title: Str) -> Int? {
 view Member(id: SnailId, at: Point, on.focus) {
   snail = keeper.records.snails.get(id) else return
   genes = keeper.written[id]
+  guess = keeper.guess_for(id)
   supposed = keeper.what_if?.genes.get(id)
   aside = supposed.map(it => ", {words.letters(it)} in this what-if") else ""
 
@@ -277,7 +278,7 @@ view Member(id: SnailId, at: Point, on.focus) {
     at={at}
     class="member"
     class.gone={not keeper.game.is_in_tank(id)}
-    aria-label="{name_of(id)} on the chart: {words.summary(snail.coil, genes)}{aside}"
+    aria-label="{name_of(id)} on the chart: {words.summary(snail.coil, genes, guess)}{aside}"
     on.focus={on.focus()}
   >
     <rect
@@ -299,6 +300,13 @@ view Member(id: SnailId, at: Point, on.focus) {
     } else {
       for i, gene in genes key i { <GeneMark gene={gene} y={i * 17 - 9}/> }
     }
+    if guess is some(pair) {
+      <g class="guess" transform="translate(-19 -12) rotate(-8)">
+        <rect x="-12" y="-7" width="24" height="14" rx="2"/>
+        <text y="4">{pair.letters}</text>
+      </g>
+    }
+
     <text class="name" y="29">{name_of(id)}</text>
   </Opener>
 }

@@ -1,15 +1,9 @@
 // The rules, with two make-believe snails to try them on.
-import ../rules/genes { Genes, outcomes }
+import ../rules/genes { Pair, outcomes }
 import ../rules/looks { Look }
 import ../rules/tank
 import ./badges { Bead, CoilBadge }
 import ./snail { Shell }
-
-table Pair    | letters: Str | genes: Genes {
-  both_right  | "RR"         | Genes { from_mother: :right, from_father: :right }
-  one_of_each | "RL"         | Genes { from_mother: :right, from_father: :left }
-  both_left   | "LL"         | Genes { from_mother: :left, from_father: :left }
-}
 
 pub view Primer() {
   var pip = Pair.both_left

@@ -54,7 +54,8 @@
   box-shadow: 0 2px 5px #0006;
 }
 
-.odds { color: var(--pencil); font-size: 0.75rem; font-style: italic; white-space: nowrap }
+.odds, .guess { color: var(--pencil); font-size: 0.75rem; font-style: italic; white-space: nowrap }
+.guess { display: inline-flex; align-items: center; justify-content: center; gap: 2px; font-weight: 600 }
 .name { font: 700 0.95rem/1.2 var(--font-heading) }
 
 .collect { align-self: center; margin-bottom: 18px; border-style: dashed }
@@ -63,7 +64,7 @@
 @media (max-width: 800px), (min-width: 1021px) and (max-width: 1240px) {
   .glass { min-height: 290px }
   .tag { display: grid; grid-template-columns: auto auto; gap: 0 6px; margin-top: 0; padding-block: 2px }
-  .odds { grid-column: span 2; line-height: 1.2 }
+  .odds, .guess { grid-column: span 2; line-height: 1.2 }
 }
 
 @media (max-width: 640px) {

@@ -42,7 +42,7 @@ view Resident(id: SnailId) {
   <button
     class="resident plain"
     aria-label={name_of(id)}
-    aria-description={words.summary(snail.coil, keeper.written[id])}
+    aria-description={words.summary(snail.coil, keeper.written[id], keeper.guess_for(id))}
     aria-pressed={keeper.picked.has(id)}
     style.--stir="{2100 + id * 370 % 1300}ms"
     on.click={keeper.toggle_pick(id)}
@@ -64,6 +64,10 @@ view NameTag(id: SnailId) {
     <Beads genes={keeper.written[id]}/>
     if not keeper.is_own_chart and keeper.odds_in_tank.get(id)?.two_lefts is some(chance) and 0.0 < chance < 1.0 {
       <span class="odds">"LL {percent(chance)}"</span>
+    }
+
+    if keeper.guess_for(id) is some(guess) {
+      <span class="guess"><Icon name={icons.pencil}/>{guess.letters}</span>
     }
 
     if keeper.game.pets[id].paired_in == keeper.game.week {
