@@ -148,7 +148,9 @@ pub action switch_chart() {
     next.take_chart()
   }
 
-  if replace_game(seen, next) { forget_moves() }
+  if not replace_game(seen, next) { return }
+  forget_moves()
+  record_discoveries()
 }
 
 fn confirm_giving_up() -> Bool {
@@ -191,9 +193,10 @@ pub fn play(move: Move) {
   if before.winning_clutch() is none and @game.winning_clutch() is not none {
     @just_won = @game
     trophies.record_win(@game.story, @game.week)
+    if @score is some(tally) and tally.is_clean() { trophies.record_clean_chart(@game.story) }
   }
 
-  trophies.record_discoveries(discoveries.found_in(@game, @proved))
+  record_discoveries()
   typed_in = label_typed_in(before, move)
   if typed_in is none or typed_in != @typing_in { @history.record(before) }
   @typing_in = typed_in
@@ -214,6 +217,7 @@ pub fn claim_gene(id: SnailId, claimed: Claim) {
   if is_inked and next != seen { @history.record(seen) }
   end_typing()
   @what_if = marks.what_if(@records, id, claimed).map(genes => WhatIf { snail: id, genes })
+  record_discoveries()
 }
 
 pub fn guess_for(id: SnailId) -> Pair? { @own_chart?.guesses.get(id) }
@@ -225,6 +229,8 @@ pub fn pencil(id: SnailId, guess: Pair?) {
   if next != seen and replace_game(seen, next) { @history.record(seen) }
   end_typing()
 }
+
+fn record_discoveries() { trophies.record_discoveries(discoveries.found_in(@game, @proved)) }
 
 fn label_typed_in(before: Game, move: Move) -> ClutchId? {
   :relabel(id, label) = move else return none

@@ -6,7 +6,7 @@ import ./rules/discoveries { Discovery }
 import ./rules/stories { Story }
 import ./rules/tank { Week }
 
-data Trophies is Json { best_weeks: Map<Story, Week> = Map(), discovered: List<Discovery> = [] }
+data Trophies is Json { best_weeks: Map<Story, Week> = Map(), discovered: List<Discovery> = [], clean_charts: List<Story> = [] }
 
 live saved = storage.slot("trophies", Trophies {})
 
@@ -17,6 +17,13 @@ pub fn best_week(story: Story) -> Week? { @saved.value.best_weeks.get(story) }
 
 pub fn record_win(story: Story, week: Week) {
   @saved.change(it => it.best_weeks[story] = min(week, it.best_weeks.get(story) else week))
+}
+
+// Whether this tank has been won with everything inked by the player, and no blot.
+pub fn has_clean_chart(story: Story) -> Bool { @saved.value.clean_charts.has(story) }
+
+pub fn record_clean_chart(story: Story) {
+  @saved.change(it => if not it.clean_charts.has(story) { it.clean_charts.push(story) })
 }
 
 const notice_time = 5s

@@ -15,6 +15,7 @@ pub table Discovery | title: Str                | goal: Str                     
 
 pub fn found_in(game: Game, chart: [Mark]) -> List<Discovery> {
   Discovery.all.filter(discovery => match discovery {
+    :carrier if game.own_chart() is not none => game.written_genes().has([:right, :left])
     :carrier => count_carriers(chart) > carriers_at_start[Int(game.story)]
     :late => has_bred(game, it => it.mother == :right and it.young == :left)
     :two_coils => has_bred(game, it => it.young == :left and it.twin == :right)

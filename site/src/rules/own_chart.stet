@@ -115,4 +115,6 @@ pub fn OwnChart.score(self, proved: [Mark]) -> Score {
   }
 }
 
+pub fn Score.is_clean(self) -> Bool { @inked == @proved and @blots == 0 }
+
 fn count_written(genes: [Gene?]) -> Int { genes.count(gene => gene is not none) }

@@ -44,6 +44,8 @@ view Choice(story: Story, on.start) {
       if trophies.best_week(story) is some(week) {
         <span class="badge success">"Best: a mate in week {week}"</span>
       }
+
+      if trophies.has_clean_chart(story) { <span class="badge warning">"Clean chart"</span> }
     </div>
     <button aria-label="{caption}: {story.title}" on.click={on.start()}>{caption}</button>
   </li>

@@ -9,3 +9,4 @@ svg {
 .bank { fill: #5b8a3a }
 .heart { fill: #ff8fab; stroke: #a82b4b; animation: appear 0.6s both }
 h2 { font-size: 1.7rem }
+.result { display: flex; flex-wrap: wrap; align-items: center; gap: 4px 10px }

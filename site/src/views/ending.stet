@@ -4,6 +4,7 @@ import ../keeper
 import ../rules/looks { name_of }
 import ../rules/records { ClutchId, SnailId }
 import ../rules/stories { Story, lefty }
+import ../words
 import ./snail { Snail }
 
 pub view Ending(clutch: ClutchId) {
@@ -18,6 +19,13 @@ pub view Ending(clutch: ClutchId) {
       "{name_of(mate)} owes that shell to its mother, {name_of(mother)}, whose own shell coils "
       "{keeper.records.snails[mother].coil.word}."
     </p>
+    if keeper.score is some(score) {
+      <p class="result">
+        <strong>{words.score(score)}</strong>
+        if score.is_clean() { <span class="badge warning">"Clean chart"</span> }
+      </p>
+    }
+
     <p>
       "Now there are two clutches in the soil, from two left-coiled parents. Which way will they coil?"
     </p>
