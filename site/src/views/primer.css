@@ -1,5 +1,6 @@
 .primer { display: grid; gap: 12px; padding: 14px 18px; font-size: 0.92rem; line-height: 1.4 }
 p { margin: 0 }
+h3 { margin: 0; font: 700 1.05rem/1.3 var(--font-heading) }
 ul { margin: 0; padding-inline-start: 18px }
 li { margin: 0 0 3px }
 

@@ -30,8 +30,40 @@ pub view Primer() {
         "You get {tank.leaves_a_week} leaves a week."
       </li>
       <li>"A colored gene is proved. The percentages are only odds."</li>
+      <li>"A clutch's tag on the chart opens its entry, with its parents and how it hatched."</li>
     </ul>
+    <Keeping/>
   </div>
+}
+
+view Keeping() {
+  <h3>"Keeping the chart yourself"</h3>
+  <p>
+    "Turn on “I keep the chart” before you do anything in a tank. The chart is then blank, with no "
+    "odds and no hints. If you turn it off partway, the page keeps the chart for the rest of that game."
+  </p>
+  <ul>
+    <li>
+      <strong>"Ink."</strong>
+      " In any snail's entry, claim an R, an L or two Ls. It's inked if the clutches that you've seen "
+      "hatch prove it. You needn't ink the steps first."
+    </li>
+    <li>
+      <strong>"Blots."</strong>
+      " Any other claim is a blot, even if it happens to be true. The chart then shows a what-if, in "
+      "squares: one way for every hatching to fit while your claim is false."
+    </li>
+    <li>
+      <strong>"Pencil."</strong>
+      " A guess is free and never checked, though ink that contradicts it erases it. Undo takes back "
+      "ink and pencil within the week, but nothing takes back a blot."
+    </li>
+    <li>
+      <strong>"The score"</strong>
+      " counts the genes that can be proved, dead ends included, and two Ls are two. Pair Lefty with "
+      "all of them inked and no blot, and the tank earns a Clean chart badge."
+    </li>
+  </ul>
 }
 
 view Parent(name: Str, edit pair: Pair, partner: Pair) {

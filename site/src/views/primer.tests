@@ -14,3 +14,10 @@ test "the make-believe snails lay clutches with the same genes and different she
   expect tab.texts(css(".primer .coil")) == ["coils right", "coils left"]
   expect tab.texts(css(".primer .pair")) == ["R L", "R L", "R L", "R L", "L R", "L R", "L R", "L R"]
 }
+
+test "it explains how to keep the chart" {
+  tab = open_tab("/")
+  tab.click("How it works")
+  expect tab.is_visible("Keeping the chart yourself")
+  expect tab.texts(css(".primer li strong")) == ["Ink.", "Blots.", "Pencil.", "The score"]
+}
