@@ -39,6 +39,8 @@ button.lamp:focus-visible, button.chalk:focus-visible { outline: 2px solid #fff;
 .tape-lilac { --tape: #dfc6f2 }
 .tape-lemon { --tape: #f7ec86 }
 
+.badge.clean-chart { background: var(--lamp); color: var(--ink) }
+
 dialog { background: var(--paper); color: var(--ink) }
 dialog :is(h2, h3) { font-family: var(--font-heading); font-weight: 700 }
 

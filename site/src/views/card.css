@@ -40,4 +40,5 @@ dd { display: flex; align-items: center; gap: 6px; margin: 0; font-style: italic
   .entry { padding-inline: 12px }
   header > svg { width: 56px }
   .findings { grid-template-columns: 1fr }
+  .tools > button { padding-inline: 8px }
 }

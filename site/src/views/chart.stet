@@ -49,19 +49,13 @@ pub view Chart() {
   }
 
   task keep_subject_in_view {
-    restart on @frame, @width, @subject_at
+    restart on @frame, @width, @subject_at, keeper.what_if
 
     if @zoom.scale == @chosen_scale {
       choose_zoom(@zoom.x, @zoom.y)
-    } else if page.exists("#{element_id(keeper.subject)}:focus-visible") {
+    } else if @is_supposing or page.exists("#{element_id(keeper.subject)}:focus-visible") {
       bring_in_subject()
     }
-  }
-
-  task go_to_blot {
-    restart on keeper.what_if
-
-    if @is_supposing { bring_in_subject() }
   }
 
   fn choose_zoom(x: F64, y: F64) {

@@ -45,7 +45,7 @@ view Choice(story: Story, on.start) {
         <span class="badge success">"Best: a mate in week {week}"</span>
       }
 
-      if trophies.has_clean_chart(story) { <span class="badge warning">"Clean chart"</span> }
+      if trophies.has_clean_chart(story) { <span class="badge clean-chart">"Clean chart"</span> }
     </div>
     <button aria-label="{caption}: {story.title}" on.click={on.start()}>{caption}</button>
   </li>

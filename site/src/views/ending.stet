@@ -22,7 +22,7 @@ pub view Ending(clutch: ClutchId) {
     if keeper.score is some(score) {
       <p class="result">
         <strong>{words.score(score)}</strong>
-        if score.is_clean() { <span class="badge warning">"Clean chart"</span> }
+        if score.is_clean() { <span class="badge clean-chart">"Clean chart"</span> }
       </p>
     }
 

@@ -4,6 +4,8 @@
   height: 0;
   min-height: 100%;
   overflow: hidden;
+  /* Or else the browser scrolls as an entry grows, and its buttons move under the finger. */
+  overflow-anchor: none;
   border-radius: 6px 16px 16px 6px;
   background: var(--paper);
   color: var(--ink);
@@ -12,7 +14,7 @@
 
 .notebook :global([role=tablist]) { padding: 4px 18px 0 }
 .notebook > :global(*) { flex: none }
-.score { margin: 0; padding: 6px 18px 0; font: italic 600 1rem/1.2 var(--font-heading) }
+.score { margin: 0; padding: 4px 18px; border-bottom: 1px solid var(--rule); font: italic 600 1rem/1.2 var(--font-heading) }
 .notebook > .open-leaf { flex: 1 1 0; min-height: 0; margin: 0; padding: 0; overflow-y: auto }
 
 @media (max-width: 1020px) {

@@ -62,7 +62,9 @@ view NameTag(id: SnailId) {
   <span class="tag tape-{tape?.name else "none"}">
     <span class="name">{name_of(id)}</span>
     <Beads genes={keeper.written[id]}/>
-    if not keeper.is_own_chart and keeper.odds_in_tank.get(id)?.two_lefts is some(chance) and 0.0 < chance < 1.0 {
+    if not keeper.is_own_chart
+        and keeper.odds_in_tank.get(id)?.two_lefts is some(chance)
+        and 0.0 < chance < 1.0 {
       <span class="odds">"LL {percent(chance)}"</span>
     }
 

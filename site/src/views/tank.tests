@@ -1,6 +1,7 @@
 import test_tabs { BrowserTab, css, open_tab, wait }
 import ../playing { inbred_game, open_saved }
 import ../rules/game { Game, Move }
+import ../rules/own_chart { own_game }
 
 with test_tabs
 
@@ -27,8 +28,7 @@ test "on a phone, the first game's tags give their odds, and its empty jars take
 }
 
 // A tank that's full of strangers with long names, such as "Juniper 2".
-fn late_strangers() -> Game {
-  var game = Game(:siblings, 1)
+fn late_strangers(take game: Game = Game(:siblings, 1)) -> Game {
   for _ in 0..60 {
     var moves: List<Move> = [:collect, :next_week]
     if game.residents().size == 8 { moves.insert(0, :release(game.residents()[1])) }
@@ -48,6 +48,18 @@ test "a full tank's tags give the same odds in any window, and keep apart" {
   for width in [360, 390, 640, 641, 800, 801, 1021, 1240, 1241] {
     tab.resize(width, 700)
     expect tab.texts(css(".resident .odds")) == odds
+    expect_tags_to_fit(tab)
+  }
+}
+
+test "a full tank's tags show their guesses in any window, and keep apart" {
+  set_time_limit(120s)
+  var game = late_strangers(own_game())
+  for id in game.residents() { game.pencil(id, :both_right) }
+  tab = open_saved(game)
+  for width in [360, 640, 641, 801, 1021, 1241] {
+    tab.resize(width, 700)
+    expect tab.texts(css(".resident .guess")) == List<Text>.filled(8, "RR")
     expect_tags_to_fit(tab)
   }
 }
