@@ -111,7 +111,10 @@ pub fn start(story: Story) -> Bool {
   seed = Seed.wrap(Random.below(1 << 32))
   loop {
     seen = copy @game
-    if not seen.is_untouched() and @just_won != seen and not await confirm_leaving() { return false }
+    if not seen.is_untouched() and @just_won != seen and not await confirm_leaving() {
+      return false
+    }
+
     var next = Game(story, seed)
     if seen.own_chart() is not none { next.take_chart() }
     if replace_game(seen, next) { break }
@@ -230,7 +233,9 @@ pub fn pencil(id: SnailId, guess: Pair?) {
   end_typing()
 }
 
-fn record_discoveries() { trophies.record_discoveries(discoveries.found_in(@game, @proved)) }
+fn record_discoveries() {
+  trophies.record_discoveries(discoveries.found_in(@game, @proved))
+}
 
 fn label_typed_in(before: Game, move: Move) -> ClutchId? {
   :relabel(id, label) = move else return none

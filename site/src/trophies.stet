@@ -6,7 +6,11 @@ import ./rules/discoveries { Discovery }
 import ./rules/stories { Story }
 import ./rules/tank { Week }
 
-data Trophies is Json { best_weeks: Map<Story, Week> = Map(), discovered: List<Discovery> = [], clean_charts: List<Story> = [] }
+data Trophies is Json {
+  best_weeks: Map<Story, Week> = Map(),
+  discovered: List<Discovery> = [],
+  clean_charts: List<Story> = [],
+}
 
 live saved = storage.slot("trophies", Trophies {})
 

@@ -29,7 +29,8 @@ pub fn chance_of_two_lefts(found: Odds?) -> Text {
 }
 
 pub fn origin(game: Game, id: SnailId) -> Text {
-  parents = game.records().parents(id) else return "Found in the garden, so its parents are unknown."
+  parents =
+    game.records().parents(id) else return "Found in the garden, so its parents are unknown."
   mother = name_of(parents.mother)
   laid = "Laid by {mother}, fathered by {name_of(parents.father)}."
   if game.own_chart() is not none { return laid }

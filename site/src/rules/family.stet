@@ -1,8 +1,8 @@
 // The snails as they really are. Their genes are private to this file, and only show in how their
 // clutches hatch.
 import json { Json }
-import ./genes { Genes, Toss, inherit }
-import ./marks { describes, marks }
+import ./genes { Claim, Genes, Toss, inherit }
+import ./marks { describes, marks, what_if }
 import ./records { Clutch, ClutchId, Records, Snail, SnailId, can_mate }
 
 pub type Family { pub readonly records: Records, genes: List<Genes> }
@@ -106,4 +106,32 @@ pub proof fn takes_after_mother(family: Family, id: SnailId) {
 // The chart never misleads the player about the snails that are really in the tank.
 pub proof fn chart_is_true(family: Family) {
   claim every id, mark in marks(family.records) { describes(mark.genes(), family.genes[id]) }
+}
+
+// What the clutches have once proved, they prove for the rest of the game.
+pub proof fn proofs_last(earlier: Family, later: Family) {
+  require later.carries_on(earlier)
+  claim every id, mark in marks(earlier.records) {
+    every claimed: Claim {
+      if mark.proves(claimed) { marks(later.records)[id].proves(claimed) }
+    }
+  }
+
+  prove every id, mark in marks(earlier.records) {
+    every claimed: Claim {
+      if mark.proves(claimed) { marks(later.records)[id].proves(claimed) }
+    }
+  } by {
+    proof_lasts(earlier, later, id, claimed)
+  }
+}
+
+// A what-if that fits the later records would have fitted the earlier ones too.
+proof fn proof_lasts(earlier: Family, later: Family, id: SnailId, claimed: Claim) {
+  require later.carries_on(earlier) and id < earlier.genes.size
+  claim if marks(earlier.records)[id].proves(claimed) { marks(later.records)[id].proves(claimed) }
+
+  genes = what_if(later.records, id, claimed) else return
+  prove later.records.allow(genes)
+  prove earlier.records.allow(genes[..earlier.genes.size])
 }

@@ -1,10 +1,10 @@
 // A game in progress, and the moves that a keeper can make.
 import json { Json }
 import ./care
-import ./family { Family }
-import ./genes { Claim, Gene, Pair }
+import ./family { Family, proofs_last }
+import ./genes { Claim, Gene, Genes, Pair }
 import ./luck { Seed }
-import ./marks { marks }
+import ./marks { describes, marks, what_if }
 import ./own_chart { Charting, OwnChart }
 import ./records { Clutch, ClutchId, Records, SnailId }
 import ./stories { Story, lefty }
@@ -91,6 +91,7 @@ pub Game is Json
 
 pub fn Game.new(story: Story, seed: Seed) -> Game {
   claim result.story == story and result.seed == seed and result.week == 1
+  claim result.charting == :by_page
 
   // The first week is as fresh as any other, and the soil and the jars are empty.
   claim result.leaves == 3 and not result.has_collected
@@ -164,6 +165,7 @@ pub fn Game.play(edit self, move: Move) fails Refusal {
   claim succeeds == care.allows(old self, move)
   claim fails == ((old self).refusal(move) is not none)
   claim if fails { identical(self, old self) }
+  claim identical(@charting, old @charting)
   claim if succeeds { care.keeps_calendar(old self, self, move) }
   claim if succeeds { care.keeps_pets(old self, self, move) }
   claim if succeeds { care.keeps_broods(old self, self, move) }
@@ -207,6 +209,7 @@ pub fn Game.play(edit self, move: Move) fails Refusal {
 
 fn Game.pair(edit self, one: SnailId, other: SnailId) {
   (first, second) = @family.mate(one, other)
+  proof proofs_last(old @family, @family)
   @broods.push(new_brood(first, @week))
   @broods.push(new_brood(second, @week))
   @pets[one].paired_in = @week
@@ -220,6 +223,7 @@ fn new_brood(id: ClutchId, week: Week) -> Brood {
 fn Game.lift(edit self, id: ClutchId) {
   (hers, his) = luck.tosses(@seed, @pets.size)
   _ = @family.raise(id, hers, his)
+  proof proofs_last(old @family, @family)
   @pets.push(Pet { spot: free_spot(@pets) })
   @broods[id].headcount -= 1
   if @broods[id].headcount == 0 { @broods[id].place = :garden }
@@ -227,6 +231,7 @@ fn Game.lift(edit self, id: ClutchId) {
 
 fn Game.collect(edit self) {
   _ = @family.adopt(luck.garden_genes(@seed, @pets.size))
+  proof proofs_last(old @family, @family)
   @pets.push(Pet { spot: free_spot(@pets) })
   @has_collected = true
 }
@@ -249,6 +254,7 @@ fn Game.advance(edit self, id: ClutchId) {
     @broods[id].is_grown = @broods[id].meals == tank.meals_to_grow
   } else {
     @family.hatch(id)
+    proof proofs_last(old @family, @family)
     @broods[id].hatched_in = @week
   }
 }
@@ -260,6 +266,10 @@ pub fn Game.own_chart(self) -> read OwnChart? {
 
 // Each snail's two genes as the chart writes them, whoever keeps it.
 pub fn Game.written_genes(self) -> List<[Gene?; 2]> {
+  // No chart ever misleads the player about the snails that are really there.
+  claim result.size == @pets.size
+  claim every id, written in result { describes(written, @family.true_genes()[id]) }
+
   own = @own_chart() else return marks(@records()).map(mark => mark.genes())
   List.filled_by(@pets.size, id => own.genes(id))
 }
@@ -271,19 +281,36 @@ pub fn Game.is_untouched(self) -> Bool {
   self == fresh or self == Game { ..fresh, charting: :by_player(OwnChart()) }
 }
 
+// This does nothing if it's too late.
 pub fn Game.take_chart(edit self) {
-  require @is_untouched()
+  claim identical(self, Game { ..old self, charting: @charting })
+  claim @charting == old @charting or (@charting is :by_player(own) and own.ink.is_empty())
 
-  @charting = :by_player(OwnChart())
+  if @is_untouched() { @charting = :by_player(OwnChart()) }
 }
 
 pub fn Game.give_up_chart(edit self) {
+  claim identical(self, Game { ..old self, charting: @charting })
+
   @charting = if @is_untouched() { :by_page } else { :given_up }
 }
 
 // Returns true if the claim is inked, and false if it's a blot.
 pub fn Game.claim_gene(edit self, id: SnailId, claimed: Claim) -> Bool {
   require @charting is :by_player(_) and id < @pets.size
+  claim identical(self, Game { ..old self, charting: @charting })
+
+  // A claim is inked exactly when it's true of all the genes that could have left these records.
+  claim result == every genes: List<Genes> {
+    if @records().allow(genes) { claimed.is_true_of(genes[id]) }
+  }
+
+  claim @charting is :by_player(own) and own.has_inked(id, claimed) == result
+
+  // If it isn't proved, its what-if is the example.
+  prove if what_if(@records(), id, claimed) is some(genes) {
+    @records().allow(genes) and not claimed.is_true_of(genes[id])
+  }
 
   if edit @charting is :by_player(own) { return own.judge(@family.records, @week, id, claimed) }
   panic("the player keeps the chart")
@@ -291,16 +318,41 @@ pub fn Game.claim_gene(edit self, id: SnailId, claimed: Claim) -> Bool {
 
 // A guess of none erases the one that's there.
 pub fn Game.pencil(edit self, id: SnailId, guess: Pair?) {
-  require id < @pets.size and @charting is :by_player(own) and if guess is some(pair) { own.can_guess(id, pair) }
+  require id < @pets.size
+    and @charting is :by_player(own)
+    and if guess is some(pair) { own.can_guess(id, pair) }
+  claim identical(self, Game { ..old self, charting: @charting })
 
   if edit @charting is :by_player(own) { own.pencil(id, guess) }
 }
 
 // Undo goes back to an earlier game, and the blots come along.
 pub fn Game.keep_blots_of(edit self, later: Game) {
+  claim identical(self, Game { ..old self, charting: @charting })
+  claim if old @charting is :by_player(was) and later.charting is :by_player(blotted) {
+    @charting is :by_player(own)
+      and own.ink == was.ink
+      and own.guesses == was.guesses
+      and own.blots == blotted.blots
+  }
+
   if edit @charting is :by_player(own) and later.charting is :by_player(blotted) {
     own.keep_blots_of(blotted)
   }
+}
+
+// A move leaves the same snails, hatchings and tank, whoever keeps the chart and whatever is on it.
+pub proof fn charting_changes_no_move(game: Game, move: Move) {
+  claim if outcome(game, move) returns kept
+      and outcome(Game { ..game, charting: :by_page }, move) returns plain {
+    kept == plain
+  }
+}
+
+// All that a move leaves but the chart, or none if it's refused. Only the claim above needs this.
+fn outcome(take game: Game, move: Move) -> Game? {
+  game.play(move) catch _ { return none }
+  Game { ..game, charting: :by_page }
 }
 
 // The first clutch that Lefty laid, which means that the game has been won.

@@ -30,10 +30,10 @@ pub fn Genes.coil_of_young(self) -> Coil {
 }
 
 // Two genes, with no word of which parent gave which.
-pub table Pair    | letters: Str | genes: Genes {
-  both_right  | "RR"         | Genes { from_mother: :right, from_father: :right }
-  one_of_each | "RL"         | Genes { from_mother: :right, from_father: :left }
-  both_left   | "LL"         | Genes { from_mother: :left, from_father: :left }
+pub table Pair | letters: Str | genes: Genes {
+  both_right   | "RR"         | Genes { from_mother: :right, from_father: :right }
+  one_of_each  | "RL"         | Genes { from_mother: :right, from_father: :left }
+  both_left    | "LL"         | Genes { from_mother: :left, from_father: :left }
 }
 
 // What a player can claim about a snail's genes.

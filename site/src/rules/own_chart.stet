@@ -20,6 +20,7 @@ pub type OwnChart {
   pub readonly blots: List<Blot>,
 }
   // No guess stands against its snail's ink.
+  // allow(slow-guard): Each guess and each ink was a click, and a snail has at most one and two.
   claim every snail, guess in @guesses { fits_ink(@ink, snail, guess) }
 
 pub OwnChart is Json
@@ -41,6 +42,12 @@ pub fn OwnChart.has_inked(self, snail: SnailId, claimed: Claim) -> Bool {
 
 // A snail's two genes as this chart writes them, with R first, and none for one that isn't inked.
 pub fn OwnChart.genes(self, snail: SnailId) -> [Gene?; 2] {
+  spec right = @ink.has(Ink { snail, claimed: :right })
+  spec left = @ink.has(Ink { snail, claimed: :left })
+  spec two_lefts = @ink.has(Ink { snail, claimed: :two_lefts })
+  claim result[0] == if two_lefts { :left } else if right { :right } else { none }
+  claim result[1] == if two_lefts or left { :left } else { none }
+
   if @has_inked(snail, :two_lefts) { return [:left, :left] }
   [
     if @has_inked(snail, :right) { :right } else { none },
@@ -57,6 +64,22 @@ pub fn OwnChart.judge(
   claimed: Claim,
 ) -> Bool {
   require snail < records.snails.size
+  claim result == marks(records)[snail].proves(claimed)
+
+  // The claim is all that's inked, and only a guess that it contradicts is erased.
+  spec is_new = result and not (old self).has_inked(snail, claimed)
+  claim @ink == if is_new { old @ink + [Ink { snail, claimed }] } else { old @ink }
+  claim every other: SnailId {
+    was = (old @guesses).get(other)
+    is_erased =
+      result and other == snail and was is some(guess) and not claimed.is_true_of(guess.genes)
+    @guesses.get(other) == if is_erased { none } else { was }
+  }
+
+  // A refused claim is one blot in a week, however often it's made.
+  spec refused = Blot { week, snail, clutch: records.snails[snail].clutch, claimed }
+  claim @blots
+    == if result or (old @blots).has(refused) { old @blots } else { old @blots + [refused] }
 
   if not marks(records)[snail].proves(claimed) {
     blot = Blot { week, snail, clutch: records.snails[snail].clutch, claimed }
@@ -95,6 +118,10 @@ fn fits_ink(ink: [Ink], snail: SnailId, guess: Pair) -> Bool {
 // A guess of none erases the one that's there.
 pub fn OwnChart.pencil(edit self, snail: SnailId, guess: Pair?) {
   require if guess is some(pair) { @can_guess(snail, pair) }
+  claim @ink == old @ink and @blots == old @blots
+  claim every other: SnailId {
+    @guesses.get(other) == if other == snail { guess } else { (old @guesses).get(other) }
+  }
 
   match guess {
     some(pair) => @guesses[snail] = pair

@@ -48,6 +48,7 @@ test "the chart can be taken back up only if nothing had been done when it was g
   _ = game.claim_gene(each(3, 5), :left)
   expect not game.is_untouched()
   game.give_up_chart()
+  game.take_chart()
   expect game.own_chart() is none and not game.is_untouched()
 }
 

@@ -38,7 +38,8 @@ pub fn bring_in(view: Zoom, plan: Layout, frame: Frame, subject: Subject) -> Zoo
   at = plan.place_of(subject) else return view
   (width, top, bottom) = match subject {
     :snail(_) => (plate_width, plate_top, plate_bottom)
-    :clutch(_) => (tag_width + 2 * tag_reach, -tag_height / 2 - tag_reach, tag_height / 2 + tag_reach)
+    :clutch(_) =>
+      (tag_width + 2 * tag_reach, -tag_height / 2 - tag_reach, tag_height / 2 + tag_reach)
   }
 
   (across, down) = axes(plan, frame, view.scale)

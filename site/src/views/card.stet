@@ -107,7 +107,11 @@ view Guesses(id: SnailId, own: OwnChart) {
         </button>
       }
     </div>
-    <button class="small" aria-disabled={keeper.guess_for(id) is none} on.click={keeper.pencil(id, none)}>
+    <button
+      class="small"
+      aria-disabled={keeper.guess_for(id) is none}
+      on.click={keeper.pencil(id, none)}
+    >
       <Icon name={icons.eraser}/>
       "Erase"
     </button>

@@ -104,7 +104,12 @@ pub view Chart() {
       <span><i class="sample"></i>"mother"</span>
       <span><i class="sample dashed"></i>"father"</span>
       <label>
-        <input type="checkbox" checked={@shows_all} disabled={@is_supposing} on.change={@wants_dead_ends = checked}/>
+        <input
+          type="checkbox"
+          checked={@shows_all}
+          disabled={@is_supposing}
+          on.change={@wants_dead_ends = checked}
+        />
         "Show dead ends"
       </label>
     </div>
@@ -119,7 +124,9 @@ view Blot(what_if: WhatIf) {
       " What if {name_of(what_if.snail)} were {words.letters(what_if.genes[what_if.snail])}? "
       "The genes in squares fit every hatching, but they're only one possibility."
     </p>
-    <button class="small" aria-label="Close the what-if" on.click={keeper.close_what_if()}>"Close"</button>
+    <button class="small" aria-label="Close the what-if" on.click={keeper.close_what_if()}>
+      "Close"
+    </button>
   </div>
 }
 
