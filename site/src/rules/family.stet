@@ -132,6 +132,5 @@ proof fn proof_lasts(earlier: Family, later: Family, id: SnailId, claimed: Claim
   claim if marks(earlier.records)[id].proves(claimed) { marks(later.records)[id].proves(claimed) }
 
   genes = what_if(later.records, id, claimed) else return
-  prove later.records.allow(genes)
   prove earlier.records.allow(genes[..earlier.genes.size])
 }
