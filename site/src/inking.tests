@@ -108,3 +108,11 @@ test "a claim isn't held against a game that this tab wasn't showing" {
   tab.click("Has an R")
   expect saved_game(tab) == theirs and score(tab) == "Inked 0 of 21, 0 blots"
 }
+
+test "a run of random clicks doesn't break a chart that the player keeps, or lose Lefty" {
+  set_time_limit(120s)
+  tab = left_hatching(keeps_chart: true)
+  click_all(tab, ["RL", "Has an R", "Has an L"])
+  tab.run_random_steps(80)
+  expect tab.count(css(".resident .scarf")) == 1
+}

@@ -42,6 +42,9 @@ test "a blot shows genes that fit the hatchings and make the claim false, until 
   expect not has_what_if(tab)
     and ink_of(tab, "Basil") == "R ?"
     and score(tab) == "Inked 1 of 7, 1 blot"
+  expect tab.texts(css(".tally")) == ["0/6"]
+  tab.click("Has an L")
+  expect tab.texts(css(".tally")) == ["1/6"]
 }
 
 test "in the third tank, an L is proved for a parent of the runaway, and not for a grandparent" {
