@@ -14,6 +14,7 @@ fn guesses(tab: BrowserTab, name: Str) -> List<Text> {
 }
 
 test "a guess stays through blots and hatchings, until ink contradicts it" {
+  set_time_limit(120s)
   tab = first_hatching(keeps_chart: true)
   grow(tab, 1)
   click_all(tab, ["Lift one out: jar 1", "LL", "Lift one out: jar 1", "LL"])

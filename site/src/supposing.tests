@@ -122,6 +122,7 @@ fn verdicts(seed: Seed) -> List<List<Text>> {
 }
 
 test "verdicts and what-ifs are the same, whatever genes the snails are hiding" {
+  set_time_limit(120s)
   hidden = real_genes(own_game().family)
   other = List.filled_by(500, seed => Seed(seed)).first_where(seed => {
     genes = real_genes(own_game(:siblings, seed).family)

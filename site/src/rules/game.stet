@@ -5,7 +5,7 @@ import ./family { Family, proofs_last }
 import ./genes { Claim, Gene, Genes, Pair }
 import ./luck { Seed }
 import ./marks { describes, marks, what_if }
-import ./own_chart { Charting, OwnChart }
+import ./own_chart { Blot, Charting, Ink, OwnChart }
 import ./records { Clutch, ClutchId, Records, SnailId }
 import ./stories { Story, lefty }
 import ./tank { Brood, Label, Leaves, Pet, Spot, Tape, Week, free_jar, free_spot }
@@ -270,6 +270,11 @@ pub fn Game.written_genes(self) -> List<[Gene?; 2]> {
   claim result.size == @pets.size
   claim every id, written in result { describes(written, @family.true_genes()[id]) }
 
+  // The player's shows just the player's ink.
+  claim if @charting is :by_player(own) {
+    every id, written in result { written == own.genes(id) }
+  }
+
   own = @own_chart() else return marks(@records()).map(mark => mark.genes())
   List.filled_by(@pets.size, id => own.genes(id))
 }
@@ -305,7 +310,19 @@ pub fn Game.claim_gene(edit self, id: SnailId, claimed: Claim) -> Bool {
     if @records().allow(genes) { claimed.is_true_of(genes[id]) }
   }
 
-  claim @charting is :by_player(own) and own.has_inked(id, claimed) == result
+  // Nothing else is inked or rubbed out, and a claim that's refused leaves this week's blot.
+  spec blot = Blot {
+    week: old @week,
+    snail: id,
+    clutch: (old self).records().snails[id].clutch,
+    claimed,
+  }
+
+  claim old @charting is :by_player(was)
+    and @charting is :by_player(own)
+    and own.has_inked(id, claimed) == result
+    and (own.ink == was.ink or own.ink == was.ink + [Ink { snail: id, claimed }])
+    and own.blots == if result or was.blots.has(blot) { was.blots } else { was.blots + [blot] }
 
   // If it isn't proved, its what-if is the example.
   prove if what_if(@records(), id, claimed) is some(genes) {
@@ -322,6 +339,10 @@ pub fn Game.pencil(edit self, id: SnailId, guess: Pair?) {
     and @charting is :by_player(own)
     and if guess is some(pair) { own.can_guess(id, pair) }
   claim identical(self, Game { ..old self, charting: @charting })
+  claim old @charting is :by_player(was)
+    and @charting is :by_player(own)
+    and own.ink == was.ink
+    and own.blots == was.blots
 
   if edit @charting is :by_player(own) { own.pencil(id, guess) }
 }
