@@ -18,7 +18,9 @@ It's written in Stet, whose pages are experimental, and has been tried only in C
 3. **Feed** a clutch two leaves, and the week after you can lift its snails into the tank.
 4. Find a mother with two L genes, raise one of her young, and pair it with Lefty.
 
-The family chart writes what's proved in ink, with the clue for it, and what's likely in pencil.
+The family chart writes what's proved in ink, with the clue for it, and what's likely in pencil. To
+make the deductions yourself, turn on "I keep the chart" before your first move.
+
 There are three tanks, hints, and six discoveries, some of which come after the ending. Moves can be
 taken back until the week ends, and the game is saved in the browser. Starting a tank replaces it,
 so the page asks first if anything has been done.
@@ -64,12 +66,13 @@ it's on:
 
 - Every snail starts as "? ?". The page gives no odds, no hints and no gene that the player hasn't
   inked, and the news doesn't say what a hatching proves. The Hints switch keeps its setting, and
-  can't be moved. The warning that the L may be lost stays.
+  can't be moved. The warning that the L may be lost stays, and so does the first week's statement of
+  the puzzle.
 - Any snail can be claimed to have an R, an L or two Ls. A claim that the observed clutches prove is
   inked, with its clue. The clue may say more, but only the claim is inked.
 - Any other claim is a blot, even if it's true. The notebook turns to the chart, and shows a what-if:
   two genes for every snail, dead ends included, that fit every hatching and make the claim false. It
-  goes when it's closed, when anything is done to the game in any tab, or on a reload. Picking a snail
+  goes on Close or Escape, when anything is done to the game in any tab, or on a reload. Picking a snail
   or opening an entry leaves it there.
 - The same refused claim about the same snail is one blot a week. A snail that takes the name of one
   that was undone is another snail, unless both are strangers or both are from one clutch.
@@ -96,6 +99,15 @@ These are proved for every game that can be played.
   it names as its clue is one of the right kind.
 - **The chart marks everything that they prove.** For each gene that it leaves out, there's a way to
   give out genes that fits the hatchings, in which the snail doesn't have it.
+- **On the player's chart, a claim is inked exactly when the clutches prove it,** which is when it's
+  true of every way to give out genes that fits the hatchings. It inks nothing but itself. No move in
+  the tank, guess or blot adds or removes ink, and ink stays proved for the rest of the game.
+- **Every other claim has a what-if,** which obeys inheritance, fits every hatching and makes the claim
+  false. Verdicts and what-ifs are worked out from the records, which hold no genes.
+- **A move leaves the same snails and hatchings, whoever keeps the chart.** Claims, guesses and the
+  switch change nothing but the chart.
+- A refused claim adds one blot, unless it already has that week. No guess stands against its snail's
+  ink.
 - **Only observed clutches count.** When a week ends, the eggs in the jars hatch. Eggs in the soil or
   the garden don't, and nothing hatches during the week.
 - No move changes a snail's genes, shell or parents, or a clutch's parents, or its coil once it has
@@ -118,11 +130,13 @@ of genes in a move or a new game.
 
 These are checked as the page runs.
 
-- Undo and a new tank only replace the saved game if it's the one that this tab was showing.
+- Undo, a new tank, a claim, a guess and the chart's switch only change the saved game if it's the one
+  that this tab was showing.
 - A saved game is checked as it's read, and the first tank opens instead if it fails. It has to keep
   the rules of inheritance and mating, with two matching clutches for each pairing. Lefty has to be
-  in the tank and coil left, and each clutch's care has to fit its hatching. A forgery that keeps all
-  of those is believed, even if its seed would have given other genes.
+  in the tank and coil left, and each clutch's care has to fit its hatching. The player's ink has to
+  be proved, and the guesses have to fit it. A forgery that keeps all of those is believed, even if
+  its seed would have given other genes, or its blots have been rubbed out.
 
 These are only tested.
 
@@ -132,9 +146,11 @@ These are only tested.
   and in each new tank, and compared with the odds.
 - The hints, the news, the colors and the page's words don't give away a hidden gene. Games with the
   same records and different genes are compared.
-- Undo takes back one move, one spell of typing or one change of color. It can't go back past the
-  end of a week, or over another tab's move. With the rule that nothing hatches during the week,
-  that's what keeps it from being used to peek.
+- Undo takes back one move, one ink, one guess, one spell of typing or one change of color, and never
+  a blot. It can't go back past the end of a week or the chart's switch, or over another tab's move.
+  With the rule that nothing hatches during the week, that's what keeps it from being used to peek.
+- When the chart's switch can be moved, that the page then gives no odds and no gene that isn't
+  inked, and the score and the badge.
 - No game that has been played is replaced unless the player agrees, whichever tab played it, or is
   told that it couldn't be read.
 - The rest of the page's rules, above. Next week is pressed by mouse, finger and keys. The chart's
@@ -157,6 +173,8 @@ These are only tested.
   that's likely. Playing as the hints would, even past that warning, won the three tanks in a median
   of 5, 8 and 8 weeks over 200 seeds each. But 32 of the third tank's games went past week 25, and 6
   of those past week 80.
+- A what-if gives LL to the snails that must have it, and RL to the rest but the one that's claimed
+  about. It's the plainest example to check, and not the likeliest.
 - Everyone's first game has the same seed. Later ones are random.
 - If a family gets too inbred for its odds to be worked out quickly, the page says so and gives none.
 
@@ -164,8 +182,9 @@ These are only tested.
 
 site/src/rules has no vars or views. Start with genes, records, family and marks, and then game. The
 hidden genes are private to family.stet, so the chart, the odds and the hints work from the records.
-care.stet is never run, and has the rules that the claims hold each move to. layout.stet places
-things on the chart, and viewport.stet works out what its frame shows.
+So does own_chart.stet, which has the player's ink, guesses and blots. care.stet is never run, and
+has the rules that the claims hold each move to. layout.stet places things on the chart, and
+viewport.stet works out what its frame shows.
 keeper.stet and trophies.stet have the page's state, and views/ draws it. The chart measures its
 frame, so the page's tests need Chromium.
 
