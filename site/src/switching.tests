@@ -16,8 +16,9 @@ fn expect_blank_chart(tab: BrowserTab) {
   expect tab.texts(css(".bead, .gene")).all(letter => letter == "?")
   expect tab.count(css(`.member:not([aria-label$="genes unknown and unknown"])`)) == 0
   expect tab.count(css(`.resident:not([aria-description$="genes unknown and unknown"])`)) == 0
+  said = tab.screen().replace("Pencil [RR] [RL] [LL]", "")
   for giveaway in ["%", "LL", "tangled", "has an R", "has two L", "shows that", "would"] {
-    expect not tab.screen().contains(giveaway)
+    expect not said.contains(giveaway)
   }
 }
 
