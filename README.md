@@ -76,6 +76,15 @@ it's on:
   or opening an entry leaves it there.
 - The same refused claim about the same snail is one blot a week. A snail that takes the name of one
   that was undone is another snail, unless both are strangers or both are from one clutch.
+- Once a snail has been lifted from a clutch, its entry can claim that all have an R, an L or two Ls.
+  "All" is those that were lifted, released or not, and any that are still in the jar. The claim is
+  inked only if it's proved of them all, and only the parents' genes can prove it of those in the jar.
+  Hatchlings that went to the garden unlifted don't count, since they can never be on the chart.
+- A clutch's ink goes on each of its snails, and on each that's lifted later, as part of that lift.
+  It's one step to undo, even if each snail had that ink already, and adds nothing of its own to the
+  score.
+- A refused claim about a clutch is one blot a week, apart from any about its snails. The what-if is
+  about the oldest snail of which it isn't proved, or else about one that's still in the jar.
 - A guess of RR, RL or LL can be penciled for any snail, and is never checked against the clutches.
   One that the snail's own ink contradicts can't be chosen, and is erased when that ink arrives.
 - Inking and penciling are moves, which Undo takes back. Nothing takes back a blot, and it counts as
