@@ -285,6 +285,11 @@ pub fn what_if(records: Records, id: SnailId, claimed: Claim) -> List<Genes>? {
   }
 }
 
+// Genes that fit the records, with LL for the snails that must have it, and RL for the rest.
+pub fn plainest_genes(records: Records) -> List<Genes> {
+  witnesses(records, certain_of(records), none)
+}
+
 // Whether the flagged snails could be all that have two L genes.
 spec fn could_be_all(records: Records, flags: [Bool]) -> Bool {
   flags.size == records.snails.size

@@ -96,7 +96,7 @@ test "the clutch that proves an R is the snail's own, or one whose R must have c
   expect indirect >= 20
 }
 
-fn bears_out(genes: Genes, claimed: Claim) -> Bool {
+pub fn bears_out(genes: Genes, claimed: Claim) -> Bool {
   lefts = [genes.from_mother, genes.from_father].count(gene => gene == :left)
   match claimed {
     :right => lefts < 2
