@@ -116,3 +116,16 @@ test "a run of random clicks doesn't break a chart that the player keeps, or los
   tab.run_random_steps(80)
   expect tab.count(css(".resident .scarf")) == 1
 }
+
+// This was written by the last release in which claims were only about single snails.
+const snail_claims_save: Str = embed "snail_claims_save.json"
+
+test "a game from before clutches had claims opens with its ink, guesses and blots" {
+  tab = open_tab("/")
+  tab.store(:local, "game", snail_claims_save)
+  tab.reload()
+  expect ["Mabel", "Aster", "Basil"].map(name => ink_of(tab, name)) == ["L L", "? L", "? ?"]
+  expect tab.texts(css("#member-4 .guess")) == ["RR"] and score(tab) == "Inked 3 of 6, 2 blots"
+  press_for(tab, "Aster", "Has two Ls")
+  expect score(tab) == "Inked 3 of 6, 2 blots"
+}

@@ -72,7 +72,7 @@ pub type Game {
     brood.is_possible(@family.records.clutches[id].coil is not none, @week)
   }
   // The player's chart has no ink that the observed clutches don't prove.
-  claim if @charting is :by_player(own) { own.rests_on(@family.records) }
+  claim if @charting is :by_player(own) { own.rests_on(@family.records, @broods) }
   // No move rewrites the past, or changes the luck that's still to come.
   claim every pub method {
     @family.carries_on(old @family) and @seed == old @seed and @story == old @story
@@ -165,7 +165,10 @@ pub fn Game.play(edit self, move: Move) fails Refusal {
   claim succeeds == care.allows(old self, move)
   claim fails == ((old self).refusal(move) is not none)
   claim if fails { identical(self, old self) }
-  claim identical(@charting, old @charting)
+  claim if move is not :lift(_) or old @charting is not :by_player(_) {
+    identical(@charting, old @charting)
+  }
+
   claim if succeeds { care.keeps_calendar(old self, self, move) }
   claim if succeeds { care.keeps_pets(old self, self, move) }
   claim if succeeds { care.keeps_broods(old self, self, move) }
@@ -222,11 +225,12 @@ fn new_brood(id: ClutchId, week: Week) -> Brood {
 
 fn Game.lift(edit self, id: ClutchId) {
   (hers, his) = luck.tosses(@seed, @pets.size)
-  _ = @family.raise(id, hers, his)
+  snail = @family.raise(id, hers, his)
   proof proofs_last(old @family, @family)
   @pets.push(Pet { spot: free_spot(@pets) })
   @broods[id].headcount -= 1
   if @broods[id].headcount == 0 { @broods[id].place = :garden }
+  if edit @charting is :by_player(own) { own.ink_lifted(snail, id) }
 }
 
 fn Game.collect(edit self) {
@@ -330,6 +334,19 @@ pub fn Game.claim_gene(edit self, id: SnailId, claimed: Claim) -> Bool {
   }
 
   if edit @charting is :by_player(own) { return own.judge(@family.records, @week, id, claimed) }
+  panic("the player keeps the chart")
+}
+
+// The same, for every snail that has been lifted from a clutch, or still can be.
+pub fn Game.claim_for_clutch(edit self, id: ClutchId, claimed: Claim) -> Bool {
+  require @charting is :by_player(_) and id < @broods.size
+  claim identical(self, Game { ..old self, charting: @charting })
+
+  has_more = @broods[id].place != :garden
+  if edit @charting is :by_player(own) {
+    return own.judge_clutch(@family.records, @week, id, has_more, claimed)
+  }
+
   panic("the player keeps the chart")
 }
 

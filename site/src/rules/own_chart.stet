@@ -1,10 +1,11 @@
 // The chart as a player keeps it. Like the marks, it works from the records alone, so no verdict
 // can depend on a hidden gene.
 import json { Json }
+import ./clutch_claims { is_proved_of_eggs, what_if_for_clutch }
 import ./genes { Claim, Gene, Pair }
 import ./marks { Mark, marks }
 import ./records { ClutchId, Records, SnailId }
-import ./tank { Week }
+import ./tank { Brood, Week }
 
 // Who keeps the chart. Once a player has given it up, the page does for the rest of that game.
 pub type Charting = by_page | by_player(OwnChart) | given_up
@@ -14,10 +15,18 @@ pub data Ink { snail: SnailId, claimed: Claim }
 // After an Undo another snail can have the same number, so `clutch` says which one this was.
 pub data Blot { week: Week, snail: SnailId, clutch: ClutchId?, claimed: Claim }
 
+// A claim about a whole clutch. Each of its snails has the ink too, from the moment that it's
+// lifted.
+pub data ClutchInk { clutch: ClutchId, claimed: Claim }
+
+pub data ClutchBlot { week: Week, clutch: ClutchId, claimed: Claim }
+
 pub type OwnChart {
   pub readonly ink: List<Ink>,
   pub readonly guesses: Map<SnailId, Pair>,
   pub readonly blots: List<Blot>,
+  pub readonly clutch_ink: List<ClutchInk> = [],
+  pub readonly clutch_blots: List<ClutchBlot> = [],
 }
   // No guess stands against its snail's ink.
   // allow(slow-guard): Each guess and each ink was a click, and a snail has at most one and two.
@@ -27,17 +36,30 @@ pub OwnChart is Json
 
 pub fn OwnChart.new() -> OwnChart { OwnChart { ink: [], guesses: Map(), blots: [] } }
 
-// Whether these records prove all of the ink, and have a snail for each guess.
-pub fn OwnChart.rests_on(self, records: Records) -> Bool {
+// Whether these records prove all of the ink, and have a snail for each guess. A clutch's ink has
+// to be on each of its snails, and be proved of any that can still be lifted.
+pub fn OwnChart.rests_on(self, records: Records, broods: [Brood]) -> Bool {
+  require broods.size == records.clutches.size
+
   proved = marks(records)
   @ink.all(it => it.snail < proved.size and proved[it.snail].proves(it.claimed))
     and @guesses.all((snail, _) => snail < proved.size)
+    and @clutch_ink.all(it => {
+      clutch = records.clutches.get(it.clutch) else return false
+      records.young_of(it.clutch).all(snail => @has_inked(snail, it.claimed))
+        and (broods[it.clutch].place == :garden or is_proved_of_eggs(proved, clutch, it.claimed))
+    })
 }
 
 // Two Ls in ink are an L in ink too.
 pub fn OwnChart.has_inked(self, snail: SnailId, claimed: Claim) -> Bool {
   @ink.has(Ink { snail, claimed })
     or (claimed == :left and @ink.has(Ink { snail, claimed: :two_lefts }))
+}
+
+pub fn OwnChart.has_inked_clutch(self, clutch: ClutchId, claimed: Claim) -> Bool {
+  @clutch_ink.has(ClutchInk { clutch, claimed })
+    or (claimed == :left and @clutch_ink.has(ClutchInk { clutch, claimed: :two_lefts }))
 }
 
 // A snail's two genes as this chart writes them, with R first, and none for one that isn't inked.
@@ -87,12 +109,43 @@ pub fn OwnChart.judge(
     return false
   }
 
-  if not @has_inked(snail, claimed) {
-    @guesses.retain((other, guess) => other != snail or agrees(claimed, guess))
-    @ink.push(Ink { snail, claimed })
+  @write(snail, claimed)
+  true
+}
+
+// The same, for all of a clutch's snails, and for those to come if it `has_more`.
+pub fn OwnChart.judge_clutch(
+  edit self,
+  records: Records,
+  week: Week,
+  clutch: ClutchId,
+  has_more: Bool,
+  claimed: Claim,
+) -> Bool {
+  require clutch < records.clutches.size
+
+  if what_if_for_clutch(records, clutch, has_more, claimed) is not none {
+    blot = ClutchBlot { week, clutch, claimed }
+    if not @clutch_blots.has(blot) { @clutch_blots.push(blot) }
+    return false
   }
 
+  for snail in records.young_of(clutch) { @write(snail, claimed) }
+  if not @has_inked_clutch(clutch, claimed) { @clutch_ink.push(ClutchInk { clutch, claimed }) }
   true
+}
+
+// Gives a snail that has just been lifted whatever has been inked for its clutch.
+pub fn OwnChart.ink_lifted(edit self, snail: SnailId, clutch: ClutchId) {
+  for claimed in Claim.all {
+    if @has_inked_clutch(clutch, claimed) { @write(snail, claimed) }
+  }
+}
+
+fn OwnChart.write(edit self, snail: SnailId, claimed: Claim) {
+  if @has_inked(snail, claimed) { return }
+  @guesses.retain((other, guess) => other != snail or agrees(claimed, guess))
+  @ink.push(Ink { snail, claimed })
 }
 
 table agrees(claimed: Claim, guess: Pair) -> Bool {
@@ -129,7 +182,10 @@ pub fn OwnChart.pencil(edit self, snail: SnailId, guess: Pair?) {
   }
 }
 
-pub fn OwnChart.keep_blots_of(edit self, later: OwnChart) { @blots = later.blots }
+pub fn OwnChart.keep_blots_of(edit self, later: OwnChart) {
+  @blots = later.blots
+  @clutch_blots = later.clutch_blots
+}
 
 // The first two count genes, so two Ls are two.
 pub data Score { inked: Int, proved: Int, blots: Int }
@@ -138,7 +194,7 @@ pub fn OwnChart.score(self, proved: [Mark]) -> Score {
   Score {
     inked: List.filled_by(proved.size, id => count_written(@genes(id))).sum(),
     proved: proved.sum(mark => count_written(mark.genes())),
-    blots: @blots.size,
+    blots: @blots.size + @clutch_blots.size,
   }
 }
 

@@ -71,6 +71,7 @@ test "claims change no snail and no hatching, and what they ink is true" (
     turn = Seed.wrap(rng.next())
     (own, plain) = (wander_on(own, turn, 4), wander_on(plain, turn, 4))
     _ = own.claim_gene(rng.below(own.pets.size), Claim.all[rng.below(3)])
+    _ = own.claim_for_clutch(rng.below(own.broods.size), Claim.all[rng.below(3)])
   }
 
   expect own.family == plain.family and own.pets == plain.pets and own.broods == plain.broods
@@ -118,4 +119,81 @@ test "a saved guess isn't believed if it's against its ink, or for no snail" {
   expect text.contains(real) and json.try_decode<Game>(text) == game
   expect json.try_decode<Game>(text.replace(real, each(`[3,"both_right"]`, `[6,"both_left"]`)))
     is none
+}
+
+fn play_all(edit game: Game, moves: [Move]) {
+  for move in moves {
+    game.play(move) catch _ { panic("a move was refused") }
+  }
+}
+
+// Pairs two snails, and raises the first one's clutch until it can be lifted.
+fn raise_clutch(edit game: Game, mother: SnailId, father: SnailId) {
+  id = game.broods.size
+  play_all(edit game, [:pair(mother, father), :separate(id), :put_outside(id + 1), :next_week])
+  play_all(edit game, [:feed(id), :feed(id), :next_week])
+}
+
+// Dill (6) is the only snail lifted from clutch 2, and Elm (7) the only one from Dill's, which is
+// clutch 4 and hatched left. Both clutches are still in their jars.
+pub fn with_dill_alone() -> Game {
+  var game = own_game()
+  raise_clutch(edit game, 3, 4)
+  play_all(edit game, [:lift(2)])
+  raise_clutch(edit game, 6, 3)
+  play_all(edit game, [:lift(4)])
+  game
+}
+
+test "a clutch's claim has to be proved of those in its jar, for as long as there are any" {
+  var game = with_dill_alone()
+  expect game.claim_gene(6, :two_lefts) and not game.claim_for_clutch(2, :two_lefts)
+  play_all(edit game, [:put_outside(2)])
+  expect game.claim_for_clutch(2, :two_lefts) and chart_of(game).has_inked_clutch(2, :left)
+}
+
+test "a clutch's ink goes on each snail that's lifted from it, to the last, and on no other" {
+  var game = with_dill_alone()
+  expect game.claim_for_clutch(4, :left)
+  play_all(edit game, [:lift(2), :collect, :release(8), :release(9)])
+  for snail in 10..15 { play_all(edit game, [:lift(4), :release(snail)]) }
+  expect chart_of(game).ink.map(it => it.snail) == [7, 10, 11, 12, 13, 14]
+  expect chart_of(game).ink.all(it => it.claimed == :left) and not game.is_in_jar(4)
+}
+
+test "the young of two snails with two Ls arrive with as much as was claimed" {
+  var game = with_dill_alone()
+  play_all(edit game, [:lift(2), :lift(2), :release(7), :release(9)])
+  raise_clutch(edit game, 8, 6)
+  play_all(edit game, [:lift(6)])
+  expect game.claim_for_clutch(6, :left)
+  play_all(edit game, [:lift(6), :release(11)])
+  expect chart_of(game).genes(11) == [none, :left] and game.claim_for_clutch(6, :two_lefts)
+  play_all(edit game, [:lift(6)])
+  expect every snail in 10..=12 { chart_of(game).genes(snail) == [:left, :left] }
+}
+
+test "a refused claim about a clutch is one blot a week, apart from any about its snails" {
+  var game = own_game()
+  for (id, claimed) in [(1, Claim.right), (1, :two_lefts), (0, :right), (1, :right)] {
+    expect not game.claim_for_clutch(id, claimed)
+  }
+
+  expect not game.claim_gene(3, :right)
+  expect score_of(game) == Score { inked: 0, proved: 6, blots: 4 }
+  game.play(:next_week)
+  expect not game.claim_for_clutch(1, :right) and score_of(game).blots == 5
+}
+
+test "a clutch's saved ink isn't believed unless its snails have it, and its jar is proved to" {
+  var game = with_dill_alone()
+  expect game.claim_gene(6, :two_lefts) and game.claim_for_clutch(4, :left)
+  (text, real) = (json.encode(game), `"clutch":4,"claimed":"left"`)
+  forgery = each(
+    `"clutch":2,"claimed":"left"`,
+    `"clutch":1,"claimed":"left"`,
+    `"clutch":6,"claimed":"left"`,
+  )
+  expect text.contains(real) and json.try_decode<Game>(text) == game
+  expect json.try_decode<Game>(text.replace(real, forgery)) is none
 }
