@@ -8,7 +8,7 @@ import ./rules/own_chart { own_game }
 
 with test_tabs
 
-fn reasons(tab: BrowserTab) -> List<Text> { tab.texts(css(".entry .reason")) }
+pub fn reasons(tab: BrowserTab) -> List<Text> { tab.texts(css(".entry .reason")) }
 
 test "a proved claim is inked with its clue, without its steps, and no more than was claimed" {
   tab = first_game(keeps_chart: true)

@@ -4,9 +4,10 @@ import storage
 import extra/undo
 import widgets/dialog
 import ./narration { StandIn }
+import ./rules/clutch_claims { WhatIf }
 import ./rules/discoveries
 import ./rules/game { Game, Move }
-import ./rules/genes { Claim, Genes, Pair }
+import ./rules/genes { Claim, Pair }
 import ./rules/looks
 import ./rules/luck { Seed }
 import ./rules/marks
@@ -88,9 +89,6 @@ var history = undo.History<Game>.new()
 var typing_in: ClutchId? = none
 
 pub live can_undo = @history.can_undo()
-
-// Genes for every snail, with which a claim about this one would be false.
-pub data WhatIf { snail: SnailId, genes: List<Genes> }
 
 // Why the last claim was a blot, until that's closed or anything else is done to the game.
 pub var what_if: WhatIf? = none
@@ -212,14 +210,18 @@ pub fn play(move: Move) {
 }
 
 // A blot is no step to undo, and nor is a claim that's already in ink.
-pub fn claim_gene(id: SnailId, claimed: Claim) {
+pub fn claim_gene(about: Subject, claimed: Claim) {
   seen = copy @game
   var next = copy seen
-  is_inked = next.claim_gene(id, claimed)
+  is_inked = match about {
+    :snail(id) => next.claim_gene(id, claimed)
+    :clutch(id) => next.claim_for_clutch(id, claimed)
+  }
+
   if not replace_game(seen, next) { return }
   if is_inked and next != seen { @history.record(seen) }
   end_typing()
-  @what_if = marks.what_if(@records, id, claimed).map(genes => WhatIf { snail: id, genes })
+  @what_if = @game.what_if(about, claimed)
   record_discoveries()
 }
 

@@ -8,7 +8,7 @@ import ./supposing { supposed }
 with test_tabs
 
 // The guess on a snail's tag, and then the one on the chart.
-fn guesses(tab: BrowserTab, name: Str) -> List<Text> {
+pub fn guesses(tab: BrowserTab, name: Str) -> List<Text> {
   tab.texts(css(".resident[aria-label={name}] .guess"))
     + tab.texts(css(`.member[aria-label^="` + name + ` on"] .guess`))
 }

@@ -108,6 +108,11 @@ pub fn press_for(tab: BrowserTab, name: Str, button: Str) {
   tab.click(button)
 }
 
+// Opens the entry of the clutch that this snail laid, from the chart.
+pub fn open_clutch(tab: BrowserTab, mother: Str) {
+  tab.press_in(css(`.clutch[aria-label^="` + mother + `'s clutch"]`), "enter")
+}
+
 // The two letters that the chart has in ink for a snail.
 pub fn ink_of(tab: BrowserTab, name: Str) -> Text {
   tab.texts(css(`.member[aria-label^="` + name + ` on"] .gene`)).join(" ")

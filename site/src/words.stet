@@ -1,11 +1,13 @@
 // The page's sentences that depend on the state of the game.
+import ./rules/clutch_claims { WhatIf }
 import ./rules/game { Game, Refusal }
-import ./rules/genes { Coil, Gene, Genes, Pair }
+import ./rules/genes { Claim, Coil, Gene, Genes, Pair }
 import ./rules/looks { name_of }
 import ./rules/marks { LeftClue, Mark, TwoLeftsClue }
 import ./rules/odds { Odds, percent }
 import ./rules/own_chart { OwnChart, Score }
 import ./rules/records { Clutch, ClutchId, Records, SnailId }
+import ./rules/tank { Brood }
 
 pub fn refusal(reason: Refusal) -> Text {
   match reason {
@@ -57,6 +59,40 @@ pub fn clues(records: Records, id: SnailId, mark: Mark) -> List<(Gene?, Text)> {
 pub fn own_clues(records: Records, id: SnailId, mark: Mark, own: OwnChart) -> List<(Gene?, Text)> {
   clues(records, id, mark).filter(((gene, _)) => gene is not none and own.genes(id).has(gene))
 }
+
+pub table clutch_caption(claimed: Claim) -> Str {
+  :right     => "All have an R"
+  :left      => "All have an L"
+  :two_lefts => "All have two Ls"
+}
+
+// What the player has inked for a whole clutch. Two Ls say all that one L does.
+pub fn clutch_ink(id: ClutchId, own: OwnChart) -> List<(Gene?, Text)> {
+  inked = Claim.all.filter(it => own.has_inked_clutch(id, it))
+  inked.filter(it => it != :left or not inked.has(:two_lefts)).map(it => {
+    gene: Gene? = if it == :right { :right } else { :left }
+    (gene, "Inked: {clutch_caption(it)}.")
+  })
+}
+
+// Who a claim about a clutch is about.
+pub fn all_of(brood: Brood) -> Text {
+  if not brood.has_more() { return "“All” means just those lifted out." }
+  "“All” means those lifted out, and the {brood.headcount} still in the jar."
+}
+
+pub fn supposing(records: Records, what_if: WhatIf) -> Text {
+  match what_if.exception {
+    :snail(id) => "What if {were(id, what_if.genes)}?"
+    :in_jar(id, egg) => {
+      clutch = records.clutches[id]
+      parents = "{were(clutch.mother, what_if.genes)}, {were(clutch.father, what_if.genes)}"
+      "What if {parents}, and one that's still in the jar were {letters(egg)}?"
+    }
+  }
+}
+
+fn were(id: SnailId, genes: [Genes]) -> Text { "{name_of(id)} were {letters(genes[id])}" }
 
 pub fn score(tally: Score) -> Text {
   "Inked {tally.inked} of {tally.proved}, {tally.blots.with_noun("blot", "blots")}"

@@ -1,4 +1,3 @@
-import random
 import ./genes { both_left, outcomes }
 import ./marks { bears_out }
 import ./samples { any_family, breed, possible_worlds, Step }

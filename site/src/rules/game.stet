@@ -1,12 +1,13 @@
 // A game in progress, and the moves that a keeper can make.
 import json { Json }
 import ./care
+import ./clutch_claims { WhatIf, what_if_for_clutch }
 import ./family { Family, proofs_last }
 import ./genes { Claim, Gene, Genes, Pair }
 import ./luck { Seed }
 import ./marks { describes, marks, what_if }
 import ./own_chart { Blot, Charting, Ink, OwnChart }
-import ./records { Clutch, ClutchId, Records, SnailId }
+import ./records { Clutch, ClutchId, Records, SnailId, Subject }
 import ./stories { Story, lefty }
 import ./tank { Brood, Label, Leaves, Pet, Spot, Tape, Week, free_jar, free_spot }
 
@@ -342,12 +343,20 @@ pub fn Game.claim_for_clutch(edit self, id: ClutchId, claimed: Claim) -> Bool {
   require @charting is :by_player(_) and id < @broods.size
   claim identical(self, Game { ..old self, charting: @charting })
 
-  has_more = @broods[id].place != :garden
+  has_more = @broods[id].has_more()
   if edit @charting is :by_player(own) {
     return own.judge_clutch(@family.records, @week, id, has_more, claimed)
   }
 
   panic("the player keeps the chart")
+}
+
+// Why a claim would be a blot, or none if it would be inked.
+pub fn Game.what_if(self, about: Subject, claimed: Claim) -> WhatIf? {
+  match about {
+    :snail(id) => WhatIf { genes: try what_if(@records(), id, claimed), exception: :snail(id) }
+    :clutch(id) => what_if_for_clutch(@records(), id, @broods[id].has_more(), claimed)
+  }
 }
 
 // A guess of none erases the one that's there.

@@ -54,6 +54,9 @@ pub fn Brood.is_possible(self, has_hatched: Bool, week: Week) -> Bool {
     and (@headcount > 0 or @place == :garden)
 }
 
+// Whether more snails may yet be lifted from it. No clutch comes back from the garden.
+pub fn Brood.has_more(self) -> Bool { @place != :garden }
+
 pub fn free_spot(pets: [Pet]) -> Spot? {
   claim if result is not none {
     every pet in pets { pet.spot != result }

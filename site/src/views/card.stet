@@ -1,12 +1,12 @@
 // The notebook's entries. A snail's has what's proved about it and why, and what's only likely. A
-// clutch's has what was seen of it.
+// clutch's has what was seen of it, and what the player has claimed.
 import icons { Icon }
 import ../keeper
 import ../rules/genes { Claim, Gene, Pair }
 import ../rules/looks { name_of }
 import ../rules/odds { Odds, percent }
 import ../rules/own_chart { OwnChart }
-import ../rules/records { ClutchId, SnailId }
+import ../rules/records { ClutchId, SnailId, Subject }
 import ../rules/stories { lefty }
 import ../words
 import ./badges { Bead, Beads, CoilBadge }
@@ -64,13 +64,6 @@ view Clues(clues: [(Gene?, Text)]) {
 
 // The buttons go last, at the notebook's foot, so a new clue doesn't move them under the pointer.
 view OwnFindings(id: SnailId, own: OwnChart, on.blot) {
-  // A blot is for good, so it mustn't come of the second half of a double click on a dialog.
-  fn make_claim(claimed: Claim, click: PointerEvent) {
-    if click.click_count > 1 { return }
-    keeper.claim_gene(id, claimed)
-    if keeper.what_if is not none { on.blot() }
-  }
-
   mark = keeper.proved.get(id) else return
 
   <div class="own-findings">
@@ -80,16 +73,28 @@ view OwnFindings(id: SnailId, own: OwnChart, on.blot) {
     <div class="tools" role="group" aria-label="Claim a gene for {name_of(id)}">
       <h3>"Ink"</h3>
       for claimed in Claim.all {
-        is_inked = own.has_inked(id, claimed)
-
-        // It isn't really disabled, so that it keeps the keyboard's focus.
-        <button class="small" aria-disabled={is_inked} on.click={make_claim(claimed, event)}>
-          {claimed.caption}
-        </button>
+        <ClaimButton about={:snail(id)} claimed={claimed} own={own} on.blot={on.blot()}/>
       }
     </div>
     <Guesses id={id} own={own}/>
   </div>
+}
+
+view ClaimButton(about: Subject, claimed: Claim, own: OwnChart, on.blot) {
+  // A blot is for good, so it mustn't come of the second half of a double click on a dialog.
+  fn make_claim(click: PointerEvent) {
+    if click.click_count > 1 { return }
+    keeper.claim_gene(about, claimed)
+    if keeper.what_if is not none { on.blot() }
+  }
+
+  (caption, is_inked) = match about {
+    :snail(id) => (claimed.caption, own.has_inked(id, claimed))
+    :clutch(id) => (words.clutch_caption(claimed), own.has_inked_clutch(id, claimed))
+  }
+
+  // It isn't really disabled, so that it keeps the keyboard's focus.
+  <button class="small" aria-disabled={is_inked} on.click={make_claim(event)}>{caption}</button>
 }
 
 view Guesses(id: SnailId, own: OwnChart) {
@@ -148,7 +153,7 @@ view Chance(pair: Str, chance: F64) {
   </div>
 }
 
-pub view ClutchCard(id: ClutchId) {
+pub view ClutchCard(id: ClutchId, on.blot) {
   clutch = keeper.records.clutches.get(id) else return
   brood = keeper.game.broods[id]
   title = "{name_of(clutch.mother)}'s clutch"
@@ -173,6 +178,18 @@ pub view ClutchCard(id: ClutchId) {
       <Fact name="Eggs" text={words.hatching(clutch.coil)}/>
       <Fact name="Lifted out" text={if young.is_empty() { "nobody" } else { young.join(", ") }}/>
     </dl>
+    if keeper.own_chart is some(own) and not young.is_empty() {
+      <div class="own-findings">
+        <div key={id} aria-live="polite"><Clues clues={words.clutch_ink(id, own)}/></div>
+        <p class="origin">{words.all_of(brood)}</p>
+        <div class="tools" role="group" aria-label="Claim a gene for {title}">
+          <h3>"Ink"</h3>
+          for claimed in Claim.all {
+            <ClaimButton about={:clutch(id)} claimed={claimed} own={own} on.blot={on.blot()}/>
+          }
+        </div>
+      </div>
+    }
   </article>
 }
 

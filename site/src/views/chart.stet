@@ -1,7 +1,8 @@
 // The family chart.
 import page
 import extra/zoomable { Zoom, Zoomable }
-import ../keeper { WhatIf }
+import ../keeper
+import ../rules/clutch_claims { WhatIf }
 import ../rules/genes { Gene }
 import ../rules/layout {
   Layout, Point, lay_out, plate_bottom, plate_top, plate_width, tag_height, tag_reach, tag_to_snail,
@@ -121,7 +122,7 @@ view Blot(what_if: WhatIf) {
   <div class="blot">
     <p role="alert">
       <strong>"The clutches don't prove that."</strong>
-      " What if {name_of(what_if.snail)} were {words.letters(what_if.genes[what_if.snail])}? "
+      " {words.supposing(keeper.records, what_if)} "
       "The genes in squares fit every hatching, but they're only one possibility."
     </p>
     <button class="small" aria-label="Close the what-if" on.click={keeper.close_what_if()}>

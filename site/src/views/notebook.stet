@@ -43,7 +43,7 @@ pub view Notebook() {
     </tabs.Panel>
     match keeper.subject {
       :snail(id) => <Card id={id} on.blot={@open = :chart}/>
-      :clutch(id) => <ClutchCard id={id}/>
+      :clutch(id) => <ClutchCard id={id} on.blot={@open = :chart}/>
     }
   </section>
 }
