@@ -1,6 +1,8 @@
 // The player's chart can be kept with only a keyboard, or with a finger on a small screen.
+import json
 import test_tabs { BrowserTab, css, open_blank_tab, open_tab, wait }
-import ./playing { chart_switch, first_hatching, ink_of, score }
+import ./playing { chart_switch, first_hatching, ink_of, open_clutch, score }
+import ./rules/own_chart { with_dill_alone }
 
 with test_tabs
 
@@ -70,4 +72,49 @@ test "on a phone, the buttons stay put as ink arrives, and a what-if is seen wit
   tab.tap("Close the what-if")
   tab.tap(css("#clutch-1"))
   expect tab.is_visible("Otto's clutch") and tab.count(css(".supposed")) == 0
+}
+
+test "a clutch can be claimed for by keys alone" {
+  set_time_limit(120s)
+  tab = open_tab("/")
+  tab_to(tab, chart_switch)
+  tab.press("space")
+  tab_to(tab, css("#clutch-1"))
+  tab.press("enter")
+  tab_to(tab, "All have an L")
+  tab.press("enter")
+  expect ink_of(tab, "Basil") == "? L" and tab.is_focused("All have an L")
+
+  tab.press("tab")
+  tab.press("space")
+  expect score(tab) == "Inked 2 of 6, 1 blot" and tab.is_focused("All have two Ls")
+  tab.press("escape")
+  expect tab.count(css(".supposed")) == 0
+}
+
+test "on a phone, a clutch's buttons stay put in one row, and the what-if's snail is in view" {
+  set_time_limit(120s)
+  (width, height) = each((360, 740), (390, 800))
+  tab = open_blank_tab(browser: "phone")
+  tab.add_touch_screen()
+  tab.resize(width, height)
+  tab.store(:local, "game", json.encode(with_dill_alone()))
+  tab.visit("/")
+  open_clutch(tab, "Dill")
+  tab.scroll_by(css(".entry"), 0.0, 3000.0)
+  row = tab.bounding_box(css(".tools"))
+  expect tab.bounding_boxes(css(".tools button")).all(box => box.y == row.y)
+  for caption in ["All have an L", "All have an R"] {
+    tab.tap(caption)
+    wait(1s)
+    expect tab.bounding_box(css(".tools")) == row
+  }
+
+  expect score(tab) == "Inked 1 of 10, 1 blot" and not tab.overflows_horizontally(css("html"))
+  (bar, frame) = (tab.bounding_box(css(".page > header")), tab.bounding_box(css(".sheet")))
+  for box in tab.bounding_boxes(css("#clutch-4, #member-7")) {
+    expect max(bar.y + bar.height, frame.y) <= box.y
+      and box.y + box.height <= frame.y + frame.height
+    expect frame.x <= box.x and box.x + box.width <= frame.x + frame.width
+  }
 }

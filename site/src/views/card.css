@@ -41,4 +41,8 @@ dd { display: flex; align-items: center; gap: 6px; margin: 0; font-style: italic
   header > svg { width: 56px }
   .findings { grid-template-columns: 1fr }
   .tools > button { padding-inline: 8px }
+
+  /* A clutch's three buttons need the whole row. */
+  .for-clutch h3 { display: none }
+  .for-clutch > button { flex: auto; padding-inline: 4px }
 }

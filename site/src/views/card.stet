@@ -182,7 +182,7 @@ pub view ClutchCard(id: ClutchId, on.blot) {
       <div class="own-findings">
         <div key={id} aria-live="polite"><Clues clues={words.clutch_ink(id, own)}/></div>
         <p class="origin">{words.all_of(brood)}</p>
-        <div class="tools" role="group" aria-label="Claim a gene for {title}">
+        <div class="tools for-clutch" role="group" aria-label="Claim a gene for {title}">
           <h3>"Ink"</h3>
           for claimed in Claim.all {
             <ClaimButton about={:clutch(id)} claimed={claimed} own={own} on.blot={on.blot()}/>

@@ -65,7 +65,16 @@ pub view Chart() {
     bring_in_subject()
   }
 
-  fn bring_in_subject() { @zoom = bring_in(@zoom, @plan, @frame, keeper.subject) }
+  // A clutch's tag comes with the snail that the what-if is about, if there's room for both.
+  fn bring_in_subject() {
+    if keeper.what_if?.exception is some(:snail(id))
+        and keeper.subject is :clutch(clutch)
+        and keeper.records.snails.get(id)?.clutch == clutch {
+      @zoom = bring_in(@zoom, @plan, @frame, :snail(id))
+    }
+
+    @zoom = bring_in(@zoom, @plan, @frame, keeper.subject)
+  }
 
   action follow_focus(subject: Subject) {
     restart if running
