@@ -49,6 +49,11 @@ view Keeping() {
       "hatch prove it. You needn't ink the steps first."
     </li>
     <li>
+      <strong>"Whole clutches."</strong>
+      " Once you've lifted a snail, its clutch's entry can claim a gene for them all. That has to be "
+      "proved of any still in the jar too, and they then come out inked."
+    </li>
+    <li>
       <strong>"Blots."</strong>
       " Any other claim is a blot, even if it happens to be true. The chart then shows a what-if, in "
       "squares: one way for every hatching to fit while your claim is false."

@@ -19,5 +19,6 @@ test "it explains how to keep the chart" {
   tab = open_tab("/")
   tab.click("How it works")
   expect tab.is_visible("Keeping the chart yourself")
-  expect tab.texts(css(".primer li strong")) == ["Ink.", "Blots.", "Pencil.", "The score"]
+  expect tab.texts(css(".primer li strong"))
+    == ["Ink.", "Whole clutches.", "Blots.", "Pencil.", "The score"]
 }
