@@ -1,12 +1,12 @@
 // A game in progress, and the moves that a keeper can make.
 import json { Json }
 import ./care
-import ./clutch_claims { WhatIf, what_if_for_clutch }
+import ./clutch_claims { WhatIf, is_proved_of_young, is_true_of_clutch, what_if_for_clutch }
 import ./family { Family, proofs_last }
 import ./genes { Claim, Gene, Genes, Pair }
 import ./luck { Seed }
 import ./marks { describes, marks, what_if }
-import ./own_chart { Blot, Charting, Ink, OwnChart }
+import ./own_chart { Blot, Charting, ClutchBlot, Ink, OwnChart }
 import ./records { Clutch, ClutchId, Records, SnailId, Subject }
 import ./stories { Story, lefty }
 import ./tank { Brood, Label, Leaves, Pet, Spot, Tape, Week, free_jar, free_spot }
@@ -166,7 +166,11 @@ pub fn Game.play(edit self, move: Move) fails Refusal {
   claim succeeds == care.allows(old self, move)
   claim fails == ((old self).refusal(move) is not none)
   claim if fails { identical(self, old self) }
-  claim if move is not :lift(_) or old @charting is not :by_player(_) {
+
+  // The chart stays as it was, except that a lifted snail comes with its clutch's ink.
+  claim if succeeds and move is :lift(id) and old @charting is :by_player(was) {
+    @charting is :by_player(own) and own.has_taken_snail(was, old @pets.size, id)
+  } else {
     identical(@charting, old @charting)
   }
 
@@ -225,6 +229,8 @@ fn new_brood(id: ClutchId, week: Week) -> Brood {
 }
 
 fn Game.lift(edit self, id: ClutchId) {
+  proved require @is_in_jar(id)
+
   (hers, his) = luck.tosses(@seed, @pets.size)
   snail = @family.raise(id, hers, his)
   proof proofs_last(old @family, @family)
@@ -232,6 +238,20 @@ fn Game.lift(edit self, id: ClutchId) {
   @broods[id].headcount -= 1
   if @broods[id].headcount == 0 { @broods[id].place = :garden }
   if edit @charting is :by_player(own) { own.ink_lifted(snail, id) }
+  proof is_proved_of_young(@family.records, snail)
+  prove if @charting is :by_player(own) {
+    every it in own.ink {
+      it.snail < @pets.size and marks(@family.records)[it.snail].proves(it.claimed)
+    }
+  }
+
+  prove if @charting is :by_player(own) {
+    every other, _ in own.guesses { other < @pets.size }
+  }
+
+  prove if @charting is :by_player(own) {
+    every it in own.clutch_ink { own.covers_clutch(@family.records, @broods, it) }
+  }
 }
 
 fn Game.collect(edit self) {
@@ -239,6 +259,9 @@ fn Game.collect(edit self) {
   proof proofs_last(old @family, @family)
   @pets.push(Pet { spot: free_spot(@pets) })
   @has_collected = true
+  prove if @charting is :by_player(own) {
+    every it in own.clutch_ink { own.covers_clutch(@family.records, @broods, it) }
+  }
 }
 
 // Only the jars are warm enough for anything to happen. Eggs in the soil just wait.
@@ -315,6 +338,8 @@ pub fn Game.claim_gene(edit self, id: SnailId, claimed: Claim) -> Bool {
     if @records().allow(genes) { claimed.is_true_of(genes[id]) }
   }
 
+  claim result == (@what_if(:snail(id), claimed) is none)
+
   // Nothing else is inked or rubbed out, and a claim that's refused leaves this week's blot.
   spec blot = Blot {
     week: old @week,
@@ -328,6 +353,8 @@ pub fn Game.claim_gene(edit self, id: SnailId, claimed: Claim) -> Bool {
     and own.has_inked(id, claimed) == result
     and (own.ink == was.ink or own.ink == was.ink + [Ink { snail: id, claimed }])
     and own.blots == if result or was.blots.has(blot) { was.blots } else { was.blots + [blot] }
+    and own.clutch_ink == was.clutch_ink
+    and own.clutch_blots == was.clutch_blots
 
   // If it isn't proved, its what-if is the example.
   prove if what_if(@records(), id, claimed) is some(genes) {
@@ -343,7 +370,31 @@ pub fn Game.claim_for_clutch(edit self, id: ClutchId, claimed: Claim) -> Bool {
   require @charting is :by_player(_) and id < @broods.size
   claim identical(self, Game { ..old self, charting: @charting })
 
+  // It's inked exactly when all the genes that could have left these records make it true of each.
+  spec can_lift_more = old @broods[id].place != :garden
+  claim result == every genes: List<Genes> {
+    if @records().allow(genes) {
+      is_true_of_clutch(@records(), genes, id, can_lift_more, claimed)
+    }
+  }
+
+  claim result == (@what_if(:clutch(id), claimed) is none)
+  claim old @charting is :by_player(was)
+    and @charting is :by_player(own)
+    and own.has_inked_clutch(id, claimed) == result
+    and if result {
+      own.has_taken_claim(was, @records(), id, claimed)
+    } else {
+      own.has_taken_blot(was, ClutchBlot { week: @week, clutch: id, claimed })
+    }
+
   has_more = @broods[id].has_more()
+
+  // What's already in ink can't be refused.
+  prove if @charting is :by_player(own) and own.has_inked_clutch(id, claimed) {
+    what_if_for_clutch(@records(), id, has_more, claimed) is none
+  }
+
   if edit @charting is :by_player(own) {
     return own.judge_clutch(@family.records, @week, id, has_more, claimed)
   }
@@ -353,6 +404,20 @@ pub fn Game.claim_for_clutch(edit self, id: ClutchId, claimed: Claim) -> Bool {
 
 // Why a claim would be a blot, or none if it would be inked.
 pub fn Game.what_if(self, about: Subject, claimed: Claim) -> WhatIf? {
+  require match about {
+    :snail(id) => id < @pets.size
+    :clutch(id) => id < @broods.size
+  }
+
+  claim if result is some(found) {
+    match about {
+      :snail(id) => found.exception == :snail(id)
+        and @records().allow(found.genes)
+        and not claimed.is_true_of(found.genes[id])
+      :clutch(id) => found.refutes(@records(), id, @broods[id].place != :garden, claimed)
+    }
+  }
+
   match about {
     :snail(id) => WhatIf { genes: try what_if(@records(), id, claimed), exception: :snail(id) }
     :clutch(id) => what_if_for_clutch(@records(), id, @broods[id].has_more(), claimed)
@@ -369,6 +434,8 @@ pub fn Game.pencil(edit self, id: SnailId, guess: Pair?) {
     and @charting is :by_player(own)
     and own.ink == was.ink
     and own.blots == was.blots
+    and own.clutch_ink == was.clutch_ink
+    and own.clutch_blots == was.clutch_blots
 
   if edit @charting is :by_player(own) { own.pencil(id, guess) }
 }
@@ -380,11 +447,25 @@ pub fn Game.keep_blots_of(edit self, later: Game) {
     @charting is :by_player(own)
       and own.ink == was.ink
       and own.guesses == was.guesses
+      and own.clutch_ink == was.clutch_ink
       and own.blots == blotted.blots
+      and own.clutch_blots == blotted.clutch_blots
   }
 
   if edit @charting is :by_player(own) and later.charting is :by_player(blotted) {
     own.keep_blots_of(blotted)
+  }
+}
+
+// A clutch's ink never misleads the player, about its real snails or any that could still come out
+// of its jar, and none of its snails is ever without it.
+pub proof fn clutch_ink_is_true(game: Game, id: ClutchId, claimed: Claim) {
+  require id < game.broods.size
+  claim if game.charting is :by_player(own) and own.has_inked_clutch(id, claimed) {
+    is_true_of_clutch(game.records(), game.family.true_genes(), id, game.is_in_jar(id), claimed)
+      and every i, snail in game.records().snails {
+        if snail.clutch == id { own.has_inked(i, claimed) }
+      }
   }
 }
 

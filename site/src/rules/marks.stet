@@ -287,6 +287,16 @@ pub fn what_if(records: Records, id: SnailId, claimed: Claim) -> List<Genes>? {
 
 // Genes that fit the records, with LL for the snails that must have it, and RL for the rest.
 pub fn plainest_genes(records: Records) -> List<Genes> {
+  claim result.size == records.snails.size
+  claim every id, mark in marks(records) {
+    result[id].has(:left) and result[id].has(:right) == (mark.two_lefts is none)
+  }
+
+  // `real` only shows that the records are possible.
+  claim every real: List<Genes> {
+    if records.allow(real) { records.allow(result) }
+  }
+
   witnesses(records, certain_of(records), none)
 }
 

@@ -29,17 +29,22 @@ pub type OwnChart {
   pub readonly clutch_blots: List<ClutchBlot> = [],
 }
   // No guess stands against its snail's ink.
-  // allow(slow-guard): Each guess and each ink was a click, and a snail has at most one and two.
+  // allow(slow-guard): A snail has at most one guess and two inks.
   claim every snail, guess in @guesses { fits_ink(@ink, snail, guess) }
 
 pub OwnChart is Json
 
 pub fn OwnChart.new() -> OwnChart { OwnChart { ink: [], guesses: Map(), blots: [] } }
 
-// Whether these records prove all of the ink, and have a snail for each guess. A clutch's ink has
-// to be on each of its snails, and be proved of any that can still be lifted.
+// Whether these records prove all of the ink, and have a snail for each guess.
 pub fn OwnChart.rests_on(self, records: Records, broods: [Brood]) -> Bool {
   require broods.size == records.clutches.size
+  claim result
+    == ((every it in @ink {
+      it.snail < records.snails.size and marks(records)[it.snail].proves(it.claimed)
+    })
+      and (every snail, _ in @guesses { snail < records.snails.size })
+      and every it in @clutch_ink { @covers_clutch(records, broods, it) })
 
   proved = marks(records)
   @ink.all(it => it.snail < proved.size and proved[it.snail].proves(it.claimed))
@@ -49,6 +54,18 @@ pub fn OwnChart.rests_on(self, records: Records, broods: [Brood]) -> Bool {
       records.young_of(it.clutch).all(snail => @has_inked(snail, it.claimed))
         and (broods[it.clutch].place == :garden or is_proved_of_eggs(proved, clutch, it.claimed))
     })
+}
+
+// A clutch's ink has to be on each of its snails, and be proved of any that can still be lifted.
+pub spec fn OwnChart.covers_clutch(self, records: Records, broods: [Brood], it: ClutchInk) -> Bool {
+  require broods.size == records.clutches.size
+
+  it.clutch < broods.size
+    and (every id, snail in records.snails {
+      if snail.clutch == it.clutch { @has_inked(id, it.claimed) }
+    })
+    and (broods[it.clutch].place == :garden
+      or is_proved_of_eggs(marks(records), records.clutches[it.clutch], it.claimed))
 }
 
 // Two Ls in ink are an L in ink too.
@@ -87,6 +104,7 @@ pub fn OwnChart.judge(
 ) -> Bool {
   require snail < records.snails.size
   claim result == marks(records)[snail].proves(claimed)
+  claim @clutch_ink == old @clutch_ink and @clutch_blots == old @clutch_blots
 
   // The claim is all that's inked, and only a guess that it contradicts is erased.
   spec is_new = result and not (old self).has_inked(snail, claimed)
@@ -123,6 +141,12 @@ pub fn OwnChart.judge_clutch(
   claimed: Claim,
 ) -> Bool {
   require clutch < records.clutches.size
+  claim result == (what_if_for_clutch(records, clutch, has_more, claimed) is none)
+  claim if result {
+    @has_taken_claim(old self, records, clutch, claimed)
+  } else {
+    @has_taken_blot(old self, ClutchBlot { week, clutch, claimed })
+  }
 
   if what_if_for_clutch(records, clutch, has_more, claimed) is not none {
     blot = ClutchBlot { week, clutch, claimed }
@@ -130,16 +154,92 @@ pub fn OwnChart.judge_clutch(
     return false
   }
 
-  for snail in records.young_of(clutch) { @write(snail, claimed) }
+  @write_each(records.young_of(clutch), claimed)
   if not @has_inked_clutch(clutch, claimed) { @clutch_ink.push(ClutchInk { clutch, claimed }) }
   true
 }
 
+// Whether the one change since `was` is this claim, in ink for the clutch and for each of its
+// snails.
+pub spec fn OwnChart.has_taken_claim(
+  self,
+  was: OwnChart,
+  records: Records,
+  clutch: ClutchId,
+  claimed: Claim,
+) -> Bool {
+  @blots == was.blots
+    and @clutch_blots == was.clutch_blots
+    and @clutch_ink
+      == (if was.has_inked_clutch(clutch, claimed) {
+        was.clutch_ink
+      } else {
+        was.clutch_ink + [ClutchInk { clutch, claimed }]
+      })
+    and @has_written(was, records.young_of(clutch), claimed)
+}
+
+// Whether the one change since `was` is this blot, which counts once however often it's made.
+pub spec fn OwnChart.has_taken_blot(self, was: OwnChart, blot: ClutchBlot) -> Bool {
+  identical(self, OwnChart { ..was, clutch_blots: @clutch_blots })
+    and @clutch_blots
+      == if was.clutch_blots.has(blot) { was.clutch_blots } else { was.clutch_blots + [blot] }
+}
+
+// Whether the one change since `was` is that a new snail has just what's inked for its clutch.
+pub spec fn OwnChart.has_taken_snail(
+  self,
+  was: OwnChart,
+  snail: SnailId,
+  clutch: ClutchId,
+) -> Bool {
+  @blots == was.blots
+    and @clutch_blots == was.clutch_blots
+    and @clutch_ink == was.clutch_ink
+    and (every other: SnailId { @guesses.get(other) == was.guesses.get(other) })
+    and every it: Ink {
+      @ink.has(it)
+        == if it.snail == snail {
+          was.has_inked_clutch(clutch, it.claimed)
+        } else {
+          was.ink.has(it)
+        }
+    }
+}
+
 // Gives a snail that has just been lifted whatever has been inked for its clutch.
 pub fn OwnChart.ink_lifted(edit self, snail: SnailId, clutch: ClutchId) {
-  for claimed in Claim.all {
-    if @has_inked_clutch(clutch, claimed) { @write(snail, claimed) }
+  proved require @ink.all(it => it.snail != snail) and not @guesses.has(snail)
+  claim @has_taken_snail(old self, snail, clutch)
+
+  if @has_inked_clutch(clutch, :right) { @write(snail, :right) }
+  if @has_inked_clutch(clutch, :left) { @write(snail, :left) }
+  if @has_inked_clutch(clutch, :two_lefts) { @write(snail, :two_lefts) }
+}
+
+fn OwnChart.write_each(edit self, snails: [SnailId], claimed: Claim) {
+  claim @has_written(old self, snails, claimed)
+
+  for at, snail in snails {
+    invariant identical(self, OwnChart { ..old self, ink: @ink, guesses: @guesses })
+    invariant @has_written(old self, snails[..at], claimed)
+
+    @write(snail, claimed)
   }
+}
+
+// Whether the only new ink since `was` is this claim for these snails, and just the guesses that it
+// contradicts have gone.
+spec fn OwnChart.has_written(self, was: OwnChart, snails: [SnailId], claimed: Claim) -> Bool {
+  (every it: Ink {
+    is_new = snails.has(it.snail) and it.claimed == claimed and not was.has_inked(it.snail, claimed)
+    @ink.has(it) == (was.ink.has(it) or is_new)
+  })
+    and every snail: SnailId {
+      is_erased =
+        snails.has(snail) and was.guesses.get(snail) is some(guess) and not agrees(claimed, guess)
+      @guesses.get(snail) == if is_erased { none } else { was.guesses.get(snail) }
+    }
 }
 
 fn OwnChart.write(edit self, snail: SnailId, claimed: Claim) {
@@ -171,7 +271,7 @@ fn fits_ink(ink: [Ink], snail: SnailId, guess: Pair) -> Bool {
 // A guess of none erases the one that's there.
 pub fn OwnChart.pencil(edit self, snail: SnailId, guess: Pair?) {
   require if guess is some(pair) { @can_guess(snail, pair) }
-  claim @ink == old @ink and @blots == old @blots
+  claim identical(self, OwnChart { ..old self, guesses: @guesses })
   claim every other: SnailId {
     @guesses.get(other) == if other == snail { guess } else { (old @guesses).get(other) }
   }

@@ -104,6 +104,8 @@ pub fn Records.twin_of(self, id: ClutchId) -> Clutch {
 
 // The snails that were lifted from a clutch, oldest first.
 pub fn Records.young_of(self, clutch: ClutchId) -> List<SnailId> {
+  claim every id: SnailId { result.has(id) == (@snails.get(id)?.clutch == clutch) }
+
   List<SnailId>.filled_by(@snails.size, id => id).filter(id => @snails[id].clutch == clutch)
 }
 
