@@ -220,12 +220,7 @@ pub fn OwnChart.ink_lifted(edit self, snail: SnailId, clutch: ClutchId) {
 fn OwnChart.write_each(edit self, snails: [SnailId], claimed: Claim) {
   claim @has_written(old self, snails, claimed)
 
-  for at, snail in snails {
-    invariant identical(self, OwnChart { ..old self, ink: @ink, guesses: @guesses })
-    invariant @has_written(old self, snails[..at], claimed)
-
-    @write(snail, claimed)
-  }
+  for snail in snails { @write(snail, claimed) }
 }
 
 // Whether the only new ink since `was` is this claim for these snails, and just the guesses that it
