@@ -84,7 +84,8 @@ it's on:
   It's one step to undo, even if each snail had that ink already, and adds nothing of its own to the
   score.
 - A refused claim about a clutch is one blot a week, apart from any about its snails. The what-if is
-  about the oldest snail of which it isn't proved, or else about one that's still in the jar.
+  about the oldest snail of which it isn't proved, which the chart brings into view with the clutch's
+  tag, or else about one that's still in the jar.
 - A guess of RR, RL or LL can be penciled for any snail, and is never checked against the clutches.
   One that the snail's own ink contradicts can't be chosen, and is erased when that ink arrives.
 - Inking and penciling are moves, which Undo takes back. Nothing takes back a blot, and it counts as
@@ -109,14 +110,21 @@ These are proved for every game that can be played.
 - **The chart marks everything that they prove.** For each gene that it leaves out, there's a way to
   give out genes that fits the hatchings, in which the snail doesn't have it.
 - **On the player's chart, a claim is inked exactly when the clutches prove it,** which is when it's
-  true of every way to give out genes that fits the hatchings. It inks nothing but itself. No move in
-  the tank, guess or blot adds or removes ink, and ink stays proved for the rest of the game.
+  true of every way to give out genes that fits the hatchings. It inks nothing but itself. No guess or
+  blot adds or removes ink, nor does any move in the tank but a lift, and ink stays proved for the
+  rest of the game.
+- **A claim about a clutch is inked exactly when it's proved of each snail that was lifted from it**
+  and, until the clutch is in the garden, of any egg that its parents could give. It inks just those
+  snails, and erases just the guesses that it contradicts. A snail that's lifted later gets just its
+  clutch's ink. So no snail of that clutch is ever without the ink, or without the gene.
 - **Every other claim has a what-if,** which obeys inheritance, fits every hatching and makes the claim
-  false. Verdicts and what-ifs are worked out from the records, which hold no genes.
+  false. For a clutch, it's false of a snail that was lifted, or of an egg that could still be.
+  Verdicts and what-ifs are worked out from the records, which hold no genes, and from whether the
+  clutch is in the garden.
 - **A move leaves the same snails and hatchings, whoever keeps the chart.** Claims, guesses and the
   switch change nothing but the chart.
-- A refused claim adds one blot, unless it already has that week. No guess stands against its snail's
-  ink.
+- A refused claim adds one blot, unless it already has that week, and inks nothing. No guess stands
+  against its snail's ink.
 - **Only observed clutches count.** When a week ends, the eggs in the jars hatch. Eggs in the soil or
   the garden don't, and nothing hatches during the week.
 - No move changes a snail's genes, shell or parents, or a clutch's parents, or its coil once it has
@@ -144,8 +152,9 @@ These are checked as the page runs.
 - A saved game is checked as it's read, and the first tank opens instead if it fails. It has to keep
   the rules of inheritance and mating, with two matching clutches for each pairing. Lefty has to be
   in the tank and coil left, and each clutch's care has to fit its hatching. The player's ink has to
-  be proved, and the guesses have to fit it. A forgery that keeps all of those is believed, even if
-  its seed would have given other genes, or its blots have been rubbed out.
+  be proved, a clutch's has to be on each of its snails, and the guesses have to fit the ink. A
+  forgery that keeps all of those is believed, even if its seed would have given other genes, or its
+  blots have been rubbed out.
 
 These are only tested.
 
@@ -155,11 +164,11 @@ These are only tested.
   and in each new tank, and compared with the odds.
 - The hints, the news, the colors and the page's words don't give away a hidden gene. Games with the
   same records and different genes are compared.
-- Undo takes back one move, one ink, one guess, one spell of typing or one change of color, and never
+- Undo takes back one move, one claim, one guess, one spell of typing or one change of color, and never
   a blot. It can't go back past the end of a week or the chart's switch, or over another tab's move.
   With the rule that nothing hatches during the week, that's what keeps it from being used to peek.
 - When the chart's switch can be moved, that the page then gives no odds and no gene that isn't
-  inked, and the score and the badge.
+  inked, which clutches' entries offer claims, and the score and the badge.
 - No game that has been played is replaced unless the player agrees, whichever tab played it, or is
   told that it couldn't be read.
 - The rest of the page's rules, above. Next week is pressed by mouse, finger and keys. The chart's
@@ -184,6 +193,9 @@ These are only tested.
   of those past week 80.
 - A what-if gives LL to the snails that must have it, and RL to the rest but the one that's claimed
   about. It's the plainest example to check, and not the likeliest.
+- A claim about a clutch can be a blot though it's proved of everyone lifted so far, since the next
+  one out of the jar might break it. The entry says who "all" covers. So "All have an R" is inked only
+  once the jar is empty, as no clutch can prove that a parent has two.
 - Everyone's first game has the same seed. Later ones are random.
 - If a family gets too inbred for its odds to be worked out quickly, the page says so and gives none.
 
@@ -191,9 +203,9 @@ These are only tested.
 
 site/src/rules has no vars or views. Start with genes, records, family and marks, and then game. The
 hidden genes are private to family.stet, so the chart, the odds and the hints work from the records.
-So does own_chart.stet, which has the player's ink, guesses and blots. care.stet is never run, and
-has the rules that the claims hold each move to. layout.stet places things on the chart, and
-viewport.stet works out what its frame shows.
+So do own_chart.stet, which has the player's ink, guesses and blots, and clutch_claims.stet, which
+says what's proved of a whole clutch. care.stet is never run, and has the rules that the claims hold
+each move to. layout.stet places things on the chart, and viewport.stet works out what its frame shows.
 keeper.stet and trophies.stet have the page's state, and views/ draws it. The chart measures its
 frame, so the page's tests need Chromium.
 
