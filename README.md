@@ -96,7 +96,9 @@ it's on:
 
 ## The rules of the game, and what's proved
 
-These are proved for every game that can be played.
+These are proved for every game that can be played. Here a move is one in the tank or the jars, or the
+end of a week. The clutches *prove* something when it's true of every way to give out genes that obeys
+inheritance and fits the hatchings.
 
 - **A snail's coil follows its mother's gene pair.** It's left exactly when she has two L genes.
 - **Its own genes come from both parents,** one from each, and each by that parent's own toss. A
@@ -104,29 +106,27 @@ These are proved for every game that can be played.
   found, has its own draw from the game's seed, so making a move again gives the same genes.
 - **Only snails that coil the same way mate.** Two such snails in the tank always will, if neither
   has paired this week and the soil is clear. That gives two clutches, with the parents swapped.
-- **The chart marks a gene only when the clutches prove it.** A mark is true of every way to give out
-  genes that fits the recorded hatchings, and so of the real snails. The clutch or the relative that
-  it names as its clue is one of the right kind.
-- **The chart marks everything that they prove.** For each gene that it leaves out, there's a way to
-  give out genes that fits the hatchings, in which the snail doesn't have it.
-- **On the player's chart, a claim is inked exactly when the clutches prove it,** which is when it's
-  true of every way to give out genes that fits the hatchings. It inks nothing but itself. No guess or
-  blot adds or removes ink, nor does any move in the tank but a lift, and ink stays proved for the
-  rest of the game.
-- **A claim about a clutch is inked exactly when it's proved of each snail that was lifted from it**
-  and, until the clutch is in the garden, of any egg that its parents could give. It inks just those
-  snails, and erases just the guesses that it contradicts. A snail that's lifted later gets just its
-  clutch's ink. So no snail of that clutch is ever without the ink, or without the gene.
-- **Every other claim has a what-if,** which obeys inheritance, fits every hatching and makes the claim
-  false. For a clutch, it's false of a snail that was lifted, or of an egg that could still be.
-  Verdicts and what-ifs are worked out from the records, which hold no genes, and from whether the
-  clutch is in the garden.
-- **A move leaves the same snails and hatchings, whoever keeps the chart.** Claims, guesses and the
-  switch change nothing but the chart.
-- A refused claim adds one blot, unless it already has that week, and inks nothing. No guess stands
-  against its snail's ink.
 - **Only observed clutches count.** When a week ends, the eggs in the jars hatch. Eggs in the soil or
   the garden don't, and nothing hatches during the week.
+- **No chart ever has a gene in ink that the real snail lacks,** whoever keeps it.
+- **The page finds every gene that the clutches prove, and no other.** Copying just those onto the
+  chart that it keeps is only tested.
+- A clue for two Ls is the snail's own left-coiled clutch, or two LL parents. A clue for one L is an LL
+  parent or child. A clue for an R is a right-coiled clutch, but that it's the snail's own or a
+  descendant's is only tested.
+- **On the player's chart, a claim is inked exactly when the clutches prove it.** Nothing else is inked
+  with it, and it stays proved for the rest of the game. Guesses, blots and moves leave the ink alone,
+  except that a lifted snail comes with its clutch's ink.
+- **A claim about a clutch is inked exactly when it's proved of all its snails.** That's each one that
+  was lifted and, while the clutch is in its jar, any egg that its parents could give. The ink goes on
+  every snail that's lifted from it, before or after, and on no other.
+- New ink erases just the guesses that it contradicts, and no guess ever contradicts its snail's ink.
+- **A refused claim inks nothing, and is one blot.** Repeating it in the same week adds no more.
+- **Every refused claim has a what-if,** which obeys inheritance, fits every hatching and makes the
+  claim false. For a clutch, it's false of a snail that was lifted, or of one that could be in the jar.
+- **Keeping the chart doesn't change the game.** A move leaves the same snails and hatchings, whoever
+  keeps it. Claims, guesses and the switch change nothing but the chart, and no verdict depends on a
+  hidden gene.
 - No move changes a snail's genes, shell or parents, or a clutch's parents, or its coil once it has
   hatched.
 - Lefty coils left, and never leaves the tank. Each tank starts with no other left-coiled snail, and
@@ -134,8 +134,8 @@ These are proved for every game that can be played.
 - There are three leaves and one stranger a week, and hatchlings grow up when a week ends after their
   second leaf. Two clutches never share a jar, and a label stays with its clutch. A snail keeps its
   spot until it's released.
-- A move is made exactly when the rules in rules/care.stet allow it, and one that's refused changes
-  nothing. No move panics, short of ending the four billionth week.
+- A move is made exactly when the tank's rules allow it (they're listed in rules/care.stet), and one
+  that's refused changes nothing. No move crashes, short of ending the four billionth week.
 - A hint's move is never one that would be refused. If Lefty could pair this moment, that's the
   move. It says to wait only if something was found to wait for, such as eggs in a jar or new
   lettuce. Finding that is only tested.
@@ -176,8 +176,7 @@ These are only tested.
   windows of several sizes.
 - Once something that's being kept coils left, the hints win as soon as anyone could. Before that,
   they're only a fair guess.
-- The rest of each tank's story, the wording of the clues, and that a clue which names a descendant's
-  clutch does name a descendant's.
+- The rest of each tank's story, and the wording of the clues.
 - The hints' words, the discoveries, saving, and all that the page draws. Page tests read those back, some
   in games that were played at random, and one opens a game that the first release saved.
 
