@@ -1,0 +1,45 @@
+// The games of a keeper who pairs twice a week, and so soon tangles the family.
+import ./game { Game, Move }
+import ./stories { lefty }
+
+// Plays on to the start of `week`.
+pub fn busy_until(take game: Game, week: Int) -> Game {
+  while game.week < week {
+    for id in game.kept_clutches() { tend_jar(edit game, id) }
+    pair_off(edit game, 0, 2)
+    pair_off(edit game, 3, 5)
+    play(edit game, :next_week)
+  }
+
+  game
+}
+
+pub fn play(edit game: Game, move: Move) {
+  game.play(move) catch _ { panic("a move was refused") }
+}
+
+// Oldest first.
+pub fn neighbors(game: Game) -> List<Size> { game.residents().filter(id => id != lefty) }
+
+fn tend_jar(edit game: Game, id: Size) {
+  if not game.broods[id].is_grown {
+    while game.refusal(:feed(id)) is none { play(edit game, :feed(id)) }
+    return
+  }
+
+  for _ in 0..2 {
+    if game.refusal(:lift(id)) == :tank_is_full { play(edit game, :release(neighbors(game)[0])) }
+    play(edit game, :lift(id))
+  }
+
+  play(edit game, :put_outside(id))
+}
+
+fn pair_off(edit game: Game, older: Int, younger: Int) {
+  (some(one), some(other)) = (neighbors(game).get(older), neighbors(game).get(younger)) else return
+  if game.refusal(:pair(one, other)) is not none { return }
+  eggs = game.broods.size
+  play(edit game, :pair(one, other))
+  play(edit game, if game.refusal(:separate(eggs)) is none { :separate(eggs) } else { :put_outside(eggs) })
+  play(edit game, :put_outside(eggs + 1))
+}
