@@ -2,7 +2,7 @@
 import test_tabs
 import ./narration { hint, news }
 import ./playing { open_saved }
-import ./rules/advice { advise, has_gone_cold }
+import ./rules/advice { advise, outlook }
 import ./rules/fairness { is_near }
 import ./rules/family { real_genes }
 import ./rules/game { Game, Move }
@@ -17,7 +17,7 @@ test "two games with the same records get the same hints and news" (
   var one = Game(story, seeds.0), other = Game(story, seeds.1)
   while one.records() == other.records() and one.week < 5 {
     expect advise(one) == advise(other) and hint(one) == hint(other)
-    expect news(one) == news(other) and has_gone_cold(one) == has_gone_cold(other)
+    expect news(one) == news(other) and outlook(one) == outlook(other)
     move = advise(one)
     one.play(move)
     other.play(move)

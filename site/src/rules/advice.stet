@@ -80,11 +80,43 @@ fn is_worth_waiting(game: Game) -> Bool {
     }
 }
 
-// Whether nothing that's being kept is much likelier than a stranger to pass on an L.
-pub fn has_gone_cold(game: Game) -> Bool {
+// There are hints only while it's fair. It's cold when nothing that's being kept is much likelier
+// than a stranger to pass on an L.
+pub type Outlook = fair | cold
+
+pub fn outlook(game: Game) -> Outlook {
+  // Neither a hint nor the warning is ever given blind.
+  claim if result == :fair { has_all_odds(game) or needs_no_odds(game) }
+  claim if result == :cold { has_all_odds(game) }
+
+  if game.winning_clutch() is not none { return :fair }
   snails = game.residents().filter(id => id != lefty).map(id => snail_prospect(game, id))
   clutches = game.kept_clutches().map(id => clutch_prospect(game, id))
-  (snails + clutches).all(it => it.odds is some(known) and known.passes_left() < cold_trail)
+  is_cold =
+    (snails + clutches).all(it => it.odds is some(known) and known.passes_left() < cold_trail)
+  if is_cold { :cold } else { :fair }
+}
+
+// There are odds for each of Lefty's neighbors, and for each clutch in the soil or a jar.
+spec fn has_all_odds(game: Game) -> Bool {
+  every id, pet in game.pets {
+    if id != lefty and pet.spot is not none { odds.of_snail(game.records(), id) is not none }
+  }
+    and every id, clutch in game.records().clutches {
+      parents = Parents { mother: clutch.mother, father: clutch.father }
+      if game.broods[id].place != :garden { odds.of_young(game.records(), parents) is not none }
+    }
+}
+
+// The game is won, or something that's being kept would suit Lefty.
+spec fn needs_no_odds(game: Game) -> Bool {
+  game.winning_clutch() is not none
+    or any id, snail in game.records().snails {
+      id != lefty and game.pets[id].spot is not none and snail.coil == :left
+    }
+    or any id, clutch in game.records().clutches {
+      game.broods[id].place != :garden and clutch.coil == :left
+    }
 }
 
 fn survey(game: Game) -> Survey {

@@ -1,3 +1,4 @@
+import ./busy { busy_until }
 import ./luck { Seed }
 import ./stories { Story }
 import ./wander { wander, wander_on }
@@ -83,6 +84,23 @@ test "the advice never goes round in circles, however the game was left" (
     game.play(move)
     moves += 1
     expect moves < 60
+  }
+}
+
+type BusyWeek = Int where 12 <= it <= 22
+
+test "in a busy game, no hint releases a snail that a hint has just brought in" (
+  story: Story,
+  seed: Seed,
+  week: BusyWeek,
+) {
+  set_time_limit(120s)
+  var game = busy_until(Game(story, seed), week)
+  first_newcomer = game.pets.size
+  while outlook(game) == :fair and game.week == week and game.winning_clutch() is none {
+    move = advise(game)
+    expect not (move is :release(id) and id >= first_newcomer)
+    game.play(move)
   }
 }
 

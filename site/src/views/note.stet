@@ -3,20 +3,20 @@ import icons { Icon }
 import storage
 import ../keeper
 import ../narration
-import ../rules/advice { has_gone_cold }
+import ../rules/advice 
 
 // Nothing is saved here until the player has moved the switch.
 live saved_switch = storage.slot("hints", false)
 
 pub view Note() {
   live wants_hints = @saved_switch.found else (keeper.game.story == :siblings)
-  live is_cold = keeper.game.winning_clutch() is none and has_gone_cold(keeper.game)
+  live outlook = advice.outlook(keeper.game)
 
   <section class="note" aria-label="The keeper's note" tabindex="-1">
     <div aria-live="polite">
       if keeper.stand_in is some(kind) { <UnreadSave stand_in={kind}/> }
       <p class="news">{narration.news(keeper.game)}</p>
-      if @is_cold { <Warning/> } else if @wants_hints and not keeper.is_own_chart { <Hint/> }
+      if @outlook == :cold { <Warning/> } else if @wants_hints and not keeper.is_own_chart { <Hint/> }
     </div>
     <div class="switches">
       <label>
