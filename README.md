@@ -38,6 +38,10 @@ so the page asks first if anything has been done.
 - A forged save that keeps every rule is believed, whatever its seed.
 - While the page warns that the L may have been lost, there are no hints, and a Start over button is
   beside the warning. Every move is still allowed.
+- While the page lacks the odds for even one of Lefty's neighbors, or one clutch in the soil or a jar,
+  there are no hints. It says that the family is too tangled, in the warning's place and with the same
+  button, however the switches stand. That doesn't apply once the game is won, or while anything that's
+  being kept, other than Lefty, coils left.
 - Once the Hints switch has been moved, it stays as it was left, through reloads and new tanks. Until
   then it's on in the first tank and off in the others.
 - A line on the chart passes clear of every snail and tag but those that it joins. It may cross other
@@ -55,7 +59,8 @@ so the page asks first if anything has been done.
 - A discovery's notice covers neither the open entry, the news nor any button. Notices go on the
   header, and take turns if the window is too narrow for them side by side.
 - On a phone, empty jars take little room. A name tag gives the same odds in a window of any width.
-- Typing a label may be slow in a family that's 160 rounds deep.
+- A busy game can lose its odds, and be slow, before week 20. Pairing twice a week in the first game
+  loses a jar's odds in week 16, and in week 19 each letter of a label can take over half a second.
 
 ## When the player keeps the chart
 
@@ -66,8 +71,8 @@ it's on:
 
 - Every snail starts as "? ?". The page gives no odds, no hints and no gene that the player hasn't
   inked, and the news doesn't say what a hatching proves. The Hints switch keeps its setting, and
-  can't be moved. The warning that the L may be lost stays, and so does the first week's statement of
-  the puzzle.
+  can't be moved. The warning that the L may be lost stays, and so do the word of a tangle and the
+  first week's statement of the puzzle.
 - Any snail can be claimed to have an R, an L or two Ls. A claim that the observed clutches prove is
   inked, with its clue. The clue may say more, but only the claim is inked.
 - Any other claim is a blot, even if it's true. The notebook turns to the chart, and shows a what-if:
@@ -139,6 +144,9 @@ inheritance and fits the hatchings.
 - A hint's move is never one that would be refused. If Lefty could pair this moment, that's the
   move. It says to wait only if something was found to wait for, such as eggs in a jar or new
   lettuce. Finding that is only tested.
+- **A family counts as too tangled exactly when a neighbor or a kept clutch has no odds,** unless the game
+  is won or one of them coils left. It's never said to have lost its L while any of those odds are
+  missing. That the note then says so, and gives no hint, is only tested.
 
 The proofs stop at site/src/rules. They don't say what the page draws, or that a button makes the move
 that it names. They say which draw each gene comes from, but not that the draws are fair, or that the
@@ -175,7 +183,7 @@ These are only tested.
   lines are followed as they're drawn, and its frame, the notices and the tags are measured in
   windows of several sizes.
 - Once something that's being kept coils left, the hints win as soon as anyone could. Before that,
-  they're only a fair guess.
+  they're only a fair guess. In busy games, none releases a snail that a hint brought in that week.
 - The rest of each tank's story, and the wording of the clues.
 - The hints' words, the discoveries, saving, and all that the page draws. Page tests read those back, some
   in games that were played at random, and one opens a game that the first release saved.

@@ -1,5 +1,5 @@
 // What the keeper's note says: the week's news, and the adviser's next move.
-import ./rules/advice { advise, free_mate }
+import ./rules/advice { Outlook, advise, free_mate }
 import ./rules/game { Game }
 import ./rules/genes { Coil }
 import ./rules/looks { name_of }
@@ -20,7 +20,12 @@ pub table StandIn | message: Str {
   open_game       | "Your saved game couldn't be read, so the one in this tab takes its place."
 }
 
-pub const cold_trail = "The L may have been lost. Strangers can bring it back, but starting the tank over is likely to be quicker."
+// What takes the place of the hints.
+pub table warning(outlook: Outlook) -> Str? {
+  :fair => none
+  :cold => "The L may have been lost. Strangers can bring it back, but starting the tank over is likely to be quicker."
+  :tangled => "This family is too tangled for odds, so there are no hints, and no warning if the L is lost."
+}
 
 pub fn news(game: Game) -> Text {
   if game.week == 1 {

@@ -81,20 +81,28 @@ fn is_worth_waiting(game: Game) -> Bool {
 }
 
 // There are hints only while it's fair. It's cold when nothing that's being kept is much likelier
-// than a stranger to pass on an L.
-pub type Outlook = fair | cold
+// than a stranger to pass on an L, and tangled when the odds that would tell are missing.
+pub type Outlook = fair | cold | tangled
 
 pub fn outlook(game: Game) -> Outlook {
   // Neither a hint nor the warning is ever given blind.
   claim if result == :fair { has_all_odds(game) or needs_no_odds(game) }
   claim if result == :cold { has_all_odds(game) }
 
-  if game.winning_clutch() is not none { return :fair }
+  // The player is told of a tangle exactly when it's in the way.
+  claim (result == :tangled) == not (has_all_odds(game) or needs_no_odds(game))
+
+  if game.winning_clutch() is not none or has_mate_coming(game) { return :fair }
   snails = game.residents().filter(id => id != lefty).map(id => snail_prospect(game, id))
-  clutches = game.kept_clutches().map(id => clutch_prospect(game, id))
-  is_cold =
-    (snails + clutches).all(it => it.odds is some(known) and known.passes_left() < cold_trail)
+  kept = snails + game.kept_clutches().map(id => clutch_prospect(game, id))
+  if kept.any(it => it.odds is none) { return :tangled }
+  is_cold = kept.all(it => it.odds is some(known) and known.passes_left() < cold_trail)
   if is_cold { :cold } else { :fair }
+}
+
+fn has_mate_coming(game: Game) -> Bool {
+  game.residents().any(id => is_mate(game, id))
+    or game.kept_clutches().any(id => game.records().clutches[id].coil == :left)
 }
 
 // There are odds for each of Lefty's neighbors, and for each clutch in the soil or a jar.

@@ -6,7 +6,7 @@ p { margin: 0 }
 .aside { display: flex; align-items: center; gap: 12px; margin-top: 3px }
 .aside button { flex: none }
 .unread { margin: 0 0 6px; color: #ffb4a6; font-weight: 600 }
-.cold { color: #ffb4a6; font-size: 0.95rem }
+.cold, .tangled { color: #ffb4a6; font-size: 0.95rem }
 .switches { flex: none; display: grid; gap: 4px 20px }
 label { color: var(--dim-chalk) }
 

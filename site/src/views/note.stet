@@ -16,7 +16,11 @@ pub view Note() {
     <div aria-live="polite">
       if keeper.stand_in is some(kind) { <UnreadSave stand_in={kind}/> }
       <p class="news">{narration.news(keeper.game)}</p>
-      if @outlook == :cold { <Warning/> } else if @wants_hints and not keeper.is_own_chart { <Hint/> }
+      if narration.warning(@outlook) is some(text) {
+        <Warning outlook={@outlook} text={text}/>
+      } else if @wants_hints and not keeper.is_own_chart {
+        <Hint/>
+      }
     </div>
     <div class="switches">
       <label>
@@ -56,9 +60,9 @@ view UnreadSave(stand_in: narration.StandIn) {
   </div>
 }
 
-view Warning() {
+view Warning(outlook: advice.Outlook, text: Str) {
   <div class="aside">
-    <p class="cold">{narration.cold_trail}</p>
+    <p class={outlook.name}>{text}</p>
     <button class="chalk small" on.click={start_over()}>"Start over"</button>
   </div>
 }
