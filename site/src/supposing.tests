@@ -2,7 +2,8 @@
 import json
 import test_tabs { BrowserTab, css, open_tab, wait }
 import ./playing {
-  chart_switch, click_all, first_game, ink_of, open_saved, press_for, saved_game, score,
+  chart_switch, click_all, first_game, ink_of, open_clutch, open_saved, press_for, saved_game,
+  score,
 }
 import ./rules/family { real_genes }
 import ./rules/genes { Claim }
@@ -89,6 +90,15 @@ test "it goes when it's closed or anything is done to the game, and not when a s
   }
 
   expect not has_what_if(tab)
+}
+
+test "Escape closes it after a click on a snail in the tank, the news or the score" {
+  tab = first_game(keeps_chart: true)
+  open_clutch(tab, "Otto")
+  click_all(tab, ["All have two Ls", each("Aster", css(".news"), css(".score"))])
+  expect has_what_if(tab)
+  tab.press("escape")
+  expect not has_what_if(tab) and score(tab) == "Inked 0 of 6, 1 blot"
 }
 
 test "the notebook turns to the chart for it, and shows the dead ends while it lasts" {
