@@ -2,8 +2,8 @@
 import json
 import test_tabs { BrowserTab, css, open_tab, wait }
 import ./playing {
-  chart_switch, click_all, first_game, ink_of, open_clutch, open_saved, press_for, saved_game,
-  score,
+  chart_switch, click_all, first_game, first_hatching, ink_of, open_clutch, open_saved, press_for,
+  saved_game, score,
 }
 import ./rules/family { real_genes }
 import ./rules/genes { Claim }
@@ -99,6 +99,70 @@ test "Escape closes it after a click on a snail in the tank, the news or the sco
   expect has_what_if(tab)
   tab.press("escape")
   expect not has_what_if(tab) and score(tab) == "Inked 0 of 6, 1 blot"
+}
+
+// Makes a blot without moving the focus or the pointer, and then leaves time for a tooltip.
+fn expect_escape_to_close(tab: BrowserTab) {
+  tab.fire_event("Has two Ls", "click")
+  wait(1s)
+  expect has_what_if(tab)
+  tab.press("escape")
+  expect not has_what_if(tab)
+}
+
+// Week 2, with full jars and a move to undo.
+fn with_every_control() -> BrowserTab {
+  tab = first_hatching(keeps_chart: true)
+  click_all(tab, ["Feed 0/2: jar 1", "Aster"])
+  tab
+}
+
+test "Escape closes it from wherever Tab can go" {
+  set_time_limit(120s)
+  tab = with_every_control()
+  tab.focus("Tanks: The other clutch")
+  for _ in 0..60 {
+    expect_escape_to_close(tab)
+    if tab.is_focused("Erase") { break }
+    tab.press("tab")
+  }
+
+  expect tab.is_focused("Erase")
+}
+
+test "Escape closes it after a click on any part of the page, and wherever the pointer rests" {
+  set_time_limit(120s)
+  tab = with_every_control()
+  for part in ["h1", ".week", ".news", ".soil", "#jar-1 input", "#jar-4", ".score", ".entry h2"] {
+    tab.click(css(part))
+    expect_escape_to_close(tab)
+  }
+
+  for target in [css(".lettuce"), "Undo", "Empty jar 1 into the garden"] {
+    tab.hover(target)
+    expect_escape_to_close(tab)
+  }
+}
+
+test "while a dialog is open, Escape closes only that, and the what-if is next" {
+  tanks = "Tanks: The other clutch"
+  ways_in: List<(List<Text>, Int)> = [
+    ([tanks], 1),
+    ([tanks, css("dialog h2")], 1),
+    ([tanks, "Start: One thread"], 2),
+    ([chart_switch], 1),
+  ]
+  (steps, dialogs) = ways_in[each(0..4)]
+  tab = first_game(keeps_chart: true)
+  tab.click("Has two Ls")
+  click_all(tab, steps)
+  for left in reverse 0..dialogs {
+    tab.press("escape")
+    expect tab.count(css("dialog[open]")) == left and has_what_if(tab)
+  }
+
+  tab.press("escape")
+  expect not has_what_if(tab) and tab.is_checked(chart_switch)
 }
 
 test "the notebook turns to the chart for it, and shows the dead ends while it lasts" {
