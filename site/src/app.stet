@@ -1,3 +1,5 @@
+import browser
+import page
 import widgets/dialog
 import widgets/toasts
 import widgets/tooltips
@@ -18,8 +20,17 @@ import ./views/tank { Tank }
 claim never uses luck.tosses except [Game.play, Game.new]
 claim never uses luck.garden_genes except [Game.play, Game.new]
 
+// A tooltip keeps Escape from any handler in the markup, so this listens ahead of it.
+fn listen_for_escape() { window.on_keydown(pressed => hear_key(pressed), capture: true) }
+
+// A dialog or an input method has the key to itself, even if it's held.
+fn hear_key(pressed: browser.KeyboardEvent) {
+  if pressed.key != "Escape" or pressed.repeat or pressed.is_composing { return }
+  if not page.exists("dialog[open]") { keeper.close_what_if() }
+}
+
 view Page() {
-  <div class="page light">
+  <div class="page light" on.mount={listen_for_escape()}>
     <Shapes/>
     <header><h1>"The Left-Handed Snail"</h1><Chooser/><Calendar/></header>
     <Note/>

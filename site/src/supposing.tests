@@ -157,7 +157,9 @@ test "while a dialog is open, Escape closes only that, and the what-if is next" 
   tab.click("Has two Ls")
   click_all(tab, steps)
   for left in reverse 0..dialogs {
-    tab.press("escape")
+    tab.key_down("escape")
+    if left == 0 { tab.key_repeat("escape") }
+    tab.key_up("escape")
     expect tab.count(css("dialog[open]")) == left and has_what_if(tab)
   }
 

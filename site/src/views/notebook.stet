@@ -18,7 +18,7 @@ table Leaf | title: Str {
 pub view Notebook() {
   var open = Leaf.chart
 
-  <section class="notebook" aria-label="The notebook" on.keydown.escape={keeper.close_what_if()}>
+  <section class="notebook" aria-label="The notebook">
     <tabs.Tabs
       id="leaves"
       aria-label="Notebook pages"
