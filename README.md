@@ -56,6 +56,8 @@ so the page asks first if anything has been done.
   whose entry is open is in view, unless it's a dead end that the chart leaves out. The page chooses
   until the player zooms, and again when the chart gains or loses a generation. Show all shows
   everything.
+- The chart's zoom, its position and "Show dead ends" last through a look at another page of the
+  notebook, though not through a reload. What's done meanwhile moves the chart just as if it were open.
 - A discovery's notice covers neither the open entry, the news nor any button. Notices go on the
   header, and take turns if the window is too narrow for them side by side.
 - On a phone, empty jars take little room. A name tag gives the same odds in a window of any width.

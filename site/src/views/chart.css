@@ -1,4 +1,6 @@
-.chart { display: grid; grid-template: minmax(0, 1fr) auto / minmax(0, 1fr); height: 100% }
+/* It's as wide as the notebook, so that the scroll bar of a page that covers it can't resize it. */
+.chart { display: grid; grid-template: minmax(0, 1fr) auto / minmax(0, 1fr); width: 100cqw; height: 100% }
+.covered { visibility: hidden }
 .sheet { min-height: 0; margin: 8px 10px 0 }
 
 /* The page is scrolled to a snail or a tag as it gets the focus, so it mustn't still be gliding. */

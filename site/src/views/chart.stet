@@ -14,7 +14,8 @@ import ../rules/viewport { Frame, bring_in, closest_scale, readable_view }
 import ../words
 import ./snail { Shell }
 
-pub view Chart() {
+// Each refused claim brings its what-if into view, even if that one is showing already.
+pub view Chart(is_covered: Bool, refusals: Int) {
   var wants_dead_ends = false
 
   // A what-if has to be seen to fit every hatching.
@@ -50,7 +51,7 @@ pub view Chart() {
   }
 
   task keep_subject_in_view {
-    restart on @frame, @width, @subject_at, keeper.what_if
+    restart on @frame, @width, @subject_at, keeper.what_if, refusals
 
     if @zoom.scale == @chosen_scale {
       choose_zoom(@zoom.x, @zoom.y)
@@ -88,7 +89,7 @@ pub view Chart() {
     Window.scroll_into_view(element_id(subject))
   }
 
-  <div class="chart" class.supposing={@is_supposing}>
+  <div class="chart" class.covered={is_covered} class.supposing={@is_supposing}>
     <div class="sheet">
       <Zoomable
         label="The family chart"

@@ -1,4 +1,5 @@
 .notebook {
+  container-type: inline-size;
   display: flex;
   flex-direction: column;
   height: 0;
@@ -15,7 +16,8 @@
 .notebook :global([role=tablist]) { padding: 4px 18px 0 }
 .notebook > :global(*) { flex: none }
 .score { margin: 0; padding: 4px 18px; border-bottom: 1px solid var(--rule); font: italic 600 1rem/1.2 var(--font-heading) }
-.notebook > .open-leaf { flex: 1 1 0; min-height: 0; margin: 0; padding: 0; overflow-y: auto }
+.notebook > .open-leaf { position: relative; flex: 1 1 0; min-height: 0; margin: 0; padding: 0; overflow: hidden auto }
+.cover { position: absolute; inset: 0 0 auto }
 
 @media (max-width: 1020px) {
   .notebook { height: 760px }

@@ -17,6 +17,12 @@ table Leaf | title: Str {
 
 pub view Notebook() {
   var open = Leaf.chart
+  var refusals = 0
+
+  fn show_what_if() {
+    @open = :chart
+    @refusals += 1
+  }
 
   <section class="notebook" aria-label="The notebook">
     <tabs.Tabs
@@ -35,15 +41,17 @@ pub view Notebook() {
     </tabs.Tabs>
     if keeper.score is some(score) { <p class="score" role="status">{words.score(score)}</p> }
     <tabs.Panel id="leaves" class="open-leaf">
+      // The chart stays under the other pages, so that it keeps the player's place.
+      <Chart is_covered={@open != :chart} refusals={@refusals}/>
       match @open {
-        :chart => <Chart/>
-        :primer => <Primer/>
-        :finds => <Finds/>
+        :chart => {}
+        :primer => <div class="cover"><Primer/></div>
+        :finds => <div class="cover"><Finds/></div>
       }
     </tabs.Panel>
     match keeper.subject {
-      :snail(id) => <Card id={id} on.blot={@open = :chart}/>
-      :clutch(id) => <ClutchCard id={id} on.blot={@open = :chart}/>
+      :snail(id) => <Card id={id} on.blot={show_what_if()}/>
+      :clutch(id) => <ClutchCard id={id} on.blot={show_what_if()}/>
     }
   </section>
 }
