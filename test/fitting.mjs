@@ -2,8 +2,22 @@
 // The page fits its window, with the browser's font at any size from 16 to 24 pixels.
 import { withChromium } from "./support/chromium.mjs"
 
+const fonts = [16, 20, 24]
+
+// The ticket's windows, a phone on its side, and each side of the widths where the layout changes.
+const windows = [[320, 568], [360, 740], [390, 844], [568, 320], [641, 600], [1020, 700], [1021, 600], [1280, 720]]
+
 const hatchBoth = ["Aster", "Basil", "Pair them", "Move to a jar: Aster's eggs", "Move to a jar: Basil's eggs", "Next week"]
-const blotAster = ["I keep the chart", "Aster", "Has two Ls"]
+const liftFour = [...hatchBoth, "Feed 0/2: jar 1", "Feed 1/2: jar 1", "Next week", ...Array(4).fill("Lift one out: jar 1")]
+
+// Each kind of entry at its longest, and the presses that open it.
+const entries = {
+  "a snail's blot": ["I keep the chart", "Aster", "Has two Ls"],
+  "a snail's clues": [...hatchBoth, "Aster"],
+  "a snail's ink and blot": ["I keep the chart", ...hatchBoth, "Aster", "Has an R", "Has an L", "Release", "Has two Ls"],
+  "a clutch's ink and blot": ["I keep the chart", "Otto's clutch…", "All have an L", "All have two Ls"],
+  "a clutch in its jar": ["I keep the chart", ...liftFour, "Aster's clutch…", "All have an R"],
+}
 
 // This runs in the page, and lists what's wrong.
 function notebookFaults({ width }) {
@@ -21,15 +35,24 @@ function notebookFaults({ width }) {
 
   const notebook = document.querySelector(".notebook")
   if (boxOf(notebook).right > width) faults.push("the notebook runs off the window")
+  const controls = [...notebook.querySelectorAll(":is(.entry, .chart) :is(button, label)")]
   const texts = document.createTreeWalker(notebook, NodeFilter.SHOW_TEXT)
+  const taken = controls.map(it => ({ owner: it, box: boxOf(it) }))
   while (texts.nextNode()) {
-    if (!texts.currentNode.parentElement.closest(".entry, .blot")?.checkVisibility()) continue
-    const range = new Range()
-    range.selectNode(texts.currentNode)
-    if (boxOf(range).width > 0 && !holds(boxOf(notebook), boxOf(range))) faults.push(`“${range}” is cut off`)
+    const [text, range] = [texts.currentNode, new Range()]
+    if (!text.parentElement.closest(".entry, .blot, .legend")) continue
+    range.selectNode(text)
+    for (const box of range.getClientRects()) {
+      // A line's box is taller than its letters, so it's the middle of the line that counts.
+      const middle = box.top + box.height / 2
+      const isCovered = taken.some(({ owner, box: other }) => !owner.contains(text)
+        && other.left + 1 < box.right && box.left < other.right - 1 && other.top < middle && middle < other.bottom)
+      if (isCovered || !holds(boxOf(notebook), box)) faults.push(`“${range}” is covered or cut off`)
+      taken.push({ owner: text, box })
+    }
   }
 
-  for (const control of notebook.querySelectorAll(":is(.entry, .chart) :is(button, label)")) {
+  for (const control of controls) {
     control.scrollIntoView({ block: "end", behavior: "instant" })
     const box = boxOf(control)
     const isOnTop = [box.left + 6, box.right - 6]
@@ -41,24 +64,26 @@ function notebookFaults({ width }) {
   return faults
 }
 
-async function check(tab, title, findFaults) {
-  const { font, width, height, isTouch } = tab.screen
-  for (const fault of await tab.run(findFaults, tab.screen)) {
-    console.error(`${title}, at ${width} by ${height}${isTouch ? " by touch" : ""} with a ${font} pixel font: ${fault}`)
-    process.exitCode = 1
+async function checkEverywhere(tab, title, findFaults) {
+  const { isTouch } = tab.screen
+  for (const font of fonts) {
+    for (const [width, height] of windows) {
+      await tab.show({ font, width, height, isTouch })
+      for (const fault of await tab.run(findFaults, tab.screen)) {
+        console.error(`${title}, ${width} by ${height}${isTouch ? ", touch" : ""}, font ${font}: ${fault}`)
+        process.exitCode = 1
+      }
+    }
   }
 }
 
 await withChromium(async open => {
-  for (const [title, steps, width, height] of [
-    ["Aster's blot", blotAster, 390, 844],
-    ["Aster's blot", blotAster, 320, 568],
-    ["Aster's blot", blotAster, 1280, 720],
-    ["Aster's clues", [...hatchBoth, "Aster"], 360, 740],
-  ]) {
-    const tab = await open({ font: 24, width, height, isTouch: width < 1000 })
-    await tab.press(...steps)
-    await check(tab, title, notebookFaults)
-    await tab.close()
-  }
+  await Promise.all([true, false].map(async isTouch => {
+    for (const [title, steps] of Object.entries(entries)) {
+      const tab = await open({ font: 24, width: 320, height: 568, isTouch })
+      await tab.press(...steps)
+      await checkEverywhere(tab, title, notebookFaults)
+      await tab.close()
+    }
+  }))
 })

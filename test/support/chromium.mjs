@@ -112,12 +112,15 @@ class Tab {
     })
   }
 
-  // Presses each control that has one of these names, in turn, wherever it is.
+  // Presses each of these controls in turn, wherever it is. A name that ends in … is only its start.
   async press(...names) {
     for (const name of names) {
       await this.run(name => {
         const control = [...document.querySelectorAll("button, label, [role=button]")]
-          .find(it => (it.getAttribute("aria-label") ?? it.textContent.trim()) === name)
+          .find(it => {
+            const label = it.ariaLabel ?? it.textContent.trim()
+            return name.endsWith("…") ? label.startsWith(name.slice(0, -1)) : label === name
+          })
         if (!control) throw new Error(`there's no ${name}`)
         control.dispatchEvent(new MouseEvent("click", { bubbles: true }))
       }, name)
