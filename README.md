@@ -5,7 +5,7 @@ neighbor. You have to breed it a mate, in a family where a shell shows the mothe
 the wearer's.
 
     stet run --watch    # serves it at http://127.0.0.1:8080
-    stet test
+    stet test --scripts
     stet prove
 
 It's written in Stet, whose pages are experimental, and has been tried only in Chromium.
@@ -60,6 +60,8 @@ so the page asks first if anything has been done.
   notebook, though not through a reload. What's done meanwhile moves the chart just as if it were open.
 - A discovery's notice covers neither the open entry, the news nor any button. Notices go on the
   header, and take turns if the window is too narrow for them side by side.
+- With any font from 16 to 24 pixels, in any window at least 320 wide, the chart's frame is at least 160
+  pixels high, and all of the open entry can be reached. The page grows taller if it has to.
 - On a phone, empty jars take little room. A name tag gives the same odds in a window of any width.
 - A busy game can lose its odds, and be slow, before week 20. Pairing twice a week in the first game
   loses a jar's odds in week 16, and in week 19 each letter of a label can take over half a second.
@@ -217,7 +219,8 @@ So do own_chart.stet, which has the player's ink, guesses and blots, and clutch_
 says what's proved of a whole clutch. care.stet is never run, and has the rules that the claims hold
 each move to. layout.stet places things on the chart, and viewport.stet works out what its frame shows.
 keeper.stet and trophies.stet have the page's state, and views/ draws it. The chart measures its
-frame, so the page's tests need Chromium.
+frame, so the page's tests need Chromium. They can't set its font size, so test/fitting.mjs drives it
+from node for that.
 
 The page uses Stet's look, icons, dialog, tabs, toasts, tooltips, extra/zoomable and extra/undo. The
 chart isn't an extra/tree_view, since a snail has two parents, and there's no table for

@@ -11,7 +11,7 @@ h3, .facts dt { margin: 0 0 4px; color: var(--pencil); font: 600 0.7rem var(--fo
 .origin, .gone { margin: 0; color: var(--pencil); font-size: 0.85rem; line-height: 1.35 }
 .gone { font-style: italic }
 
-.findings { display: grid; grid-template-columns: minmax(0, 1fr) 146px; gap: 10px 18px; margin-top: 10px }
+.findings { display: grid; grid-template-columns: minmax(0, 1fr) 9.125rem; gap: 10px 18px; margin-top: 10px }
 .clues { display: grid; gap: 5px; margin: 0; padding: 0 }
 .clues li { display: grid; grid-template-columns: auto 1fr; gap: 8px; margin: 0 }
 .reason { font-size: 0.88rem; line-height: 1.35 }
@@ -21,7 +21,7 @@ h3, .facts dt { margin: 0 0 4px; color: var(--pencil); font: 600 0.7rem var(--fo
 .tools h3 { width: 3.1rem; margin: 0 }
 
 .chances { display: grid; gap: 3px; margin: 0; color: var(--pencil); font-size: 0.85rem }
-.chances div { display: grid; grid-template-columns: 26px 1fr }
+.chances div { display: grid; grid-template-columns: 1.625rem 1fr }
 dt { color: inherit; font-weight: 700 }
 dd { display: flex; align-items: center; gap: 6px; margin: 0; font-style: italic }
 
@@ -45,4 +45,13 @@ dd { display: flex; align-items: center; gap: 6px; margin: 0; font-style: italic
   /* A clutch's three buttons need the whole row. */
   .for-clutch h3 { display: none }
   .for-clutch > button { flex: auto; padding-inline: 4px }
+}
+
+/* The notebook is only this narrow for its text when the font is large. */
+@container (max-width: 18.5rem) {
+  header { flex-wrap: wrap; row-gap: 4px }
+  header > :is(div, h2) { flex: 1 1 60% }
+  header > button, .gone { margin-inline-start: auto }
+  .findings { grid-template-columns: 1fr }
+  .facts { grid-template-columns: repeat(2, minmax(0, 1fr)) }
 }

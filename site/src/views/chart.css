@@ -1,7 +1,7 @@
 /* It's as wide as the notebook, so that the scroll bar of a page that covers it can't resize it. */
-.chart { display: grid; grid-template: minmax(0, 1fr) auto / minmax(0, 1fr); width: 100cqw; height: 100% }
+.chart { display: grid; grid-template: 1fr auto / minmax(0, 1fr); width: 100cqw }
 .covered { visibility: hidden }
-.sheet { min-height: 0; margin: 8px 10px 0 }
+.sheet { contain: size; min-height: 160px; margin: 8px 10px 0 }
 
 /* The page is scrolled to a snail or a tag as it gets the focus, so it mustn't still be gliding. */
 .sheet :global(.zoomable-picture):has(.opener:focus) { transition: none }
@@ -61,8 +61,8 @@ text { fill: var(--ink); text-anchor: middle }
   flex-wrap: wrap;
   align-items: center;
   gap: 0 14px;
-  min-height: 40px;
-  padding: 2px 130px 2px 18px;
+  min-height: 2.5rem;
+  padding: 2px calc(6.5rem + 26px) 2px 18px;
   color: var(--pencil);
   font-size: 0.8rem;
 }
@@ -70,3 +70,9 @@ text { fill: var(--ink); text-anchor: middle }
 .legend label { color: inherit; font-size: inherit }
 .sample { display: inline-block; width: 22px; margin-inline-end: 5px; border-top: 2px solid; vertical-align: middle }
 .sample.dashed { border-top: 1px dashed }
+
+/* The notebook is only this narrow for its text when the font is large. */
+@container (max-width: 18.5rem) {
+  .legend { display: grid; padding-inline-end: 18px }
+  .blot { flex-direction: column; align-items: end; gap: 4px }
+}

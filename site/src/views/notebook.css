@@ -1,9 +1,8 @@
+/* It's as tall as the bench beside it, unless the chart and the entry need more. */
 .notebook {
   container-type: inline-size;
   display: flex;
   flex-direction: column;
-  height: 0;
-  min-height: 100%;
   overflow: hidden;
   /* Or else the browser scrolls as an entry grows, and its buttons move under the finger. */
   overflow-anchor: none;
@@ -16,9 +15,13 @@
 .notebook :global([role=tablist]) { padding: 4px 18px 0 }
 .notebook > :global(*) { flex: none }
 .score { margin: 0; padding: 4px 18px; border-bottom: 1px solid var(--rule); font: italic 600 1rem/1.2 var(--font-heading) }
-.notebook > .open-leaf { position: relative; flex: 1 1 0; min-height: 0; margin: 0; padding: 0; overflow: hidden auto }
+.notebook > .open-leaf { position: relative; flex: 1 0 auto; display: grid; margin: 0; padding: 0; overflow: hidden auto }
 .cover { position: absolute; inset: 0 0 auto }
 
 @media (max-width: 1020px) {
-  .notebook { height: 760px }
+  .notebook { min-height: 760px }
+}
+
+@media (max-width: 640px) {
+  .notebook { min-height: 47.5rem }
 }
