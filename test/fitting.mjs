@@ -1,5 +1,6 @@
 #!/usr/bin/env node
 // The page fits its window, with the browser's font at any size from 16 to 24 pixels.
+import { equal } from "node:assert"
 import { withChromium } from "./support/chromium.mjs"
 
 const fonts = [16, 20, 24]
@@ -64,20 +65,59 @@ function notebookFaults({ width }) {
   return faults
 }
 
+function pageFaults({ width, height }) {
+  const faults = []
+  const { scrollWidth } = document.documentElement
+  if (scrollWidth > width) faults.push(`the page is ${scrollWidth} pixels wide`)
+  scrollTo({ top: 0, behavior: "instant" })
+  for (const button of document.querySelectorAll(".page > header > button, .calendar button")) {
+    const box = button.getBoundingClientRect()
+    const isWhole = 0 <= box.left && box.right <= width && 0 <= box.top && box.bottom <= height
+      && button.scrollWidth <= button.clientWidth
+    if (!isWhole) faults.push(`${button.ariaLabel ?? button.textContent} is cut off`)
+  }
+
+  return faults
+}
+
+// Goes straight to a week, in a game that has been saved.
+async function skipTo(tab, week) {
+  await tab.run(week => {
+    localStorage.game = JSON.stringify({ ...JSON.parse(localStorage.game), week })
+  }, week)
+
+  await tab.load()
+  equal(await tab.run(() => document.querySelector(".week").textContent), `Week ${week}`)
+}
+
+async function check(tab, title, findFaults) {
+  const { font, width, height, isTouch } = tab.screen
+  for (const fault of await tab.run(findFaults, tab.screen)) {
+    console.error(`${title}, ${width} by ${height}${isTouch ? ", touch" : ""}, font ${font}: ${fault}`)
+    process.exitCode = 1
+  }
+}
+
 async function checkEverywhere(tab, title, findFaults) {
   const { isTouch } = tab.screen
   for (const font of fonts) {
     for (const [width, height] of windows) {
       await tab.show({ font, width, height, isTouch })
-      for (const fault of await tab.run(findFaults, tab.screen)) {
-        console.error(`${title}, ${width} by ${height}${isTouch ? ", touch" : ""}, font ${font}: ${fault}`)
-        process.exitCode = 1
-      }
+      await check(tab, title, findFaults)
     }
   }
 }
 
 await withChromium(async open => {
+  for (const font of [16, 24]) {
+    const tab = await open({ font, width: 320, height: 568, isTouch: true })
+    await check(tab, "week 1", pageFaults)
+    await tab.press("Next week")
+    await skipTo(tab, 20)
+    await check(tab, "week 20", pageFaults)
+    await tab.close()
+  }
+
   await Promise.all([true, false].map(async isTouch => {
     for (const [title, steps] of Object.entries(entries)) {
       const tab = await open({ font: 24, width: 320, height: 568, isTouch })

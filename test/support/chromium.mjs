@@ -78,9 +78,13 @@ class Tab {
     tab.close = () => send("Target.disposeBrowserContext", { browserContextId })
     await tab.send("Emulation.setEmulatedMedia", { features: [{ name: "prefers-reduced-motion", value: "reduce" }] })
     await tab.send("Emulation.setTouchEmulationEnabled", { enabled: screen.isTouch })
-    await tab.send("Page.navigate", { url })
-    while (!await tab.run(() => document.readyState === "complete" && !!document.querySelector(".member"))) {}
-    await tab.show(screen)
+    tab.load = async () => {
+      await tab.send("Page.navigate", { url })
+      while (!await tab.run(() => document.readyState === "complete" && !!document.querySelector(".member"))) {}
+      await tab.show(screen)
+    }
+
+    await tab.load()
     return tab
   }
 
