@@ -5,19 +5,25 @@ import { withChromium } from "./support/chromium.mjs"
 
 const fonts = [16, 20, 24]
 
-// The ticket's windows, a phone on its side, and each side of the widths where the layout changes.
-const windows = [[320, 568], [360, 740], [390, 844], [568, 320], [641, 600], [1020, 700], [1021, 600], [1280, 720]]
+// The ticket's windows, a phone on its side, and the narrowest window of each layout.
+const windows = [[320, 568], [360, 740], [390, 844], [480, 800], [568, 320], [641, 600], [1021, 600], [1280, 720]]
 
 const hatchBoth = ["Aster", "Basil", "Pair them", "Move to a jar: Aster's eggs", "Move to a jar: Basil's eggs", "Next week"]
 const liftFour = [...hatchBoth, "Feed 0/2: jar 1", "Feed 1/2: jar 1", "Next week", ...Array(4).fill("Lift one out: jar 1")]
 
-// Each kind of entry at its longest, and the presses that open it.
+// Each kind of entry at its longest, and the presses that open it. A hatching brings a notice too.
 const entries = {
   "a snail's blot": ["I keep the chart", "Aster", "Has two Ls"],
   "a snail's clues": [...hatchBoth, "Aster"],
   "a snail's ink and blot": ["I keep the chart", ...hatchBoth, "Aster", "Has an R", "Has an L", "Release", "Has two Ls"],
   "a clutch's ink and blot": ["I keep the chart", "Otto's clutch…", "All have an L", "All have two Ls"],
   "a clutch in its jar": ["I keep the chart", ...liftFour, "Aster's clutch…", "All have an R"],
+}
+
+// The widest that each part of the page gets, and the week to show it in.
+const pages = {
+  "the longest title, and the warning": [1000, "Tanks:…", "Start: Four grandparents", "Elm", "Release", "Fern", "Release", "Gorse", "Release", "Hazel", "Release"],
+  "a full tank and full jars": [20, ...liftFour, "Dill", "Elm", "Pair them", "Move to a jar: Dill's eggs", "Move to a jar: Elm's eggs", "Fern", "Gorse", "Pair them"],
 }
 
 // This runs in the page, and lists what's wrong.
@@ -65,16 +71,22 @@ function notebookFaults({ width }) {
   return faults
 }
 
+// So does this. Once the page is scrolled, the list of tanks may have gone altogether.
 function pageFaults({ width, height }) {
   const faults = []
-  const { scrollWidth } = document.documentElement
+  const { scrollWidth, scrollHeight } = document.documentElement
   if (scrollWidth > width) faults.push(`the page is ${scrollWidth} pixels wide`)
-  scrollTo({ top: 0, behavior: "instant" })
-  for (const button of document.querySelectorAll(".page > header > button, .calendar button")) {
-    const box = button.getBoundingClientRect()
-    const isWhole = 0 <= box.left && box.right <= width && 0 <= box.top && box.bottom <= height
-      && button.scrollWidth <= button.clientWidth
-    if (!isWhole) faults.push(`${button.ariaLabel ?? button.textContent} is cut off`)
+  for (const top of [0, scrollHeight]) {
+    scrollTo({ top, behavior: "instant" })
+    const notices = [...document.querySelectorAll(".toast")].map(it => it.getBoundingClientRect())
+    for (const button of document.querySelectorAll(".chooser, .calendar button")) {
+      const box = button.getBoundingClientRect()
+      if (top > 0 && button.matches(".chooser") && box.bottom <= 0) continue
+      const isWhole = 0 <= box.left && box.right <= width && 0 <= box.top && box.bottom <= height
+        && button.scrollWidth <= button.clientWidth && button.scrollHeight <= button.clientHeight
+        && !notices.some(it => it.left < box.right && box.left < it.right && it.top < box.bottom && box.top < it.bottom)
+      if (!isWhole) faults.push(`${button.ariaLabel ?? button.textContent} isn't whole${top > 0 ? " once scrolled" : ""}`)
+    }
   }
 
   return faults
@@ -98,12 +110,12 @@ async function check(tab, title, findFaults) {
   }
 }
 
-async function checkEverywhere(tab, title, findFaults) {
+async function checkEverywhere(tab, title, ...finders) {
   const { isTouch } = tab.screen
   for (const font of fonts) {
     for (const [width, height] of windows) {
       await tab.show({ font, width, height, isTouch })
-      await check(tab, title, findFaults)
+      for (const findFaults of finders) await check(tab, title, findFaults)
     }
   }
 }
@@ -122,7 +134,15 @@ await withChromium(async open => {
     for (const [title, steps] of Object.entries(entries)) {
       const tab = await open({ font: 24, width: 320, height: 568, isTouch })
       await tab.press(...steps)
-      await checkEverywhere(tab, title, notebookFaults)
+      await checkEverywhere(tab, title, notebookFaults, pageFaults)
+      await tab.close()
+    }
+
+    for (const [title, [week, ...steps]] of Object.entries(pages)) {
+      const tab = await open({ font: 24, width: 320, height: 568, isTouch })
+      await tab.press(...steps)
+      await skipTo(tab, week)
+      await checkEverywhere(tab, title, pageFaults)
       await tab.close()
     }
   }))
