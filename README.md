@@ -61,7 +61,9 @@ so the page asks first if anything has been done.
 - A discovery's notice covers neither the open entry, the news nor any button. Notices go on the
   header, and take turns if the window is too narrow for them side by side.
 - With any font from 16 to 24 pixels, in any window at least 320 wide, the chart's frame is at least 160
-  pixels high, and all of the open entry can be reached. The page grows taller if it has to.
+  pixels high, and all of the open entry can be reached. The page grows taller if it has to, but never
+  wider than the window, and each of the header's buttons is whole. On a phone the title's row scrolls
+  away, and takes the list of tanks with it if that's beside the title.
 - On a phone, empty jars take little room. A name tag gives the same odds in a window of any width.
 - A busy game can lose its odds, and be slow, before week 20. Pairing twice a week in the first game
   loses a jar's odds in week 16, and in week 19 each letter of a label can take over half a second.
@@ -186,7 +188,8 @@ These are only tested.
   told that it couldn't be read.
 - The rest of the page's rules, above. Next week is pressed by mouse, finger and keys. The chart's
   lines are followed as they're drawn, and its frame, the notices and the tags are measured in
-  windows of several sizes.
+  windows of several sizes. The chart's height, the entry and the header are measured with fonts of 16,
+  20 and 24 pixels.
 - Once something that's being kept coils left, the hints win as soon as anyone could. Before that,
   they're only a fair guess. In busy games, none releases a snail that a hint brought in that week.
 - The rest of each tank's story, and the wording of the clues.

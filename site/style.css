@@ -52,7 +52,7 @@ dialog :is(h2, h3) { font-family: var(--font-heading); font-weight: 700 }
   grid-auto-flow: column;
   grid-auto-columns: minmax(0, 260px);
   gap: 6px;
-  width: min(260px, 100vw - 204px);
+  width: min(260px, 100vw - 12.75rem);
   max-width: none;
   margin: 0;
   padding: 0;
@@ -75,8 +75,13 @@ dialog :is(h2, h3) { font-family: var(--font-heading); font-weight: 700 }
 .toast + .toast { display: none }
 .toast button { margin-inline: 0; color: var(--chalk) }
 
+/* With a large font on a phone, it has the title's row. */
+@media (width < 20em) {
+  .toasts { width: calc(100vw - 12px); grid-auto-columns: minmax(0, 1fr) }
+}
+
 @supports (anchor-name: --chooser) {
-  @media (min-width: 1240px) {
+  @media (min-width: 77.5em) {
     .toasts {
       --toasts-inset: 8px calc(anchor(--calendar left) + 12px) auto calc(anchor(--chooser right) + 12px);
       justify-content: center;

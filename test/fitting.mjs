@@ -76,6 +76,15 @@ function pageFaults({ width, height }) {
   const faults = []
   const { scrollWidth, scrollHeight } = document.documentElement
   if (scrollWidth > width) faults.push(`the page is ${scrollWidth} pixels wide`)
+  const dialog = document.querySelector("dialog[open]")
+  if (dialog?.scrollWidth > dialog?.clientWidth) faults.push("the dialog scrolls sideways")
+  for (const button of document.querySelectorAll(":is(.note, .soil, .care) button")) {
+    const [box, part] = [button, button.closest("section")].map(it => it.getBoundingClientRect())
+    if (box.left < part.left || part.right < box.right || button.scrollWidth > button.clientWidth) {
+      faults.push(`${button.ariaLabel ?? button.textContent} is cut off`)
+    }
+  }
+
   for (const top of [0, scrollHeight]) {
     scrollTo({ top, behavior: "instant" })
     const notices = [...document.querySelectorAll(".toast")].map(it => it.getBoundingClientRect())
@@ -143,6 +152,8 @@ await withChromium(async open => {
       await tab.press(...steps)
       await skipTo(tab, week)
       await checkEverywhere(tab, title, pageFaults)
+      await tab.press("Tanks:…")
+      await checkEverywhere(tab, `${title}, under the list of tanks`, pageFaults)
       await tab.close()
     }
   }))

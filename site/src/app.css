@@ -24,9 +24,31 @@ main { display: grid; grid-template-columns: minmax(0, 4fr) minmax(0, 3fr); gap:
   main { grid-template-columns: minmax(0, 1fr) }
 }
 
-/* On a phone the title scrolls away, and leaves the calendar. */
-@media (max-width: 640px) {
+/* The header's widths are in em, so that they follow the browser's font. On a phone the title's row
+   scrolls away, and leaves the calendar. */
+@media (max-width: 40em) {
   .page { padding: 0 10px 10px }
-  header { top: -44px; justify-content: space-between; gap: 8px; margin: 0 -10px; padding: 8px 10px }
+  header { top: calc(-2rem - 12px); justify-content: space-between; gap: 8px; margin: 0 -10px; padding: 8px 10px }
   h1 { font-size: 1.15rem }
+}
+
+@media (max-width: 40em) and (pointer: coarse) {
+  header { top: calc(-2.75rem - 12px) }
+}
+
+/* Here the title has that row to itself. */
+@media (max-width: 24em) {
+  header { top: calc(-1.265rem - 12px) }
+  h1 { flex-basis: 100% }
+}
+
+/* And with a large font it stays, as the only place for a notice. */
+@media (width < 20em) {
+  header { top: 0 }
+  h1 { min-height: 30px }
+}
+
+/* A header that stayed would hide the whole page. */
+@media (max-height: 12em) {
+  header { position: static }
 }

@@ -21,7 +21,9 @@ claim never uses luck.tosses except [Game.play, Game.new]
 claim never uses luck.garden_genes except [Game.play, Game.new]
 
 // A tooltip keeps Escape from any handler in the markup, so this listens ahead of it.
-fn listen_for_escape() { window.on_keydown(pressed => hear_key(pressed), capture: true) }
+fn listen_for_escape() {
+  window.on_keydown(pressed => hear_key(pressed), capture: true)
+}
 
 // A dialog or an input method has the key to itself, even if it's held.
 fn hear_key(pressed: browser.KeyboardEvent) {

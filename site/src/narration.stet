@@ -22,8 +22,8 @@ pub table StandIn | message: Str {
 
 // What takes the place of the hints.
 pub table warning(outlook: Outlook) -> Str? {
-  :fair => none
-  :cold => "The L may have been lost. Strangers can bring it back, but starting the tank over is likely to be quicker."
+  :fair    => none
+  :cold    => "The L may have been lost. Strangers can bring it back, but starting the tank over is likely to be quicker."
   :tangled => "This family is too tangled for odds, so there are no hints, and no warning if the L is lost."
 }
 

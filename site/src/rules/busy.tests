@@ -40,6 +40,9 @@ fn pair_off(edit game: Game, older: Int, younger: Int) {
   if game.refusal(:pair(one, other)) is not none { return }
   eggs = game.broods.size
   play(edit game, :pair(one, other))
-  play(edit game, if game.refusal(:separate(eggs)) is none { :separate(eggs) } else { :put_outside(eggs) })
+  play(
+    edit game,
+    if game.refusal(:separate(eggs)) is none { :separate(eggs) } else { :put_outside(eggs) },
+  )
   play(edit game, :put_outside(eggs + 1))
 }

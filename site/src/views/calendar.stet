@@ -25,18 +25,20 @@ pub view Calendar() {
   }
 
   <div class="calendar">
-    <span class="week">"Week {keeper.game.week}"</span>
-    <svg
-      class="lettuce"
-      viewBox="-30 -68 140 72"
-      role="img"
-      aria-label={@leaves}
-      data-tip={@leaves}
-    >
-      for i in 0..leaves_a_week {
-        <g class.eaten={i >= keeper.game.leaves} transform="translate({i * 40} 0)"><Leaf/></g>
-      }
-    </svg>
+    <div class="date">
+      <span class="week">"Week {keeper.game.week}"</span>
+      <svg
+        class="lettuce"
+        viewBox="-30 -68 140 72"
+        role="img"
+        aria-label={@leaves}
+        data-tip={@leaves}
+      >
+        for i in 0..leaves_a_week {
+          <g class.eaten={i >= keeper.game.leaves} transform="translate({i * 40} 0)"><Leaf/></g>
+        }
+      </svg>
+    </div>
     <button
       class="chalk icon"
       aria-label="Undo"

@@ -71,6 +71,11 @@ text { fill: var(--ink); text-anchor: middle }
 .sample { display: inline-block; width: 22px; margin-inline-end: 5px; border-top: 2px solid; vertical-align: middle }
 .sample.dashed { border-top: 1px dashed }
 
+/* The header is taller here. */
+@media (max-width: 24em) {
+  .opener { scroll-margin-top: calc(5.5rem + 70px) }
+}
+
 /* The notebook is only this narrow for its text when the font is large. */
 @container (max-width: 18.5rem) {
   .legend { display: grid; padding-inline-end: 18px }

@@ -9,6 +9,10 @@ li { display: flex; align-items: center; justify-content: space-between; gap: 16
 li button { flex: none; min-width: 96px }
 
 /* If it wraps to a row of its own, it still leaves the left of the header to the notices. */
-@media (max-width: 640px) {
+@media (max-width: 40em) {
   .chooser { margin-inline-start: auto }
+}
+
+@media (width < 20em) {
+  li { flex-direction: column; align-items: start; gap: 6px }
 }

@@ -3,7 +3,7 @@ import icons { Icon }
 import storage
 import ../keeper
 import ../narration
-import ../rules/advice 
+import ../rules/advice
 
 // Nothing is saved here until the player has moved the switch.
 live saved_switch = storage.slot("hints", false)

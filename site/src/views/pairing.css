@@ -26,7 +26,7 @@ dd { margin: 0; color: var(--lamp); font: italic 700 1.2rem/1.2 var(--font-headi
 .nest { display: grid; gap: 10px; margin: 0; padding: 0 }
 .nest li { display: flex; align-items: center; gap: 12px; margin: 0 }
 .nest svg { flex: 0 1 62px; min-width: 36px; width: 62px; overflow: visible; animation: appear 0.5s both }
-.choices { display: flex; gap: 6px; margin-top: 4px }
+.choices { display: flex; flex-wrap: wrap; gap: 6px; margin-top: 4px }
 
 @media (min-width: 641px) {
   .nest { grid-template-columns: 1fr 1fr }

@@ -44,8 +44,8 @@ p { margin: 0 }
 .family { margin-top: 8px; font: 700 1rem/1.3 var(--font-heading) }
 .outlook { display: flex; flex-wrap: wrap; justify-content: center; gap: 0 10px; font-size: 0.85rem }
 .chance { color: var(--lamp) }
-.care { display: flex; justify-content: center; gap: 6px; margin-top: 6px }
-.care .lamp { min-width: 104px }
+.care { display: flex; flex-wrap: wrap; justify-content: center; gap: 6px; margin: 6px 2px 0 }
+.care .lamp { flex: 1 1 5.5rem; max-width: 6.5rem; min-width: 0; padding-inline: 0 }
 
 @media (max-width: 640px) {
   .shelf { grid-template-columns: repeat(2, minmax(0, 1fr)); gap: 0 }
