@@ -3,9 +3,10 @@
 import { equal } from "node:assert"
 import { withChromium } from "./support/chromium.mjs"
 
-const fonts = [16, 20, 24]
+// The largest goes first, while a notice is still showing.
+const fonts = [24, 20, 16]
 
-// The ticket's windows, a phone on its side, and the narrowest window of each layout.
+// Phones, one of them on its side, the narrowest window of each layout, and a laptop.
 const windows = [[320, 568], [360, 740], [390, 844], [480, 800], [568, 320], [641, 600], [1021, 600], [1280, 720]]
 
 const hatchBoth = ["Aster", "Basil", "Pair them", "Move to a jar: Aster's eggs", "Move to a jar: Basil's eggs", "Next week"]
@@ -129,7 +130,7 @@ async function checkEverywhere(tab, title, ...finders) {
   }
 }
 
-await withChromium(async open => {
+async function checkSmallPhone(open) {
   for (const font of [16, 24]) {
     const tab = await open({ font, width: 320, height: 568, isTouch: true })
     await check(tab, "week 1", pageFaults)
@@ -138,23 +139,30 @@ await withChromium(async open => {
     await check(tab, "week 20", pageFaults)
     await tab.close()
   }
+}
 
-  await Promise.all([true, false].map(async isTouch => {
-    for (const [title, steps] of Object.entries(entries)) {
-      const tab = await open({ font: 24, width: 320, height: 568, isTouch })
-      await tab.press(...steps)
-      await checkEverywhere(tab, title, notebookFaults, pageFaults)
-      await tab.close()
-    }
+async function checkEntries(open, isTouch) {
+  for (const [title, steps] of Object.entries(entries)) {
+    const tab = await open({ font: 24, width: 320, height: 568, isTouch })
+    await tab.press(...steps)
+    await checkEverywhere(tab, title, notebookFaults, pageFaults)
+    await tab.close()
+  }
+}
 
-    for (const [title, [week, ...steps]] of Object.entries(pages)) {
-      const tab = await open({ font: 24, width: 320, height: 568, isTouch })
-      await tab.press(...steps)
-      await skipTo(tab, week)
-      await checkEverywhere(tab, title, pageFaults)
-      await tab.press("Tanks:…")
-      await checkEverywhere(tab, `${title}, under the list of tanks`, pageFaults)
-      await tab.close()
-    }
-  }))
-})
+async function checkPages(open, isTouch) {
+  for (const [title, [week, ...steps]] of Object.entries(pages)) {
+    const tab = await open({ font: 24, width: 320, height: 568, isTouch })
+    await tab.press(...steps)
+    await skipTo(tab, week)
+    await checkEverywhere(tab, title, pageFaults)
+    await tab.press("Tanks:…")
+    await checkEverywhere(tab, `${title}, under the list of tanks`, pageFaults)
+    await tab.close()
+  }
+}
+
+await withChromium(open => Promise.all([
+  checkSmallPhone(open),
+  ...[true, false].flatMap(isTouch => [checkEntries(open, isTouch), checkPages(open, isTouch)]),
+]))

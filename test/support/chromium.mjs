@@ -109,10 +109,16 @@ class Tab {
     return result.value
   }
 
-  // The page measures the chart's frame in one frame, and draws to it in the next.
+  // The chart takes a few frames to follow its frame's size, so this waits until it's at rest.
   settle() {
     return this.run(async () => {
-      for (let frame = 0; frame < 3; frame++) await new Promise(requestAnimationFrame)
+      for (let still = 0, last; still < 4;) {
+        await new Promise(requestAnimationFrame)
+        const now = JSON.stringify([".sheet", ".tree"].map(it => document.querySelector(it).getBoundingClientRect()))
+        const isGliding = document.getAnimations().some(it => it instanceof CSSTransition)
+        still = now === last && !isGliding ? still + 1 : 0
+        last = now
+      }
     })
   }
 
