@@ -63,7 +63,8 @@ so the page asks first if anything has been done.
 - With any font from 16 to 24 pixels, in any window at least 320 wide, the chart's frame is at least 160
   pixels high, and all of the open entry can be reached. The page grows taller if it has to, but never
   wider than the window, and each of the header's buttons is whole. On a phone the title's row scrolls
-  away, and takes the list of tanks with it if that's beside the title.
+  away, and takes the list of tanks with it if that's beside the title. In a window no taller than 12
+  times the font, the whole header scrolls away, and a notice can then cover what's under it.
 - On a phone, empty jars take little room. A name tag gives the same odds in a window of any width.
 - A busy game can lose its odds, and be slow, before week 20. Pairing twice a week in the first game
   loses a jar's odds in week 16, and in week 19 each letter of a label can take over half a second.
@@ -227,4 +228,5 @@ from node for that.
 
 The page uses Stet's look, icons, dialog, tabs, toasts, tooltips, extra/zoomable and extra/undo. The
 chart isn't an extra/tree_view, since a snail has two parents, and there's no table for
-extra/data_table or list to reorder for extra/sortable.
+extra/data_table or list to reorder for extra/sortable. Escape doesn't use widgets/shortcuts, since a
+tooltip would take the key first.
