@@ -86,7 +86,7 @@ it's on:
   two genes for every snail, dead ends included, that fit every hatching and make the claim false. It
   goes on Close or Escape, when anything is done to the game in any tab, or on a reload. Picking a snail
   or opening an entry leaves it there. Escape works wherever the focus is, but if a dialog is open, it
-  closes only that.
+  closes only that. Repeating a refused claim brings its what-if back into view.
 - The same refused claim about the same snail is one blot a week. A snail that takes the name of one
   that was undone is another snail, unless both are strangers or both are from one clutch.
 - Once a snail has been lifted from a clutch, its entry can claim that all have an R, an L or two Ls.
