@@ -1,6 +1,6 @@
 // The switch that gives the chart to the player, and what the page then leaves unsaid.
 import json
-import test_tabs { BrowserTab, css, open_tab }
+import test_tabs { BrowserTab, css, open_tab, role, wait }
 import ./playing {
   chart_switch, click_all, first_game, first_hatching, left_hatching, open_saved, saved_game,
 }
@@ -36,6 +36,20 @@ test "the switch is off for a new visitor, and moves freely until something is d
   expect tab.is_disabled(chart_switch) and not tab.is_checked(chart_switch)
   tab.click("Undo")
   expect tab.is_enabled(chart_switch)
+}
+
+test "while the switch can't be moved, its tooltip says why" {
+  tab = open_tab("/")
+  label = css("label", text: chart_switch)
+  tab.click("Find a stranger")
+  tab.hover(label)
+  wait(1s)
+  expect tab.is_disabled(chart_switch)
+  expect tab.texts(role(:tooltip)) == ["Start a tank afresh to keep its chart"]
+  tab.click("Undo")
+  tab.hover(label)
+  wait(1s)
+  expect tab.is_enabled(chart_switch) and tab.texts(role(:tooltip)) == []
 }
 
 test "turning it off asks first, and is final" {
@@ -79,6 +93,13 @@ test "the news only says how eggs hatched" {
   tab = left_hatching(keeps_chart: true)
   expect tab.texts(css(".news")) == ["Dill's eggs hatched left! Elm's eggs hatched right."]
   expect tab.texts(css(".outlook")) == ["coils right", "coils right", "coils left", "coils right"]
+}
+
+test "in place of the odds, the soil only says what a pairing gives" {
+  tab = first_game(keeps_chart: true)
+  click_all(tab, ["Aster", "Basil"])
+  expect tab.texts(css(".forecast > *"))
+    == ["Aster and Basil", "Each will lay a clutch that the other has fathered."]
 }
 
 test "the warning that the L may be lost stays, and starting over keeps the switch on" {

@@ -1,11 +1,13 @@
 import test_tabs { BrowserTab, css, open_tab, wait }
-import ../playing { click_all, first_hatching, grow, left_hatching, open_saved, saved_game }
+import ../playing { click_all, first_hatching, grow, left_hatching, open_saved, saved_game, win }
 import ../rules/game { Game }
 import ../rules/stories { Story }
 
 with test_tabs
 
 fn hint(tab: BrowserTab) -> Text { tab.texts(css(".hint")).join("") }
+
+fn news(tab: BrowserTab) -> Text { tab.texts(css(".news")).join("") }
 
 test "the news says what each hatching proves" {
   expect first_hatching().texts(css(".news"))
@@ -32,6 +34,80 @@ test "the hints lead through the first week, and can be turned off" {
   expect hint(tab).ends_with("Go on to next week.")
   tab.click("Hints")
   expect hint(tab) == ""
+}
+
+test "after a week in which nothing was done, the hint is to test a snail by its own eggs" {
+  tab = open_tab("/")
+  tab.click("Next week")
+  expect news(tab) == "Nothing hatched this week."
+  expect hint(tab)
+    == "Pair Aster with Basil. A right-coiled shell can hide two L genes, and the snail's own eggs will tell."
+}
+
+test "a right-coiled clutch is worth feeding, and the news tells when it has grown" {
+  tab = first_hatching()
+  expect hint(tab)
+    == "Feed jar 1 (Aster's). They all coil right, but their own genes will only show a generation later."
+  grow(tab, 1)
+  expect news(tab)
+    == "Nothing hatched this week, but there are young snails big enough for the tank."
+}
+
+test "when there are few neighbors, the hint is to find a stranger" {
+  tab = open_tab("/")
+  click_all(tab, ["Clover", "Release"])
+  expect hint(tab) == "The line is running thin. Find a stranger, who might carry an L."
+}
+
+test "eggs that would test nobody and beat no jar are to be put outside" {
+  tab = first_hatching()
+  click_all(tab, ["Aster", "Clover", "Pair them"])
+  for mother in ["Aster", "Clover"] {
+    expect hint(tab) == "Put {mother}'s eggs outside. They aren't worth a jar."
+    tab.click("Put outside: {mother}'s eggs")
+  }
+}
+
+// Does as the hint says, going by its words alone.
+fn follow_hint(tab: BrowserTab) {
+  said = hint(tab).replace(".", "")
+  match said.words().list() {
+    ["Pair", one, "with", other, ..] => click_all(tab, [one, other, "Pair them"])
+    ["Move", whose, ..] => tab.click("Move to a jar: {whose} eggs")
+    ["Put" | "Clear", whose, ..] => tab.click("Put outside: {whose} eggs")
+    ["Feed", "jar", jar, ..] => tab.click(css("#jar-{jar} .care .lamp", showing: "Feed"))
+    ["Lift", "a", "snail", "out", "of", "jar", jar, ..] => tab.click("Lift one out: jar {jar}")
+    ["Empty", "jar", jar, ..] => tab.click("Empty jar {jar} into the garden")
+    ["Pick", name, ..] => click_all(tab, [name, "Release {name}"])
+    ["That's", "all", ..] => tab.click("Next week")
+    else => panic("the first game has no such hint: {said}")
+  }
+}
+
+test "following every hint wins the first game, and makes room on the way" {
+  set_time_limit(120s)
+  tab = open_tab("/")
+  var given = List<(Text, Text)>()
+  while tab.count(css(".ending")) == 0 {
+    given.push((tab.texts(css(".week"))[0], hint(tab)))
+    follow_hint(tab)
+  }
+
+  pairing = given.find_where(it => it.1.starts_with("Pair Fern with Gorse."))
+    else panic("Fern is paired with Gorse")
+  expect given[pairing + 1] == ("Week 3", "Empty jar 2 (Basil's), to make room for the new eggs.")
+  expect given.first_where(it => it.0 == "Week 5")?.1
+    == "Pick Clover and release it, to make room in the tank."
+  expect given.last()?.1 == "Pair Lefty with Hazel. Their shells match!"
+}
+
+test "Lefty's pairing is the news until the week ends" {
+  tab = win()
+  tab.click("Stay and find out")
+  expect news(tab) == "Lefty has paired at last."
+  tab.click("Next week")
+  expect news(tab)
+    == "Nothing hatched this week, but there are young snails big enough for the tank."
 }
 
 test "the last hint pairs Lefty" {
