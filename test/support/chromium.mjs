@@ -25,6 +25,9 @@ async function serve(folder) {
 function connect(chromium) {
   const waiting = new Map()
   let lastId = 0, unread = ""
+
+  // The pipes break when Chromium stops, which withChromium reports.
+  for (const pipe of chromium.stdio.slice(3)) pipe.on("error", () => {})
   chromium.stdio[4].setEncoding("utf8").on("data", text => {
     const messages = (unread + text).split("\0")
     unread = messages.pop()
@@ -46,8 +49,8 @@ export async function withChromium(use) {
   const profile = await mkdtemp(join(tmpdir(), "snail-"))
   const flags = ["--headless", "--remote-debugging-pipe", `--user-data-dir=${profile}`]
 
-  // Chromium's own sandbox won't start as root.
-  if (process.getuid() === 0) flags.push("--no-sandbox")
+  // As in Stet's own tests, Chromium's sandbox is only turned off for whoever asks.
+  if (process.env.STET_NO_BROWSER_SANDBOX === "1") flags.push("--no-sandbox")
   const chromium = spawn(process.env.CHROME_PATH || "chromium", flags, {
     stdio: ["ignore", "ignore", "ignore", "pipe", "pipe"],
     timeout: 600_000,
@@ -57,7 +60,7 @@ export async function withChromium(use) {
   try {
     await Promise.race([
       use(screen => Tab.open(send, `http://127.0.0.1:${server.address().port}/`, screen)),
-      exited.then(() => Promise.reject(new Error("Chromium stopped"))),
+      exited.then(() => Promise.reject(new Error("Chromium stopped. As root, it needs STET_NO_BROWSER_SANDBOX=1."))),
     ])
   } finally {
     send("Browser.close")
