@@ -7,7 +7,7 @@ import ./playing {
   click_all, first_game, first_hatching, grow, ink_of, left_hatching, open_clutch, open_saved,
   press_for, saved_game, score,
 }
-import ./rules/own_chart { own_game, with_dill_alone }
+import ./support/games { own_game, with_dill_alone }
 import ./supposing { supposed }
 
 with test_tabs

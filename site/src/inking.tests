@@ -4,7 +4,7 @@ import test_tabs { BrowserTab, css, open_tab }
 import ./playing {
   chart_switch, click_all, first_game, grow, ink_of, left_hatching, press_for, saved_game, score,
 }
-import ./rules/own_chart { own_game }
+import ./support/games { own_game }
 
 with test_tabs
 

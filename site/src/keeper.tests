@@ -4,7 +4,7 @@ import ./playing { click_all, first_hatching, left_hatching, pair_into_jars }
 import ./rules/family { Family }
 import ./rules/luck { Seed }
 import ./rules/stories { Story }
-import ./rules/wander { wander }
+import ./support/wander { wander }
 
 with test_tabs
 

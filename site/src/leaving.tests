@@ -4,7 +4,8 @@ import test_tabs { BrowserTab, css, open_tab, wait }
 import ./playing { click_all, first_hatching, saved_game, win }
 import ./rules/game { Game, Move }
 import ./rules/stories { Story }
-import ./rules/wander { wander }
+import ./support/games { after }
+import ./support/wander { wander }
 
 with test_tabs
 
@@ -13,11 +14,7 @@ fn played_games() -> List<Game> {
   won = wander(:siblings, 15, 400)
   expect won.winning_clutch() is not none
   first_moves: List<Move> = [:collect, :release(5), :pair(3, 4), :next_week]
-  [won] + first_moves.map(move => {
-    var game = Game(:siblings, 7)
-    game.play(move) catch _ { panic("a move was refused") }
-    game
-  })
+  [won] + first_moves.map(move => after([move], from: Game(:siblings, 7)))
 }
 
 // The last button on each way to a new tank.

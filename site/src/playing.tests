@@ -1,11 +1,8 @@
 // Ways through the first tank, for page tests. Aster and Basil each have an R and an L there, and
 // the first four to be lifted from their clutch are Dill (LL), Elm, Fern (LL) and Gorse.
 import json
-import random
 import test_tabs { BrowserTab, css, open_tab }
-import ./rules/game { Game, Move }
-import ./rules/luck { Seed }
-import ./rules/stories { lefty }
+import ./rules/game { Game }
 
 pub fn click_all(tab: BrowserTab, targets: [Text]) {
   for target in targets { tab.click(target) }
@@ -54,24 +51,6 @@ pub fn win() -> BrowserTab {
   tab
 }
 
-// Opens the page on a game in which two snails of each generation have been paired for the next.
-pub fn deep_family(generations: Int) -> BrowserTab {
-  var game = Game(:siblings, 1), couple: (Size, Size) = (3, 4)
-  for _ in 0..generations {
-    (clutch, snail) = (game.broods.size, game.pets.size)
-    moves: List<Move> = [:pair(couple.0, couple.1), :separate(clutch), :put_outside(clutch + 1)]
-      + [:next_week, :feed(clutch), :feed(clutch), :next_week, :lift(clutch), :lift(clutch)]
-      + [:put_outside(clutch), :release(couple.0), :release(couple.1)]
-    for move in moves {
-      game.play(move) catch _ { panic("a move was refused") }
-    }
-
-    couple = (snail, snail + 1)
-  }
-
-  open_saved(game)
-}
-
 pub fn open_saved(game: Game) -> BrowserTab {
   tab = open_tab("/")
   tab.store(:local, "game", json.encode(game))
@@ -81,25 +60,6 @@ pub fn open_saved(game: Game) -> BrowserTab {
 
 pub fn saved_game(tab: BrowserTab) -> Game {
   json.try_decode<Game>(tab.stored(:local, "game") else "") else panic("a game has been saved")
-}
-
-// A game in which a full tank has been interbred at random, one new snail at a time.
-pub fn inbred_game(seed: Seed, rounds: Int) -> Game {
-  var game = Game(:siblings, seed), rng = random.new(seed)
-  for _ in 0..rounds {
-    neighbors = game.residents().filter(id => id != lefty)
-    [one, other] = rng.sample(neighbors, 2) else panic("there are always two neighbors")
-    clutch = game.broods.size
-    var moves: List<Move> = [:pair(one, other), :separate(clutch), :put_outside(clutch + 1)]
-      + [:next_week, :feed(clutch), :feed(clutch), :next_week]
-    if neighbors.size == 7 { moves.push(:release(neighbors[0])) }
-    if game.refusal(moves[0]) is not none { continue }
-    for move in moves + [:lift(clutch), :put_outside(clutch)] {
-      game.play(move) catch _ { panic("a move was refused") }
-    }
-  }
-
-  game
 }
 
 // Opens a snail's entry from the chart, and presses one of its buttons.

@@ -2,7 +2,7 @@
 import json
 import test_tabs { BrowserTab, css, open_blank_tab, open_tab, wait }
 import ./playing { chart_switch, first_hatching, ink_of, open_clutch, score }
-import ./rules/own_chart { with_dill_alone }
+import ./support/games { with_dill_alone }
 
 with test_tabs
 

@@ -8,7 +8,7 @@ import ./rules/looks { name_of }
 import ./rules/marks { marks }
 import ./rules/records { ClutchId, SnailId }
 import ./rules/stories { Story }
-import ./rules/wander { wander }
+import ./support/wander { wander }
 
 with test_tabs
 

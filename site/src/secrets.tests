@@ -3,12 +3,13 @@ import test_tabs
 import ./narration { hint, news }
 import ./playing { open_saved }
 import ./rules/advice { advise, outlook }
-import ./rules/fairness { is_near }
 import ./rules/family { real_genes }
 import ./rules/game { Game, Move }
 import ./rules/looks { looks, name_of }
 import ./rules/luck { Seed }
 import ./rules/stories { Story }
+import ./support/chance { is_near }
+import ./support/games { after }
 
 test "two games with the same records get the same hints and news" (
   story: Story,
@@ -26,15 +27,11 @@ test "two games with the same records get the same hints and news" (
 
 // Week 3, with two snails just lifted from Aster's clutch, and a stranger just found.
 fn with_newcomers(seed: Seed) -> Game {
-  var game = Game(:siblings, seed)
-  for move in [
-    Move.pair(3, 4), :separate(2), :next_week, :feed(2), :feed(2), :next_week, :lift(2), :lift(2),
+  moves: List<Move> = [
+    :pair(3, 4), :separate(2), :next_week, :feed(2), :feed(2), :next_week, :lift(2), :lift(2),
     :collect,
-  ] {
-    game.play(move) catch _ { panic("a move was refused") }
-  }
-
-  game
+  ]
+  after(moves, from: Game(:siblings, seed))
 }
 
 // What the page says with each snail of the tank picked in turn.
@@ -63,8 +60,7 @@ test "the page reads the same, whatever genes the snails are hiding" with test_t
 
 test "a stranger's color says nothing of its genes" {
   strangers = List.filled_by(3000, seed => {
-    var game = Game(:siblings, Seed(seed))
-    game.play(:collect) catch _ { panic("there's room for a stranger") }
+    game = after([:collect], from: Game(:siblings, Seed(seed)))
     (looks(game.records(), game.seed)[6].hue, real_genes(game.family)[6].has(:left))
   })
 

@@ -9,8 +9,8 @@ import ./rules/family { real_genes }
 import ./rules/genes { Claim }
 import ./rules/looks { name_of }
 import ./rules/luck { Seed }
-import ./rules/own_chart { own_game }
-import ./rules/wander { wander_on }
+import ./support/games { own_game }
+import ./support/wander { wander_on }
 
 with test_tabs
 

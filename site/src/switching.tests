@@ -5,9 +5,9 @@ import ./playing {
   chart_switch, click_all, first_game, first_hatching, left_hatching, open_saved, saved_game,
 }
 import ./rules/looks { name_of }
-import ./rules/own_chart { own_game }
 import ./rules/stories { Story }
-import ./rules/wander { wander_on }
+import ./support/games { own_game }
+import ./support/wander { wander_on }
 
 with test_tabs
 

@@ -1,10 +1,10 @@
 // A family that's too tangled for odds gets no hints, and the player is told why.
 import test_tabs { BrowserTab, css }
 import ./playing { click_all, open_saved, saved_game }
-import ./rules/busy { busy_until, neighbors, play }
-import ./rules/game { Game, Move }
+import ./rules/game { Game }
 import ./rules/looks { name_of }
-import ./rules/own_chart { own_game }
+import ./support/busy { busy_until, neighbors }
+import ./support/games { own_game, play_all }
 
 with test_tabs
 
@@ -63,10 +63,7 @@ test "the word of a tangle goes when the odds come back, and its button starts t
 test "a mate that's on its way gets its hints in a tangled family, with no word of the tangle" {
   set_time_limit(120s)
   var game = busy_until(Game(:siblings, 34), 20)
-  for move in [Move.feed(68), :feed(68), :next_week, :release(neighbors(game)[0])] {
-    play(edit game, move)
-  }
-
+  play_all(edit game, [:feed(68), :feed(68), :next_week, :release(neighbors(game)[0])])
   :jar(jar) = game.broods[68].place else panic("it's in a jar")
   (mother, mate) = (name_of(game.records().clutches[68].mother), name_of(game.pets.size))
   tab = open_saved(game)

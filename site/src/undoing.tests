@@ -3,9 +3,10 @@ import json
 import random
 import test_tabs { BrowserTab, css, wait }
 import ./playing { open_saved, saved_game }
-import ./rules/game { Game, Move }
+import ./rules/game { Game }
 import ./rules/luck { Seed }
-import ./rules/wander { wander_on }
+import ./support/games { after }
+import ./support/wander { wander_on }
 
 with test_tabs
 
@@ -22,14 +23,7 @@ fn any_step(edit rng: random.Rng) -> Step {
 }
 
 // Week 2, with a hatched clutch in each of the first two jars.
-fn two_jars() -> Game {
-  var game = Game(:siblings, 1)
-  for move in [Move.pair(3, 4), :separate(2), :separate(3), :next_week] {
-    game.play(move) catch _ { panic("a move was refused") }
-  }
-
-  game
-}
+fn two_jars() -> Game { after([:pair(3, 4), :separate(2), :separate(3), :next_week]) }
 
 fn press_if_there(tab: BrowserTab, control: Control) {
   target = css(match control {

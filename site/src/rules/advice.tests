@@ -1,29 +1,22 @@
-import ./busy { busy_until }
+import ../support/busy { busy_until }
+import ../support/games { after, play_all }
+import ../support/wander { wander, wander_on }
 import ./luck { Seed }
 import ./stories { Story }
-import ./wander { wander, wander_on }
 
 // Takes all of the advice until the game is won, and gives the week in which it was.
 fn weeks_to_win(take game: Game, last_week: Int) -> Int? {
   while game.week <= last_week {
     if game.winning_clutch() is not none { return game.week }
-    game.play(advise(game)) catch _ { panic("the advice was refused") }
+    play_all(edit game, [advise(game)])
   }
 
   none
 }
 
-fn after(take game: Game, moves: [Move]) -> Game {
-  for move in moves {
-    game.play(move) catch _ { panic("a move was refused") }
-  }
-
-  game
-}
-
 // Week 4, with two left-coiled clutches (4 and 5) just hatched, and Lefty, 6, 7 and 8 in the tank.
 fn two_left_clutches() -> Game {
-  after(Game(:siblings, 1), [
+  after([
     :pair(3, 4), :separate(2), :put_outside(3), :next_week, :feed(2), :feed(2), :next_week,
     :lift(2), :lift(2), :lift(2), :release(3), :release(4), :release(5),
     :pair(6, 8), :separate(4), :separate(5), :next_week,
@@ -31,10 +24,11 @@ fn two_left_clutches() -> Game {
 }
 
 test "the advice goes for the mate that's nearest to hand" {
-  grown = after(two_left_clutches(), [:feed(5), :feed(5), :next_week])
+  grown = after([:feed(5), :feed(5), :next_week], from: two_left_clutches())
   expect advise(grown) == :lift(5)
   two_taken: List<Move> = [:lift(5), :lift(5), :lift(5), :pair(9, 10)]
-  expect advise(after(grown, two_taken + [:put_outside(6), :put_outside(7)])) == :pair(lefty, 11)
+  cleared = after(two_taken + [:put_outside(6), :put_outside(7)], from: grown)
+  expect advise(cleared) == :pair(lefty, 11)
 }
 
 // The first week in which Lefty could pair with something that's being kept and coils left.
@@ -118,5 +112,5 @@ test "the advice doesn't just wait, week after week" {
 
 // With the claim on `advise`, this means that it never says to wait twice running.
 test "when a week has just ended, there's nothing more to wait for" (story: Story, seed: Seed) {
-  expect not is_worth_waiting(after(wander(story, seed, 80), [:next_week]))
+  expect not is_worth_waiting(after([:next_week], from: wander(story, seed, 80)))
 }

@@ -1,6 +1,5 @@
+import ../support/families { Step, bears_out, breed, possible_worlds }
 import ./genes { both_left, outcomes }
-import ./marks { bears_out }
-import ./samples { any_family, breed, possible_worlds, Step }
 
 // The genes of each snail that's been lifted from the clutch, and of any that still could be.
 fn members(records: Records, world: [Genes], id: ClutchId, has_more: Bool) -> List<Genes> {

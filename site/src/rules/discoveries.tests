@@ -1,9 +1,9 @@
+import ../support/games { raising }
+import ../support/wander { wander_on }
 import ./game { Move }
 import ./luck { Seed }
 import ./marks { marks }
-import ./records { ClutchId }
 import ./stories { Story, lefty }
-import ./wander { wander_on }
 
 // In this seed, Dill (6) and Fern (8) both have two L genes, and so all of their young do.
 test "two left-coiled snails with no R between them breed true" {
@@ -64,17 +64,4 @@ test "each discovery is found by the move that first meets its goal" {
     game = next
     expect found_in(game, marks(game.records())) == Discovery.all.filter(it => met.has(it))
   }
-}
-
-// Pairs two snails, and grows up the first of their clutches.
-fn raising(mother: Size, father: Size, clutch: ClutchId) -> List<Move> {
-  [
-    :pair(mother, father),
-    :separate(clutch),
-    :put_outside(clutch + 1),
-    :next_week,
-    :feed(clutch),
-    :feed(clutch),
-    :next_week,
-  ]
 }

@@ -1,5 +1,7 @@
 // The odds that the page gives are only true if the dice are fair. These count the real genes in
 // many games, without asking how they were drawn. The seeds are fixed, so the counts are too.
+import ../support/chance { is_near }
+import ../support/games { after }
 import ./family { real_genes }
 import ./game { Game, Move }
 import ./genes { Genes, both_left }
@@ -8,18 +10,7 @@ import ./odds
 import ./stories { Story }
 
 fn genes_after(seed: Seed, moves: [Move]) -> List<Genes> {
-  var game = Game(:siblings, seed)
-  for move in moves {
-    game.play(move) catch _ { panic("a move was refused") }
-  }
-
-  real_genes(game.family)
-}
-
-// Whether a count is within four standard deviations of what its chance gives.
-pub fn is_near(count: Int, tries: Int, chance: F64) -> Bool {
-  expected = F64(tries) * chance
-  (F64(count) - expected).abs() <= 4.0 * (expected * (1.0 - chance)).sqrt() + 1e-6
+  real_genes(after(moves, from: Game(:siblings, seed)).family)
 }
 
 test "two young of two carriers get their four genes by four separate tosses" {

@@ -25,6 +25,3 @@ test "two L genes show a generation late" {
   grandchild = family.raise(second, :first, :first)
   expect family.genes[grandchild].has(:right) and family.records.snails[grandchild].coil == :left
 }
-
-// Lets other tests see what no player can.
-pub fn real_genes(family: Family) -> List<Genes> { family.genes }

@@ -1,16 +1,6 @@
+import ../support/games { after }
 import ./marks { marks }
 import ./records { Parents }
-
-// In the first tank, Lefty is snail 2, its kin are 3 and 4, and 5 is a stranger. Clutches 0 and 1
-// are from before the game.
-fn after(moves: [Move]) -> Game {
-  var game = Game(:siblings, 1)
-  for move in moves {
-    game.play(move) catch e { panic("a move was refused") }
-  }
-
-  game
-}
 
 const to_hatching: List<Move> = [:pair(3, 4), :separate(2), :next_week]
 const to_grown: List<Move> = to_hatching + [:feed(2), :feed(2), :next_week]

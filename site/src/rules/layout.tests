@@ -1,6 +1,6 @@
+import ../support/wander { wander }
 import ./luck { Seed }
 import ./stories { Story }
-import ./wander { wander }
 
 fn are_apart(points: [Point], width: Int) -> Bool {
   points.all(a => points.count(b => a.y == b.y and (a.x - b.x).abs() < width) == 1)

@@ -1,6 +1,6 @@
 import random
+import ../support/families { Step, any_family, bears_out, breed, possible_worlds }
 import ./genes { Coil }
-import ./samples { Step, any_family, breed, possible_worlds }
 
 fn hatch(edit records: Records, mother: SnailId, father: SnailId, coil: Coil) -> ClutchId {
   (clutch, _) = records.add_pairing(mother, father)
@@ -94,15 +94,6 @@ test "the clutch that proves an R is the snail's own, or one whose R must have c
 
   // Few families have a clue in a descendant's clutch, and those are the ones that matter here.
   expect indirect >= 20
-}
-
-pub fn bears_out(genes: Genes, claimed: Claim) -> Bool {
-  lefts = [genes.from_mother, genes.from_father].count(gene => gene == :left)
-  match claimed {
-    :right => lefts < 2
-    :left => lefts > 0
-    :two_lefts => lefts == 2
-  }
 }
 
 test "a claim has a what-if just when it could be false, and that's a world in which it is" (

@@ -1,8 +1,8 @@
 import random
+import ../support/families { Step, any_family, breed, possible_worlds }
 import ./genes { Gene, Genes, both_left }
 import ./marks { marks }
 import ./records { ClutchId }
-import ./samples { Step, any_family, breed, possible_worlds }
 
 const carrier = Genes { from_mother: :right, from_father: :left }
 

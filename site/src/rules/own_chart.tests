@@ -1,17 +1,11 @@
 import json
 import random
+import ../support/games { own_game, play_all, raising, with_dill_alone }
+import ../support/wander { wander_on }
 import ./family { real_genes }
-import ./game { Game, Move }
+import ./game { Game }
 import ./luck { Seed }
 import ./stories { Story }
-import ./wander { wander_on }
-
-// In the first tank, Mabel is snail 0, Otto is 1, Aster is 3 and Clover is 5.
-pub fn own_game(story: Story = :siblings, seed: Seed = 1) -> Game {
-  var game = Game(story, seed)
-  game.take_chart()
-  game
-}
 
 fn chart_of(game: Game) -> OwnChart { game.own_chart() else panic("the player keeps the chart") }
 
@@ -121,30 +115,6 @@ test "a saved guess isn't believed if it's against its ink, or for no snail" {
     is none
 }
 
-fn play_all(edit game: Game, moves: [Move]) {
-  for move in moves {
-    game.play(move) catch _ { panic("a move was refused") }
-  }
-}
-
-// Pairs two snails, and raises the first one's clutch until it can be lifted.
-fn raise_clutch(edit game: Game, mother: SnailId, father: SnailId) {
-  id = game.broods.size
-  play_all(edit game, [:pair(mother, father), :separate(id), :put_outside(id + 1), :next_week])
-  play_all(edit game, [:feed(id), :feed(id), :next_week])
-}
-
-// Dill (6) is the only snail lifted from clutch 2, and Elm (7) the only one from Dill's, which is
-// clutch 4 and hatched left. Both clutches are still in their jars.
-pub fn with_dill_alone() -> Game {
-  var game = own_game()
-  raise_clutch(edit game, 3, 4)
-  play_all(edit game, [:lift(2)])
-  raise_clutch(edit game, 6, 3)
-  play_all(edit game, [:lift(4)])
-  game
-}
-
 test "a clutch's claim has to be proved of those in its jar, for as long as there are any" {
   var game = with_dill_alone()
   expect game.claim_gene(6, :two_lefts) and not game.claim_for_clutch(2, :two_lefts)
@@ -164,7 +134,7 @@ test "a clutch's ink goes on each snail that's lifted from it, to the last, and 
 test "the young of two snails with two Ls arrive with as much as was claimed" {
   var game = with_dill_alone()
   play_all(edit game, [:lift(2), :lift(2), :release(7), :release(9)])
-  raise_clutch(edit game, 8, 6)
+  play_all(edit game, raising(8, 6, 6))
   play_all(edit game, [:lift(6)])
   expect game.claim_for_clutch(6, :left)
   play_all(edit game, [:lift(6), :release(11)])

@@ -1,5 +1,6 @@
 import test_tabs { BrowserTab, css, open_tab }
-import ../playing { click_all, first_hatching, grow, inbred_game, left_hatching, open_saved }
+import ../playing { click_all, first_hatching, grow, left_hatching, open_saved }
+import ../support/games { inbred_game }
 
 with test_tabs
 

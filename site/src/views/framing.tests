@@ -1,9 +1,10 @@
 // What the chart's frame shows, as it's measured in a browser.
 import test_tabs { BoundingBox, BrowserTab, css, open_tab, wait }
-import ../playing { click_all, deep_family, open_saved }
+import ../playing { click_all, open_saved }
 import ../rules/looks { name_of }
 import ../rules/stories { Story }
-import ../rules/wander { wander }
+import ../support/games { deep_game }
+import ../support/wander { wander }
 
 with test_tabs
 
@@ -23,7 +24,7 @@ fn is_in_frame(tab: BrowserTab, target: Str) -> Bool {
 fn is_near(one: F64, other: F64) -> Bool { (one - other).abs() < 0.1 }
 
 test "the chart moves to a snail that Tab reaches, at the same zoom" {
-  tab = deep_family(8)
+  tab = open_saved(deep_game(8))
   tab.click("Zoom in")
   for _ in 0..50 { tab.press_in(css(".zoomable-frame"), "down") }
   wait(1s)
@@ -128,7 +129,7 @@ test "the page's own zoom stays readable, and follows the entry that's open" {
 }
 
 test "a very tall chart opens on Lefty, and goes to a snail that has just been found" {
-  tab = deep_family(each(12, 60))
+  tab = open_saved(deep_game(each(12, 60)))
   expect_readable(tab)
   tab.click("Find a stranger")
   expect_readable(tab)
@@ -136,7 +137,7 @@ test "a very tall chart opens on Lefty, and goes to a snail that has just been f
 }
 
 test "a zoom that the player chose is kept until the chart gains a generation" {
-  tab = deep_family(3)
+  tab = open_saved(deep_game(3))
   click_all(tab, ["Show all", "Find a stranger", "Hazel", "Ivy"])
   wait(1s)
   frame = tab.bounding_box(css(".sheet"))
@@ -146,7 +147,7 @@ test "a zoom that the player chose is kept until the chart gains a generation" {
 }
 
 test "a chart that the player has moved isn't pulled back by scrolling, or by a new week" {
-  tab = deep_family(8)
+  tab = open_saved(deep_game(8))
   tab.resize(390, 800)
   wait(1s)
   for _ in 0..10 { tab.press_in(css(".zoomable-frame"), "down") }

@@ -1,8 +1,9 @@
 // Follows the chart's lines as they're drawn, to see what they touch.
 import test_tabs { BrowserTab, css }
-import ../playing { inbred_game, open_saved, win }
+import ../playing { open_saved, win }
 import ../rules/looks { name_of }
-import ../rules/wander { wander }
+import ../support/games { inbred_game }
+import ../support/wander { wander }
 
 with test_tabs
 

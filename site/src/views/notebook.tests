@@ -3,7 +3,7 @@ import json
 import random
 import test_tabs { BrowserTab, css, open_blank_tab, open_tab, wait }
 import ../playing { click_all }
-import ../rules/own_chart { own_game }
+import ../support/games { own_game }
 
 with test_tabs
 

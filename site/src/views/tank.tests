@@ -1,7 +1,7 @@
 import test_tabs { BrowserTab, css, open_tab, wait }
-import ../playing { inbred_game, open_saved }
-import ../rules/game { Game, Move }
-import ../rules/own_chart { own_game }
+import ../playing { open_saved }
+import ../rules/game { Game }
+import ../support/games { inbred_game, own_game, play_all }
 
 with test_tabs
 
@@ -30,11 +30,8 @@ test "on a phone, the first game's tags give their odds, and its empty jars take
 // A tank that's full of strangers with long names, such as "Juniper 2".
 fn late_strangers(take game: Game = Game(:siblings, 1)) -> Game {
   for _ in 0..60 {
-    var moves: List<Move> = [:collect, :next_week]
-    if game.residents().size == 8 { moves.insert(0, :release(game.residents()[1])) }
-    for move in moves {
-      game.play(move) catch _ { panic("a move was refused") }
-    }
+    if game.residents().size == 8 { play_all(edit game, [:release(game.residents()[1])]) }
+    play_all(edit game, [:collect, :next_week])
   }
 
   game

@@ -1,8 +1,8 @@
 // Small families for other tests, and a slow, plain way to list the genes that could explain one.
 import random
-import ./family { Family }
-import ./genes { Genes, Toss }
-import ./records { Records, can_mate }
+import ../rules/family { Family }
+import ../rules/genes { Claim, Genes, Toss }
+import ../rules/records { Records, can_mate }
 
 // A pairing, which of its two clutches were hatched, and a snail to raise from the first.
 pub data Step { one: u8, other: u8, hatches_second: Bool, tosses: (Toss, Toss) }
@@ -67,4 +67,14 @@ fn fits(records: Records, elders: [Genes], id: Int, genes: Genes) -> Bool {
   (mother, father) = (elders[clutch.mother], elders[clutch.father])
   [mother.from_mother, mother.from_father].has(genes.from_mother)
     and [father.from_mother, father.from_father].has(genes.from_father)
+}
+
+// Whether a claim is true of these genes, said apart from the rules.
+pub fn bears_out(genes: Genes, claimed: Claim) -> Bool {
+  lefts = [genes.from_mother, genes.from_father].count(gene => gene == :left)
+  match claimed {
+    :right => lefts < 2
+    :left => lefts > 0
+    :two_lefts => lefts == 2
+  }
 }

@@ -1,6 +1,7 @@
 // The games of a keeper who pairs twice a week, and so soon tangles the family.
-import ./game { Game, Move }
-import ./stories { lefty }
+import ../rules/game { Game, Move }
+import ../rules/stories { lefty }
+import ./games { play_all }
 
 // Plays on to the start of `week`.
 pub fn busy_until(take game: Game, week: Int) -> Game {
@@ -8,14 +9,10 @@ pub fn busy_until(take game: Game, week: Int) -> Game {
     for id in game.kept_clutches() { tend_jar(edit game, id) }
     pair_off(edit game, 0, 2)
     pair_off(edit game, 3, 5)
-    play(edit game, :next_week)
+    play_all(edit game, [:next_week])
   }
 
   game
-}
-
-pub fn play(edit game: Game, move: Move) {
-  game.play(move) catch _ { panic("a move was refused") }
 }
 
 // Oldest first.
@@ -23,26 +20,31 @@ pub fn neighbors(game: Game) -> List<Size> { game.residents().filter(id => id !=
 
 fn tend_jar(edit game: Game, id: Size) {
   if not game.broods[id].is_grown {
-    while game.refusal(:feed(id)) is none { play(edit game, :feed(id)) }
+    while game.refusal(:feed(id)) is none { play_all(edit game, [:feed(id)]) }
     return
   }
 
   for _ in 0..2 {
-    if game.refusal(:lift(id)) == :tank_is_full { play(edit game, :release(neighbors(game)[0])) }
-    play(edit game, :lift(id))
+    if game.refusal(:lift(id)) == :tank_is_full {
+      play_all(edit game, [:release(neighbors(game)[0])])
+    }
+
+    play_all(edit game, [:lift(id)])
   }
 
-  play(edit game, :put_outside(id))
+  play_all(edit game, [:put_outside(id)])
 }
 
 fn pair_off(edit game: Game, older: Int, younger: Int) {
   (some(one), some(other)) = (neighbors(game).get(older), neighbors(game).get(younger)) else return
   if game.refusal(:pair(one, other)) is not none { return }
   eggs = game.broods.size
-  play(edit game, :pair(one, other))
-  play(
-    edit game,
-    if game.refusal(:separate(eggs)) is none { :separate(eggs) } else { :put_outside(eggs) },
-  )
-  play(edit game, :put_outside(eggs + 1))
+  play_all(edit game, [:pair(one, other)])
+  care: Move = if game.refusal(:separate(eggs)) is none {
+    :separate(eggs)
+  } else {
+    :put_outside(eggs)
+  }
+
+  play_all(edit game, [care, :put_outside(eggs + 1)])
 }

@@ -1,8 +1,8 @@
 // Games that are played at random, for other tests.
 import random
-import ./game { Game, Move }
-import ./luck { Seed }
-import ./stories { Story }
+import ../rules/game { Game, Move }
+import ../rules/luck { Seed }
+import ../rules/stories { Story }
 
 pub fn wander(story: Story, seed: Seed, tries: Int) -> Game {
   wander_on(Game(story, seed), seed, tries)
