@@ -1,5 +1,5 @@
 import test_tabs { css, open_tab }
-import ./playing { click_all, left_hatching }
+import ./support/presses { click_all, left_hatching }
 
 with test_tabs
 

@@ -1,14 +1,12 @@
 // Claims about a whole clutch.
 import json
 import test_tabs { BrowserTab, css, open_tab }
-import ./inking { reasons }
-import ./penciling { guesses }
-import ./playing {
-  click_all, first_game, first_hatching, grow, ink_of, left_hatching, open_clutch, open_saved,
-  press_for, saved_game, score,
-}
 import ./support/games { own_game, with_dill_alone }
-import ./supposing { supposed }
+import ./support/presses {
+  click_all, first_game, first_hatching, grow, left_hatching, open_clutch, open_saved, open_snail,
+  press_for,
+}
+import ./support/screen { guesses, ink_of, reasons, saved_game, score, supposed }
 
 with test_tabs
 
@@ -22,7 +20,7 @@ fn buttons(tab: BrowserTab) -> List<Text> { tab.texts(css(".entry button")) }
 fn inked_buttons(tab: BrowserTab) -> List<Text> { tab.texts(css(".entry [aria-disabled=true]")) }
 
 fn clues_of(tab: BrowserTab, name: Str) -> List<Text> {
-  tab.press_in(css(`.member[aria-label^="` + name + ` on"]`), "enter")
+  open_snail(tab, name)
   reasons(tab)
 }
 

@@ -1,14 +1,11 @@
 // Claims, and the ink and the blots that come of them.
 import json
 import test_tabs { BrowserTab, css, open_tab }
-import ./playing {
-  chart_switch, click_all, first_game, grow, ink_of, left_hatching, press_for, saved_game, score,
-}
 import ./support/games { own_game }
+import ./support/presses { chart_switch, click_all, first_game, grow, left_hatching, press_for }
+import ./support/screen { ink_of, reasons, saved_game, score }
 
 with test_tabs
-
-pub fn reasons(tab: BrowserTab) -> List<Text> { tab.texts(css(".entry .reason")) }
 
 test "a proved claim is inked with its clue, without its steps, and no more than was claimed" {
   tab = first_game(keeps_chart: true)

@@ -1,9 +1,9 @@
 import json
 import test_tabs { css, open_tab }
-import ./playing { click_all, first_hatching, left_hatching, pair_into_jars }
 import ./rules/family { Family }
 import ./rules/luck { Seed }
 import ./rules/stories { Story }
+import ./support/presses { click_all, first_hatching, left_hatching, pair_into_jars }
 import ./support/wander { wander }
 
 with test_tabs

@@ -1,17 +1,9 @@
 // The player's guesses.
 import test_tabs { BrowserTab, css }
-import ./playing {
-  click_all, first_game, first_hatching, grow, ink_of, pair_into_jars, press_for, score,
-}
-import ./supposing { supposed }
+import ./support/presses { click_all, first_game, first_hatching, grow, pair_into_jars, press_for }
+import ./support/screen { guesses, ink_of, score, supposed }
 
 with test_tabs
-
-// The guess on a snail's tag, and then the one on the chart.
-pub fn guesses(tab: BrowserTab, name: Str) -> List<Text> {
-  tab.texts(css(".resident[aria-label={name}] .guess"))
-    + tab.texts(css(`.member[aria-label^="` + name + ` on"] .guess`))
-}
 
 test "a guess stays through blots and hatchings, until ink contradicts it" {
   set_time_limit(120s)

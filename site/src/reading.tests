@@ -1,6 +1,5 @@
 // No claim says what a view draws, so these read the page back in games that were played at random.
 import test_tabs { BrowserTab, css }
-import ./playing { open_saved }
 import ./rules/family { real_genes }
 import ./rules/game { Game }
 import ./rules/genes { Coil }
@@ -8,6 +7,8 @@ import ./rules/looks { name_of }
 import ./rules/marks { marks }
 import ./rules/records { ClutchId, SnailId }
 import ./rules/stories { Story }
+import ./support/presses { open_saved }
+import ./support/screen { on_chart }
 import ./support/wander { wander }
 
 with test_tabs
@@ -29,9 +30,8 @@ fn proved_letters(game: Game, id: SnailId) -> List<Text> {
 fn expect_snail(tab: BrowserTab, game: Game, id: SnailId) {
   mirror = mirror_of(true_coil(game, game.records().snails[id].clutch))
   letters = proved_letters(game, id)
-  member = `.member[aria-label^="` + name_of(id) + ` on"]`
-  expect tab.attribute(css("{member} .shell-of"), "transform") == mirror
-  expect tab.texts(css("{member} .gene")) == letters
+  expect tab.attribute(on_chart(name_of(id), part: ".shell-of"), "transform") == mirror
+  expect tab.texts(on_chart(name_of(id), part: ".gene")) == letters
   if not game.is_in_tank(id) { return }
 
   resident = `.resident[aria-label="` + name_of(id) + `"]`

@@ -1,7 +1,6 @@
 // Nothing that the player is shown may depend on the hidden genes, except by way of a hatching.
 import test_tabs
 import ./narration { hint, news }
-import ./playing { open_saved }
 import ./rules/advice { advise, outlook }
 import ./rules/family { real_genes }
 import ./rules/game { Game, Move }
@@ -10,6 +9,7 @@ import ./rules/luck { Seed }
 import ./rules/stories { Story }
 import ./support/chance { is_near }
 import ./support/games { after }
+import ./support/presses { open_saved }
 
 test "two games with the same records get the same hints and news" (
   story: Story,

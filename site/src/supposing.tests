@@ -1,22 +1,18 @@
 // The what-if that shows why a claim was a blot.
 import json
 import test_tabs { BrowserTab, css, open_tab, wait }
-import ./playing {
-  chart_switch, click_all, first_game, first_hatching, ink_of, open_clutch, open_saved, press_for,
-  saved_game, score,
-}
 import ./rules/family { real_genes }
 import ./rules/genes { Claim }
 import ./rules/looks { name_of }
 import ./rules/luck { Seed }
 import ./support/games { own_game }
+import ./support/presses {
+  chart_switch, click_all, first_game, first_hatching, open_clutch, open_saved, press_for,
+}
+import ./support/screen { ink_of, saved_game, score, supposed }
 import ./support/wander { wander_on }
 
 with test_tabs
-
-pub fn supposed(tab: BrowserTab, name: Str) -> Text {
-  tab.texts(css(`.member[aria-label^="` + name + ` on"] .supposed`)).join("")
-}
 
 fn has_what_if(tab: BrowserTab) -> Bool { tab.count(css(".blot, .supposed")) > 0 }
 

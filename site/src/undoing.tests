@@ -2,10 +2,11 @@
 import json
 import random
 import test_tabs { BrowserTab, css, wait }
-import ./playing { open_saved, saved_game }
 import ./rules/game { Game }
 import ./rules/luck { Seed }
 import ./support/games { after }
+import ./support/presses { open_saved }
+import ./support/screen { saved_game }
 import ./support/wander { wander_on }
 
 with test_tabs

@@ -1,5 +1,5 @@
 import test_tabs { BrowserTab, css, open_tab, wait }
-import ../playing { pair_into_jars }
+import ../support/presses { pair_into_jars }
 
 with test_tabs
 

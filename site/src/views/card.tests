@@ -1,10 +1,9 @@
 import test_tabs { BrowserTab, css, open_tab }
-import ../playing { click_all, first_hatching, grow, left_hatching, open_saved }
 import ../support/games { inbred_game }
+import ../support/presses { click_all, first_hatching, grow, left_hatching, open_saved }
+import ../support/screen { reasons }
 
 with test_tabs
-
-fn reasons(tab: BrowserTab) -> List<Text> { tab.texts(css(".entry .reason")) }
 
 fn chances(tab: BrowserTab) -> List<Text> { tab.texts(css(".entry dd")) }
 

@@ -1,13 +1,12 @@
 import test_tabs { BrowserTab, css, open_tab }
-import ../playing { click_all, first_hatching, left_hatching }
+import ../support/presses { click_all, first_hatching, left_hatching, open_snail }
+import ../support/screen { on_chart, reasons }
 
 with test_tabs
 
-fn member(name: Str) -> Text { `.member[aria-label^="` + name + ` "]` }
-
 fn entries(tab: BrowserTab) -> List<Text> {
   tab.texts(css(".member .name"))
-    .map(name => { "{name} {tab.texts(css("{member(name)} .gene")).join("")}" })
+    .map(name => "{name} {tab.texts(on_chart(name, part: ".gene")).join("")}")
 }
 
 fn tags(tab: BrowserTab) -> List<Text> {
@@ -22,7 +21,7 @@ test "the chart opens with Lefty's parents and both of their clutches" {
   expect tags(tab) == ["Mabel's left", "Otto's right"]
   expect tab.texts(css(".member.gone .name")) == ["Mabel", "Otto"]
   expect tab.count(css(`.member .shell-of[transform="scale(-1 1)"]`)) == 1
-  expect tab.attribute(css("{member("Lefty")} .shell-of"), "transform") == "scale(-1 1)"
+  expect tab.attribute(on_chart("Lefty", part: ".shell-of"), "transform") == "scale(-1 1)"
 }
 
 test "a gene is inked only once its clutch has hatched" {
@@ -35,18 +34,20 @@ test "a gene is inked only once its clutch has hatched" {
 }
 
 // The first number in an attribute such as "translate(12 30)" or "M 12 30 C …".
-fn first_number(tab: BrowserTab, selector: Str, attribute: Str) -> Int {
-  text = tab.attribute(css(selector), attribute) else ""
+fn first_number(tab: BrowserTab, target: Str, attribute: Str) -> Int {
+  text = tab.attribute(target, attribute) else ""
   text.replace("translate(", "").words().list().filter_map(word => word.to_int())[0]
 }
 
 test "the solid line comes from the mother, and the dashed one from the father" {
   tab = left_hatching()
-  (dill, elm) =
-    (first_number(tab, member("Dill"), "transform"), first_number(tab, member("Elm"), "transform"))
-  expect first_number(tab, `[data-clutch="4"] .from-mother.left`, "d") == dill - 2
-  expect first_number(tab, `[data-clutch="4"] .from-father`, "d") == elm + 2
-  expect first_number(tab, `[data-clutch="5"] .from-mother:not(.left)`, "d") == elm - 2
+  (dill, elm) = (
+    first_number(tab, on_chart("Dill"), "transform"),
+    first_number(tab, on_chart("Elm"), "transform"),
+  )
+  expect first_number(tab, css(`[data-clutch="4"] .from-mother.left`), "d") == dill - 2
+  expect first_number(tab, css(`[data-clutch="4"] .from-father`), "d") == elm + 2
+  expect first_number(tab, css(`[data-clutch="5"] .from-mother:not(.left)`), "d") == elm - 2
   expect tags(tab)[4..] == ["Dill's left", "Elm's right"]
 }
 
@@ -93,11 +94,10 @@ test "a snail on the chart opens its entry, by a click or by the keys" {
   tab = open_tab("/")
 
   // Measuring moves this test to Chromium, where the zoomable frame could swallow a click.
-  expect tab.bounding_box(css(member("Mabel"))).width > 40.0
+  expect tab.bounding_box(on_chart("Mabel")).width > 40.0
   tab.click("Mabel on the chart: coils right, genes L and L")
-  expect tab.texts(css(".entry .reason"))
-    == ["Its eggs by Otto hatched left, which takes two L genes."]
-  tab.press_in(css(member("Otto")), "enter")
+  expect reasons(tab) == ["Its eggs by Otto hatched left, which takes two L genes."]
+  open_snail(tab, "Otto")
   expect tab.attribute(css(".entry"), "aria-label") == "Otto's entry"
 }
 
@@ -106,5 +106,5 @@ test "each clutch has a line down to its own young" {
   lines = [0, 1, 2, 3].map(id => tab.count(css(`[data-clutch="` + "{id}" + `"] path:not([class])`)))
   expect lines == [1, 2, 2, 0]
   to_lefty = tab.attribute(css(`[data-clutch="0"] path:not([class])`), "d") else ""
-  expect to_lefty.contains("H {first_number(tab, member("Lefty"), "transform")} V")
+  expect to_lefty.contains("H {first_number(tab, on_chart("Lefty"), "transform")} V")
 }

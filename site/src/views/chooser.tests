@@ -1,7 +1,6 @@
-import json
 import test_tabs { css, open_tab }
-import ../playing { click_all, first_hatching, pair_into_jars, win }
-import ../rules/game { Game }
+import ../support/presses { click_all, first_hatching, pair_into_jars, win }
+import ../support/screen { saved_game }
 
 with test_tabs
 
@@ -43,7 +42,7 @@ test "each game after the first has a seed of its own" {
   var seeds = Set.of([u32(1)])
   for _ in 0..3 {
     click_all(tab, ["Tanks: The other clutch", "Start over: The other clutch"])
-    seeds.add(json.decode<Game>(tab.stored(:local, "game") else "").seed)
+    seeds.add(saved_game(tab).seed)
   }
 
   expect seeds.size == 4

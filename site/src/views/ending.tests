@@ -1,5 +1,5 @@
 import test_tabs { css }
-import ../playing { click_all, win }
+import ../support/presses { click_all, win }
 
 with test_tabs
 

@@ -1,5 +1,5 @@
 import test_tabs { BrowserTab, css, open_blank_tab, open_tab, wait }
-import ../playing { click_all, first_hatching, left_hatching, win }
+import ../support/presses { click_all, first_hatching, left_hatching, win }
 
 with test_tabs
 

@@ -1,14 +1,13 @@
 // What the chart's frame shows, as it's measured in a browser.
 import test_tabs { BoundingBox, BrowserTab, css, open_tab, wait }
-import ../playing { click_all, open_saved }
 import ../rules/looks { name_of }
 import ../rules/stories { Story }
 import ../support/games { deep_game }
+import ../support/presses { click_all, open_saved }
+import ../support/screen { on_chart }
 import ../support/wander { wander }
 
 with test_tabs
-
-fn member(name: Str) -> Text { css(`.member[aria-label^="` + name + ` on"]`) }
 
 fn holds(outer: BoundingBox, inner: BoundingBox) -> Bool {
   outer.x <= inner.x
@@ -21,20 +20,20 @@ fn is_in_frame(tab: BrowserTab, target: Str) -> Bool {
   holds(tab.bounding_box(css(".sheet")), tab.bounding_box(target))
 }
 
-fn is_near(one: F64, other: F64) -> Bool { (one - other).abs() < 0.1 }
+fn is_close(one: F64, other: F64) -> Bool { (one - other).abs() < 0.1 }
 
 test "the chart moves to a snail that Tab reaches, at the same zoom" {
   tab = open_saved(deep_game(8))
   tab.click("Zoom in")
   for _ in 0..50 { tab.press_in(css(".zoomable-frame"), "down") }
   wait(1s)
-  expect is_in_frame(tab, css(".member:last-child")) and not is_in_frame(tab, member("Mabel"))
-  before = tab.bounding_box(member("Mabel"))
+  expect is_in_frame(tab, css(".member:last-child")) and not is_in_frame(tab, on_chart("Mabel"))
+  before = tab.bounding_box(on_chart("Mabel"))
   tab.press("tab")
   wait(1s)
-  expect tab.is_focused(member("Mabel"))
-  expect is_in_frame(tab, member("Mabel"))
-  expect is_near(tab.bounding_box(member("Mabel")).width, before.width)
+  expect tab.is_focused(on_chart("Mabel"))
+  expect is_in_frame(tab, on_chart("Mabel"))
+  expect is_close(tab.bounding_box(on_chart("Mabel")).width, before.width)
 }
 
 // Presses a key that takes the focus to the chart's snail or tag at `index`.
@@ -45,7 +44,7 @@ fn expect_to_follow(tab: BrowserTab, key: Str, index: Int, window: BoundingBox) 
   wait(400ms)
   frame = tab.bounding_box(css(".sheet"))
   var after = tab.bounding_box(css(":focus > :is(.plate, .reach)"))
-  expect is_near(after.width, before.width)
+  expect is_close(after.width, before.width)
 
   // A tag that's wider than the frame is centered, so its middle stands for it.
   if tab.count(css(".clutch:focus")) == 1 and after.width > frame.width {
@@ -55,7 +54,7 @@ fn expect_to_follow(tab: BrowserTab, key: Str, index: Int, window: BoundingBox) 
 
   expect holds(frame, after) and holds(window, after)
   if holds(old_frame, before) {
-    expect is_near(after.x, before.x) and is_near(after.y - frame.y, before.y - old_frame.y)
+    expect is_close(after.x, before.x) and is_close(after.y - frame.y, before.y - old_frame.y)
   }
 }
 
@@ -86,12 +85,13 @@ test "a snail that's partly in the frame stays under the pointer that presses it
   tab.focus(css(".zoomable-frame"))
   for _ in 0..3 { tab.press("+") }
   wait(1s)
-  (frame, before) = (tab.bounding_box(css(".sheet")), tab.bounding_box(member("Aster")))
+  (frame, before) = (tab.bounding_box(css(".sheet")), tab.bounding_box(on_chart("Aster")))
   expect frame.overlaps(before) and not holds(frame, before)
   tab.point_at(css(".sheet"), before.x - frame.x + before.width / 2.0, frame.height - 5.0)
   tab.pointer_down()
   wait(1s)
-  expect tab.is_focused(member("Aster")) and is_near(tab.bounding_box(member("Aster")).y, before.y)
+  expect tab.is_focused(on_chart("Aster"))
+    and is_close(tab.bounding_box(on_chart("Aster")).y, before.y)
 }
 
 // A plate is 55 of the chart's units tall, and a name's font is 13.
@@ -108,10 +108,10 @@ test "the third tank opens with Lefty in view and names that can be read, and ca
   tab = open_tab("/")
   click_all(tab, ["Tanks: The other clutch", "Start: Four grandparents"])
   expect_readable(tab)
-  expect is_in_frame(tab, member("Lefty"))
+  expect is_in_frame(tab, on_chart("Lefty"))
   tab.click("Show all")
   wait(1s)
-  expect is_in_frame(tab, member("Mabel")) and is_in_frame(tab, css(".clutch", showing: "Kale's"))
+  expect is_in_frame(tab, on_chart("Mabel")) and is_in_frame(tab, css(".clutch", showing: "Kale's"))
 }
 
 test "the page's own zoom stays readable, and follows the entry that's open" {
@@ -154,7 +154,7 @@ test "a chart that the player has moved isn't pulled back by scrolling, or by a 
   tab.scroll_by(css(".entry"), 0.0, -77.0)
   tab.click("Next week")
   wait(1s)
-  expect not is_in_frame(tab, member("Lefty"))
+  expect not is_in_frame(tab, on_chart("Lefty"))
 }
 
 test "the snail that was opened by the keys stays in a frame that shrinks" {
@@ -165,5 +165,5 @@ test "the snail that was opened by the keys stays in a frame that shrinks" {
   expect tab.attribute(css(".entry"), "aria-label") == "Clover's entry"
   tab.resize(1280, 500)
   wait(1s)
-  expect is_in_frame(tab, member("Clover"))
+  expect is_in_frame(tab, on_chart("Clover"))
 }

@@ -1,8 +1,8 @@
 // Follows the chart's lines as they're drawn, to see what they touch.
 import test_tabs { BrowserTab, css }
-import ../playing { open_saved, win }
 import ../rules/looks { name_of }
 import ../support/games { inbred_game }
+import ../support/presses { open_saved, win }
 import ../support/wander { wander }
 
 with test_tabs

@@ -1,7 +1,8 @@
 import test_tabs { BrowserTab, css, open_tab, wait }
-import ../playing { click_all, first_hatching, grow, left_hatching, open_saved, saved_game, win }
 import ../rules/game { Game }
 import ../rules/stories { Story }
+import ../support/presses { click_all, first_hatching, grow, left_hatching, open_saved, win }
+import ../support/screen { saved_game }
 
 with test_tabs
 

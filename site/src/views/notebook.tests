@@ -2,8 +2,8 @@
 import json
 import random
 import test_tabs { BrowserTab, css, open_blank_tab, open_tab, wait }
-import ../playing { click_all }
 import ../support/games { own_game }
+import ../support/presses { click_all }
 
 with test_tabs
 

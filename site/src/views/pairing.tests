@@ -1,5 +1,5 @@
 import test_tabs { css, open_tab }
-import ../playing { click_all }
+import ../support/presses { click_all }
 
 with test_tabs
 

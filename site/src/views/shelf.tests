@@ -1,5 +1,5 @@
 import test_tabs { css, open_tab }
-import ../playing { click_all, first_hatching, grow, left_hatching, pair_into_jars }
+import ../support/presses { click_all, first_hatching, grow, left_hatching, pair_into_jars }
 
 with test_tabs
 

@@ -1,7 +1,7 @@
 import test_tabs { BrowserTab, css, open_tab, wait }
-import ../playing { open_saved }
 import ../rules/game { Game }
 import ../support/games { inbred_game, own_game, play_all }
+import ../support/presses { open_saved }
 
 with test_tabs
 

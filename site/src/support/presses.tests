@@ -2,7 +2,8 @@
 // the first four to be lifted from their clutch are Dill (LL), Elm, Fern (LL) and Gorse.
 import json
 import test_tabs { BrowserTab, css, open_tab }
-import ./rules/game { Game }
+import ../rules/game { Game }
+import ./screen { on_chart }
 
 pub fn click_all(tab: BrowserTab, targets: [Text]) {
   for target in targets { tab.click(target) }
@@ -58,13 +59,12 @@ pub fn open_saved(game: Game) -> BrowserTab {
   tab
 }
 
-pub fn saved_game(tab: BrowserTab) -> Game {
-  json.try_decode<Game>(tab.stored(:local, "game") else "") else panic("a game has been saved")
-}
+// Opens a snail's entry from the chart.
+pub fn open_snail(tab: BrowserTab, name: Str) { tab.press_in(on_chart(name), "enter") }
 
-// Opens a snail's entry from the chart, and presses one of its buttons.
+// Opens a snail's entry, and presses one of its buttons.
 pub fn press_for(tab: BrowserTab, name: Str, button: Str) {
-  tab.press_in(css(`.member[aria-label^="` + name + ` on"]`), "enter")
+  open_snail(tab, name)
   tab.click(button)
 }
 
@@ -72,10 +72,3 @@ pub fn press_for(tab: BrowserTab, name: Str, button: Str) {
 pub fn open_clutch(tab: BrowserTab, mother: Str) {
   tab.press_in(css(`.clutch[aria-label^="` + mother + `'s clutch"]`), "enter")
 }
-
-// The two letters that the chart has in ink for a snail.
-pub fn ink_of(tab: BrowserTab, name: Str) -> Text {
-  tab.texts(css(`.member[aria-label^="` + name + ` on"] .gene`)).join(" ")
-}
-
-pub fn score(tab: BrowserTab) -> Text { tab.texts(css(".score")).join("") }
