@@ -1,14 +1,14 @@
 // The switch that gives the chart to the player, and what the page then leaves unsaid.
 import json
 import test_tabs { BrowserTab, css, open_tab, role, wait }
-import ./rules/looks { name_of }
-import ./rules/stories { Story }
-import ./support/games { own_game }
-import ./support/presses {
+import ../rules/looks { name_of }
+import ../rules/stories { Story }
+import ../support/games { own_game }
+import ../support/presses {
   chart_switch, click_all, first_game, first_hatching, left_hatching, open_saved,
 }
-import ./support/screen { saved_game }
-import ./support/wander { wander_on }
+import ../support/screen { saved_game }
+import ../support/wander { wander_on }
 
 with test_tabs
 

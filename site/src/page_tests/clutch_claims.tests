@@ -1,12 +1,12 @@
 // Claims about a whole clutch.
 import json
 import test_tabs { BrowserTab, css, open_tab }
-import ./support/games { own_game, with_dill_alone }
-import ./support/presses {
+import ../support/games { own_game, with_dill_alone }
+import ../support/presses {
   click_all, first_game, first_hatching, grow, left_hatching, open_clutch, open_saved, open_snail,
   press_for,
 }
-import ./support/screen { guesses, ink_of, reasons, saved_game, score, supposed }
+import ../support/screen { guesses, ink_of, reasons, saved_game, score, supposed }
 
 with test_tabs
 

@@ -1,11 +1,11 @@
 // A family that's too tangled for odds gets no hints, and the player is told why.
 import test_tabs { BrowserTab, css }
-import ./rules/game { Game }
-import ./rules/looks { name_of }
-import ./support/busy { busy_until, neighbors }
-import ./support/games { own_game, play_all }
-import ./support/presses { click_all, open_saved }
-import ./support/screen { saved_game }
+import ../rules/game { Game }
+import ../rules/looks { name_of }
+import ../support/busy { busy_until, neighbors }
+import ../support/games { own_game, play_all }
+import ../support/presses { click_all, open_saved }
+import ../support/screen { saved_game }
 
 with test_tabs
 

@@ -1,7 +1,7 @@
 // A saved game that can't be read is never replaced without the player being told.
 import test_tabs { BrowserTab, css, open_tab, wait }
-import ./support/presses { click_all, first_hatching, left_hatching, win }
-import ./support/screen { saved_game }
+import ../support/presses { click_all, first_hatching, left_hatching, win }
+import ../support/screen { saved_game }
 
 with test_tabs
 

@@ -1,16 +1,16 @@
 // The what-if that shows why a claim was a blot.
 import json
 import test_tabs { BrowserTab, css, open_tab, wait }
-import ./rules/family { real_genes }
-import ./rules/genes { Claim }
-import ./rules/looks { name_of }
-import ./rules/luck { Seed }
-import ./support/games { own_game }
-import ./support/presses {
+import ../rules/family { real_genes }
+import ../rules/genes { Claim }
+import ../rules/looks { name_of }
+import ../rules/luck { Seed }
+import ../support/games { own_game }
+import ../support/presses {
   chart_switch, click_all, first_game, first_hatching, open_clutch, open_saved, press_for,
 }
-import ./support/screen { ink_of, saved_game, score, supposed }
-import ./support/wander { wander_on }
+import ../support/screen { ink_of, saved_game, score, supposed }
+import ../support/wander { wander_on }
 
 with test_tabs
 

@@ -1,9 +1,9 @@
 // The player's chart can be kept with only a keyboard, or with a finger on a small screen.
 import json
 import test_tabs { BrowserTab, css, open_blank_tab, open_tab, wait }
-import ./support/games { with_dill_alone }
-import ./support/presses { chart_switch, first_hatching, open_clutch }
-import ./support/screen { ink_of, score }
+import ../support/games { with_dill_alone }
+import ../support/presses { chart_switch, first_hatching, open_clutch }
+import ../support/screen { ink_of, score }
 
 with test_tabs
 

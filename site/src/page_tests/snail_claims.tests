@@ -1,9 +1,9 @@
-// Claims, and the ink and the blots that come of them.
+// Claims about one snail, and the ink and the blots that come of them.
 import json
 import test_tabs { BrowserTab, css, open_tab }
-import ./support/games { own_game }
-import ./support/presses { chart_switch, click_all, first_game, grow, left_hatching, press_for }
-import ./support/screen { ink_of, reasons, saved_game, score }
+import ../support/games { own_game }
+import ../support/presses { chart_switch, click_all, first_game, grow, left_hatching, press_for }
+import ../support/screen { ink_of, reasons, saved_game, score }
 
 with test_tabs
 

@@ -1,7 +1,7 @@
 // The player's guesses.
 import test_tabs { BrowserTab, css }
-import ./support/presses { click_all, first_game, first_hatching, grow, pair_into_jars, press_for }
-import ./support/screen { guesses, ink_of, score, supposed }
+import ../support/presses { click_all, first_game, first_hatching, grow, pair_into_jars, press_for }
+import ../support/screen { guesses, ink_of, score, supposed }
 
 with test_tabs
 

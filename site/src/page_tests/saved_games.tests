@@ -1,10 +1,12 @@
+// A game lasts through a reload, and a save is only believed if it keeps the rules.
 import json
 import test_tabs { css, open_tab }
-import ./rules/family { Family }
-import ./rules/luck { Seed }
-import ./rules/stories { Story }
-import ./support/presses { click_all, first_hatching, left_hatching, pair_into_jars }
-import ./support/wander { wander }
+import ../rules/family { Family }
+import ../rules/game { Game }
+import ../rules/luck { Seed }
+import ../rules/stories { Story }
+import ../support/presses { first_hatching, left_hatching, pair_into_jars }
+import ../support/wander { wander }
 
 with test_tabs
 
@@ -79,65 +81,6 @@ test "a saved game isn't believed if Lefty coils right" {
     .replace(`"genes":[{"from_mother":"left"`, `"genes":[{"from_mother":"right"`)
   expect json.try_decode<Family>(forgery) is not none
   expect json.try_decode<Game>(json.encode(start).replace(real, forgery)) is none
-}
-
-test "this week's moves can be taken back, but not the week itself" {
-  tab = first_hatching()
-  expect tab.is_disabled("Undo")
-  click_all(tab, ["Feed 0/2: jar 1", "Empty jar 1 into the garden", "Basil", "Release", "Undo"])
-  expect tab.count(css(".resident")) == 4 and tab.count(css("#jar-1 .hatchling")) == 0
-  tab.click("Undo")
-  expect tab.is_visible("Feed 1/2: jar 1")
-  tab.click("Undo")
-  expect tab.is_visible("Feed 0/2: jar 1") and tab.count(css(".eaten")) == 0
-  expect tab.is_disabled("Undo") and tab.texts(css(".week")) == ["Week 2"]
-}
-
-test "each label is one step to undo" {
-  tab = first_hatching()
-  for text in ["H", "Ho", "Hope"] { tab.type("Label for jar 1", text) }
-  tab.type("Label for jar 2", "Spare")
-  tab.click("Undo")
-  expect tab.value("Label for jar 1") == "Hope" and tab.value("Label for jar 2") == ""
-  tab.click("Undo")
-  expect tab.value("Label for jar 1") == "" and tab.is_disabled("Undo")
-}
-
-test "undoing a label's color, or a second writing, leaves the words that it had" {
-  tab = first_hatching()
-  tab.type("Label for jar 1", "Hopefuls")
-  click_all(tab, ["Change the color of jar 1's label", "Undo"])
-  expect tab.value("Label for jar 1") == "Hopefuls" and tab.count(css("#jar-1 .tape-sky")) == 1
-  tab.type("Label for jar 1", "Best")
-  tab.click("Aster")
-  tab.type("Label for jar 1", "x")
-  tab.click("Undo")
-  expect tab.value("Label for jar 1") == "Best"
-}
-
-test "undoing the arrival of a snail that's picked leaves no trace of it" {
-  tab = open_tab("/")
-  click_all(tab, ["Find a stranger", "Dill", "Undo"])
-  expect tab.attribute(css(".entry"), "aria-label") == "Lefty's entry"
-  expect tab.is_visible("Pick two snails to pair them.")
-}
-
-test "two tabs share one game, and neither can undo the other's moves" {
-  (one, other) = (open_tab("/"), open_tab("/"))
-  click_all(one, ["Find a stranger", "Aster", "Clover"])
-  pair_into_jars(other, "Aster", "Basil")
-  expect one.is_disabled("Undo") and not other.is_disabled("Undo")
-  expect one.is_visible("Aster has already paired this week.")
-  expect one.count(css(".shelf .egg")) == 12 and other.count(css(".resident")) == 5
-}
-
-test "Undo in a tab that missed another's moves doesn't wipe them out" {
-  tab = open_tab("/")
-  tab.click("Find a stranger")
-  later = json.encode(wander(:siblings, 1, 40))
-  tab.store(:local, "game", later, is_heard: false)
-  tab.click("Undo")
-  expect tab.stored(:local, "game") == later and tab.is_disabled("Undo")
 }
 
 test "the game goes on when it can't be saved" {

@@ -1,12 +1,12 @@
 // However a game was played, and wherever, it's kept until the player agrees to leave it.
 import json
 import test_tabs { BrowserTab, css, open_tab, wait }
-import ./rules/game { Game, Move }
-import ./rules/stories { Story }
-import ./support/games { after }
-import ./support/presses { click_all, first_hatching, win }
-import ./support/screen { saved_game }
-import ./support/wander { wander }
+import ../rules/game { Game, Move }
+import ../rules/stories { Story }
+import ../support/games { after }
+import ../support/presses { click_all, first_hatching, win }
+import ../support/screen { saved_game }
+import ../support/wander { wander }
 
 with test_tabs
 

@@ -1,15 +1,15 @@
 // Nothing that the player is shown may depend on the hidden genes, except by way of a hatching.
 import test_tabs
-import ./narration { hint, news }
-import ./rules/advice { advise, outlook }
-import ./rules/family { real_genes }
-import ./rules/game { Game, Move }
-import ./rules/looks { looks, name_of }
-import ./rules/luck { Seed }
-import ./rules/stories { Story }
-import ./support/chance { is_near }
-import ./support/games { after }
-import ./support/presses { open_saved }
+import ../narration { hint, news }
+import ../rules/advice { advise, outlook }
+import ../rules/family { real_genes }
+import ../rules/game { Game, Move }
+import ../rules/looks { looks, name_of }
+import ../rules/luck { Seed }
+import ../rules/stories { Story }
+import ../support/chance { is_near }
+import ../support/games { after }
+import ../support/presses { open_saved }
 
 test "two games with the same records get the same hints and news" (
   story: Story,

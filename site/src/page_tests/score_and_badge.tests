@@ -1,9 +1,9 @@
 // What a chart that the player keeps can earn.
 import test_tabs { BrowserTab, css }
-import ./support/presses {
+import ../support/presses {
   chart_switch, click_all, first_game, first_hatching, grow, left_hatching, press_for,
 }
-import ./support/screen { score }
+import ../support/screen { score }
 
 with test_tabs
 

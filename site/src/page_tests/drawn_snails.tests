@@ -1,15 +1,15 @@
 // No claim says what a view draws, so these read the page back in games that were played at random.
 import test_tabs { BrowserTab, css }
-import ./rules/family { real_genes }
-import ./rules/game { Game }
-import ./rules/genes { Coil }
-import ./rules/looks { name_of }
-import ./rules/marks { marks }
-import ./rules/records { ClutchId, SnailId }
-import ./rules/stories { Story }
-import ./support/presses { open_saved }
-import ./support/screen { on_chart }
-import ./support/wander { wander }
+import ../rules/family { real_genes }
+import ../rules/game { Game }
+import ../rules/genes { Coil }
+import ../rules/looks { name_of }
+import ../rules/marks { marks }
+import ../rules/records { ClutchId, SnailId }
+import ../rules/stories { Story }
+import ../support/presses { open_saved }
+import ../support/screen { on_chart }
+import ../support/wander { wander }
 
 with test_tabs
 
