@@ -146,11 +146,7 @@ fn snail_prospect(game: Game, id: SnailId) -> Prospect {
 }
 
 fn clutch_prospect(game: Game, id: ClutchId) -> Prospect {
-  clutch = game.records().clutches[id]
-  Prospect {
-    id,
-    odds: odds.of_young(game.records(), Parents { mother: clutch.mother, father: clutch.father }),
-  }
+  Prospect { id, odds: odds.of_young(game.records(), game.records().clutches[id].parents()) }
 }
 
 fn best_first(prospects: [Prospect]) -> List<Prospect> {

@@ -18,6 +18,8 @@ pub data Snail { coil: Coil, clutch: ClutchId? = none }
 // A clutch has no coil until it's seen to hatch.
 pub data Clutch { mother: SnailId, father: SnailId, coil: Coil? = none }
 
+pub fn Clutch.parents(self) -> Parents { Parents { mother: @mother, father: @father } }
+
 pub type Records { pub readonly snails: List<Snail>, pub readonly clutches: List<Clutch> }
   // Every clutch has two different parents, which coil the same way.
   claim every clutch in @clutches { can_mate(@snails, clutch.mother, clutch.father) }
@@ -90,8 +92,7 @@ pub fn Records.parents(self, id: SnailId) -> Parents? {
     none => result is none
   }
 
-  clutch = @clutches[try @snails[id].clutch]
-  Parents { mother: clutch.mother, father: clutch.father }
+  @clutches[try @snails[id].clutch].parents()
 }
 
 // The other clutch of the same pairing. They're recorded two at a time.

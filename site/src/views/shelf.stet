@@ -4,7 +4,7 @@ import ../keeper
 import ../rules/game { Move }
 import ../rules/looks { name_of }
 import ../rules/odds
-import ../rules/records { Clutch, ClutchId, Parents }
+import ../rules/records { Clutch, ClutchId }
 import ../rules/tank { Brood, Label, LabelText, jar_count, longest_label, meals_to_grow }
 import ../words
 import ./badges { CoilBadge }
@@ -76,8 +76,7 @@ view Sticker(label: Label, title: Str, on.write: Label) {
 }
 
 view Outlook(clutch: Clutch) {
-  live young =
-    odds.of_young(keeper.records, Parents { mother: clutch.mother, father: clutch.father })
+  live young = odds.of_young(keeper.records, clutch.parents())
 
   <p class="outlook">
     if clutch.coil is some(coil) {
