@@ -77,7 +77,7 @@ pub fn clutch_ink(id: ClutchId, own: OwnChart) -> List<(Gene?, Text)> {
 
 // Who a claim about a clutch is about.
 pub fn all_of(brood: Brood) -> Text {
-  if not brood.has_more() { return "“All” means just those lifted out." }
+  if not brood.is_kept() { return "“All” means just those lifted out." }
   "“All” means those lifted out, and the {brood.headcount} still in the jar."
 }
 

@@ -95,7 +95,7 @@ pub fn Game.claim_for_clutch(edit self, id: ClutchId, claimed: Claim) -> Bool {
       own.has_taken_blot(was, ClutchBlot { week: @week, clutch: id, claimed })
     }
 
-  has_more = @broods[id].has_more()
+  has_more = @broods[id].is_kept()
 
   // What's already in ink can't be refused.
   prove if @charting is :by_player(own) and own.has_inked_clutch(id, claimed) {
@@ -127,7 +127,7 @@ pub fn Game.what_if(self, about: Subject, claimed: Claim) -> WhatIf? {
 
   match about {
     :snail(id) => WhatIf { genes: try what_if(@records(), id, claimed), exception: :snail(id) }
-    :clutch(id) => what_if_for_clutch(@records(), id, @broods[id].has_more(), claimed)
+    :clutch(id) => what_if_for_clutch(@records(), id, @broods[id].is_kept(), claimed)
   }
 }
 

@@ -136,5 +136,5 @@ pub fn Game.clutches_in(self, place: tank.Place) -> List<ClutchId> {
 
 // The clutches in the soil and in the jars, oldest first.
 pub fn Game.kept_clutches(self) -> List<ClutchId> {
-  List<ClutchId>.filled_by(@broods.size, id => id).filter(id => @broods[id].place != :garden)
+  List<ClutchId>.filled_by(@broods.size, id => id).filter(id => @broods[id].is_kept())
 }

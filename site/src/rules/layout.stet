@@ -138,7 +138,7 @@ fn groups_of(game: Game, shows_all: Bool) -> List<Group> {
 }
 
 fn is_notable(game: Game, id: ClutchId) -> Bool {
-  game.broods[id].place != :garden or game.records().clutches[id].coil == :left
+  game.broods[id].is_kept() or game.records().clutches[id].coil == :left
 }
 
 fn shown_snails(game: Game, shows_all: Bool) -> List<SnailId> {

@@ -41,7 +41,7 @@ pub fn Game.refusal(self, move: Move) -> Refusal? {
     :lift(id) if @broods[id].headcount == 0 => :not_there
     :lift(_) | :collect if free_spot(@pets) is none => :tank_is_full
     :collect if @has_collected => :has_collected
-    :put_outside(id) if id >= @broods.size or @broods[id].place == :garden => :not_there
+    :put_outside(id) if id >= @broods.size or not @broods[id].is_kept() => :not_there
     :release(id) if not @is_in_tank(id) => :not_there
     :release(id) if id == lefty => :lefty_stays
     else => none

@@ -52,7 +52,7 @@ pub fn OwnChart.rests_on(self, records: Records, broods: [Brood]) -> Bool {
     and @clutch_ink.all(it => {
       clutch = records.clutches.get(it.clutch) else return false
       records.young_of(it.clutch).all(snail => @has_inked(snail, it.claimed))
-        and (broods[it.clutch].place == :garden or is_proved_of_eggs(proved, clutch, it.claimed))
+        and (not broods[it.clutch].is_kept() or is_proved_of_eggs(proved, clutch, it.claimed))
     })
 }
 

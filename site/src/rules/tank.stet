@@ -41,7 +41,7 @@ pub data Brood {
 
 // Whether a clutch could have been looked after like this, by this week.
 pub fn Brood.is_possible(self, has_hatched: Bool, week: Week) -> Bool {
-  is_from_story = @laid_in == 0 and @place == :garden
+  is_from_story = @laid_in == 0 and not @is_kept()
   fits_stage = if has_hatched {
     @place != :soil and (is_from_story or @laid_in < @hatched_in <= week)
   } else {
@@ -51,11 +51,12 @@ pub fn Brood.is_possible(self, has_hatched: Bool, week: Week) -> Bool {
   fits_stage
     and @laid_in <= week
     and (@meals == meals_to_grow or not @is_grown)
-    and (@headcount > 0 or @place == :garden)
+    and (@headcount > 0 or not @is_kept())
 }
 
-// Whether more snails may yet be lifted from it. No clutch comes back from the garden.
-pub fn Brood.has_more(self) -> Bool { @place != :garden }
+// Whether it's in the soil or a jar, so that more snails may yet be lifted from it. No clutch comes
+// back from the garden.
+pub fn Brood.is_kept(self) -> Bool { @place != :garden }
 
 pub fn free_spot(pets: [Pet]) -> Spot? {
   claim if result is not none {
