@@ -1,9 +1,10 @@
 // What the keeper's note says: the week's news, and the adviser's next move.
-import ./rules/advice { Outlook, advise, free_mate }
+import ./rules/advice { advise, free_mate }
 import ./rules/game { Game }
 import ./rules/genes { Coil }
 import ./rules/looks { name_of }
 import ./rules/odds
+import ./rules/outlook { Outlook }
 import ./rules/records { ClutchId, SnailId }
 import ./rules/stories { lefty, leftys_mother }
 

@@ -1,11 +1,12 @@
 // Nothing that the player is shown may depend on the hidden genes, except by way of a hatching.
 import test_tabs
 import ../narration { hint, news }
-import ../rules/advice { advise, outlook }
+import ../rules/advice { advise }
 import ../rules/family { real_genes }
 import ../rules/game { Game, Move }
 import ../rules/looks { looks, name_of }
 import ../rules/luck { Seed }
+import ../rules/outlook { outlook }
 import ../rules/stories { Story }
 import ../support/chance { is_near }
 import ../support/games { after }

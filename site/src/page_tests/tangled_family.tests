@@ -2,7 +2,7 @@
 import test_tabs { BrowserTab, css }
 import ../rules/game { Game }
 import ../rules/looks { name_of }
-import ../support/busy { busy_until, neighbors }
+import ../support/busy { busy_until }
 import ../support/games { own_game, play_all }
 import ../support/presses { click_all, open_saved }
 import ../support/screen { saved_game }
@@ -64,7 +64,7 @@ test "the word of a tangle goes when the odds come back, and its button starts t
 test "a mate that's on its way gets its hints in a tangled family, with no word of the tangle" {
   set_time_limit(120s)
   var game = busy_until(Game(:siblings, 34), 20)
-  play_all(edit game, [:feed(68), :feed(68), :next_week, :release(neighbors(game)[0])])
+  play_all(edit game, [:feed(68), :feed(68), :next_week, :release(game.neighbors()[0])])
   :jar(jar) = game.broods[68].place else panic("it's in a jar")
   (mother, mate) = (name_of(game.records().clutches[68].mother), name_of(game.pets.size))
   tab = open_saved(game)

@@ -8,9 +8,6 @@ import ./tank
 // A snail that's less likely than this to have two L genes isn't worth a jar to find out.
 const worth_testing = 0.05
 
-// A stranger passes on an L one time in six.
-const cold_trail = 0.22
-
 // Two scores that are closer than this differ only by rounding.
 const margin = 0.001
 
@@ -80,57 +77,10 @@ fn is_worth_waiting(game: Game) -> Bool {
     }
 }
 
-// There are hints only while it's fair. It's cold when nothing that's being kept is much likelier
-// than a stranger to pass on an L, and tangled when the odds that would tell are missing.
-pub type Outlook = fair | cold | tangled
-
-pub fn outlook(game: Game) -> Outlook {
-  // Neither a hint nor the warning is ever given blind.
-  claim if result == :fair { has_all_odds(game) or needs_no_odds(game) }
-  claim if result == :cold { has_all_odds(game) }
-
-  // The player is told of a tangle exactly when it's in the way.
-  claim (result == :tangled) == not (has_all_odds(game) or needs_no_odds(game))
-
-  if game.winning_clutch() is not none or has_mate_coming(game) { return :fair }
-  snails = game.residents().filter(id => id != lefty).map(id => snail_prospect(game, id))
-  kept = snails + game.kept_clutches().map(id => clutch_prospect(game, id))
-  if kept.any(it => it.odds is none) { return :tangled }
-  is_cold = kept.all(it => it.odds is some(known) and known.passes_left() < cold_trail)
-  if is_cold { :cold } else { :fair }
-}
-
-fn has_mate_coming(game: Game) -> Bool {
-  game.residents().any(id => is_mate(game, id))
-    or game.kept_clutches().any(id => game.records().clutches[id].coil == :left)
-}
-
-// There are odds for each of Lefty's neighbors, and for each clutch in the soil or a jar.
-spec fn has_all_odds(game: Game) -> Bool {
-  every id, pet in game.pets {
-    if id != lefty and pet.spot is not none { odds.of_snail(game.records(), id) is not none }
-  }
-    and every id, clutch in game.records().clutches {
-      parents = Parents { mother: clutch.mother, father: clutch.father }
-      if game.broods[id].place != :garden { odds.of_young(game.records(), parents) is not none }
-    }
-}
-
-// The game is won, or something that's being kept would suit Lefty.
-spec fn needs_no_odds(game: Game) -> Bool {
-  game.winning_clutch() is not none
-    or any id, snail in game.records().snails {
-      id != lefty and game.pets[id].spot is not none and snail.coil == :left
-    }
-    or any id, clutch in game.records().clutches {
-      game.broods[id].place != :garden and clutch.coil == :left
-    }
-}
-
 fn survey(game: Game) -> Survey {
   claim every neighbor in result.neighbors { neighbor.id != lefty and game.is_in_tank(neighbor.id) }
 
-  neighbors = game.residents().filter(id => id != lefty).map(id => snail_prospect(game, id))
+  neighbors = game.neighbors().map(id => snail_prospect(game, id))
   best_fed_first =
     game.kept_clutches().filter(id => game.is_in_jar(id)).sorted_by(id => -game.broods[id].meals)
   jars = best_first(best_fed_first.map(id => clutch_prospect(game, id)))
@@ -146,25 +96,17 @@ fn snail_prospect(game: Game, id: SnailId) -> Prospect {
 }
 
 fn clutch_prospect(game: Game, id: ClutchId) -> Prospect {
-  Prospect { id, odds: odds.of_young(game.records(), game.records().clutches[id].parents()) }
+  Prospect { id, odds: odds.of_clutch(game.records(), id) }
 }
 
 fn best_first(prospects: [Prospect]) -> List<Prospect> {
   prospects.sorted_by(it => -(it.score() / margin).round())
 }
 
-fn is_mate(game: Game, id: SnailId) -> Bool {
-  id != lefty and game.is_in_tank(id) and game.records().snails[id].coil == :left
-}
-
 // A snail that Lefty could pair with this week, once the soil is clear.
 pub fn free_mate(game: Game) -> SnailId? {
   if game.pets[lefty].paired_in == game.week { return none }
-  for id, pet in game.pets {
-    if is_mate(game, id) and pet.paired_in != game.week { return id }
-  }
-
-  none
+  game.mates().first_where(id => game.pets[id].paired_in != game.week)
 }
 
 fn court(game: Game, mate: SnailId) -> Move {
@@ -184,7 +126,7 @@ fn raise_mate(game: Game, seen: Survey) -> Move? {
 
 // A mate that has paired this week will be free in the next.
 fn wait_for_mate(game: Game) -> Move? {
-  if game.residents().any(id => is_mate(game, id)) { :next_week } else { none }
+  if game.mates().is_empty() { none } else { :next_week }
 }
 
 // A clutch is worth a jar if it tests its mother, or else if no jar has anything as good.

@@ -2,6 +2,7 @@ import ../support/busy { busy_until }
 import ../support/games { after, play_all }
 import ../support/wander { wander, wander_on }
 import ./luck { Seed }
+import ./outlook { outlook }
 import ./stories { Story }
 
 // Takes all of the advice until the game is won, and gives the week in which it was.

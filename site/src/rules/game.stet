@@ -130,6 +130,14 @@ pub fn Game.residents(self) -> List<SnailId> {
   List<SnailId>.filled_by(@pets.size, id => id).filter(id => @is_in_tank(id))
 }
 
+// The snails that share the tank with Lefty, oldest first.
+pub fn Game.neighbors(self) -> List<SnailId> { @residents().filter(id => id != lefty) }
+
+// The neighbors that coil as Lefty does.
+pub fn Game.mates(self) -> List<SnailId> {
+  @neighbors().filter(id => @records().snails[id].coil == :left)
+}
+
 pub fn Game.clutches_in(self, place: tank.Place) -> List<ClutchId> {
   List<ClutchId>.filled_by(@broods.size, id => id).filter(id => @broods[id].place == place)
 }

@@ -1,5 +1,5 @@
 // What the keeper may write in pencil: how likely each pair of genes is, given the records.
-import ./records { Parents, Records, SnailId }
+import ./records { ClutchId, Parents, Records, SnailId }
 import ./weights { Weights, weigh }
 
 // In the garden, one gene in this many is an L.
@@ -26,6 +26,11 @@ pub fn of_snail(records: Records, id: SnailId) -> Odds? { solve(facts(records), 
 pub fn of_young(records: Records, parents: Parents) -> Odds? {
   egg = records.snails.size
   solve(facts(records) + [inheritance(egg, parents)], egg)
+}
+
+// The odds for any one snail that may be lifted from a clutch.
+pub fn of_clutch(records: Records, id: ClutchId) -> Odds? {
+  of_young(records, records.clutches[id].parents())
 }
 
 fn solve(take tables: List<Weights>, id: SnailId) -> Odds? {

@@ -1,6 +1,5 @@
 // The games of a keeper who pairs twice a week, and so soon tangles the family.
 import ../rules/game { Game, Move }
-import ../rules/stories { lefty }
 import ./games { play_all }
 
 // Plays on to the start of `week`.
@@ -15,9 +14,6 @@ pub fn busy_until(take game: Game, week: Int) -> Game {
   game
 }
 
-// Oldest first.
-pub fn neighbors(game: Game) -> List<Size> { game.residents().filter(id => id != lefty) }
-
 fn tend_jar(edit game: Game, id: Size) {
   if not game.broods[id].is_grown {
     while game.refusal(:feed(id)) is none { play_all(edit game, [:feed(id)]) }
@@ -26,7 +22,7 @@ fn tend_jar(edit game: Game, id: Size) {
 
   for _ in 0..2 {
     if game.refusal(:lift(id)) == :tank_is_full {
-      play_all(edit game, [:release(neighbors(game)[0])])
+      play_all(edit game, [:release(game.neighbors()[0])])
     }
 
     play_all(edit game, [:lift(id)])
@@ -36,7 +32,8 @@ fn tend_jar(edit game: Game, id: Size) {
 }
 
 fn pair_off(edit game: Game, older: Int, younger: Int) {
-  (some(one), some(other)) = (neighbors(game).get(older), neighbors(game).get(younger)) else return
+  (some(one), some(other)) =
+    (game.neighbors().get(older), game.neighbors().get(younger)) else return
   if game.refusal(:pair(one, other)) is not none { return }
   eggs = game.broods.size
   play_all(edit game, [:pair(one, other)])

@@ -5,7 +5,7 @@ import random
 import ../rules/game { Game, Move }
 import ../rules/luck { Seed }
 import ../rules/records { ClutchId, SnailId }
-import ../rules/stories { Story, lefty }
+import ../rules/stories { Story }
 
 pub fn play_all(edit game: Game, moves: [Move]) {
   for move in moves {
@@ -57,7 +57,7 @@ pub fn deep_game(generations: Int) -> Game {
 pub fn inbred_game(seed: Seed, rounds: Int) -> Game {
   var game = Game(:siblings, seed), rng = random.new(seed)
   for _ in 0..rounds {
-    neighbors = game.residents().filter(id => id != lefty)
+    neighbors = game.neighbors()
     [one, other] = rng.sample(neighbors, 2) else panic("there are always two neighbors")
     if game.refusal(:pair(one, other)) is not none { continue }
     clutch = game.broods.size

@@ -3,14 +3,14 @@ import icons { Icon }
 import storage
 import ../keeper
 import ../narration
-import ../rules/advice
+import ../rules/outlook { Outlook }
 
 // Nothing is saved here until the player has moved the switch.
 live saved_switch = storage.slot("hints", false)
 
 pub view Note() {
   live wants_hints = @saved_switch.found else (keeper.game.story == :siblings)
-  live outlook = advice.outlook(keeper.game)
+  live outlook = outlook.outlook(keeper.game)
 
   <section class="note" aria-label="The keeper's note" tabindex="-1">
     <div aria-live="polite">
@@ -60,7 +60,7 @@ view UnreadSave(stand_in: narration.StandIn) {
   </div>
 }
 
-view Warning(outlook: advice.Outlook, text: Str) {
+view Warning(outlook: Outlook, text: Str) {
   <div class="aside">
     <p class={outlook.name}>{text}</p>
     <button class="chalk small" on.click={start_over()}>"Start over"</button>
