@@ -4,7 +4,7 @@ import storage
 import extra/undo
 import widgets/dialog
 import ./narration { StandIn }
-import ./rules/clutch_claims { WhatIf }
+import ./rules/gene_claims { WhatIf }
 import ./rules/discoveries
 import ./rules/game { Game, Move }
 import ./rules/genes { Claim, Pair }
@@ -76,11 +76,7 @@ pub live picked = @clicked.filter(id => @game.is_in_tank(id))
 var inspected = Subject.snail(lefty)
 
 // The entry that the notebook is open at. Undo can take away what was inspected.
-pub live subject: Subject = match @inspected {
-  :snail(id) if id < @records.snails.size => @inspected
-  :clutch(id) if id < @records.clutches.size => @inspected
-  else => :snail(lefty)
-}
+pub live subject: Subject = if @records.has(@inspected) { @inspected } else { :snail(lefty) }
 
 // The moves of this week can be taken back.
 var history = undo.History<Game>.new()
@@ -213,11 +209,7 @@ pub fn play(move: Move) {
 pub fn claim_gene(about: Subject, claimed: Claim) {
   seen = copy @game
   var next = copy seen
-  is_inked = match about {
-    :snail(id) => next.claim_gene(id, claimed)
-    :clutch(id) => next.claim_for_clutch(id, claimed)
-  }
-
+  is_inked = next.claim_gene(about, claimed)
   if not replace_game(seen, next) { return }
   if is_inked and next != seen { @history.record(seen) }
   end_typing()

@@ -1,5 +1,5 @@
 // The page's sentences that depend on the state of the game.
-import ./rules/clutch_claims { WhatIf }
+import ./rules/gene_claims { WhatIf }
 import ./rules/game { Game, Refusal }
 import ./rules/genes { Claim, Coil, Gene, Genes, Pair }
 import ./rules/looks { name_of }
@@ -68,7 +68,7 @@ pub table clutch_caption(claimed: Claim) -> Str {
 
 // What the player has inked for a whole clutch. Two Ls say all that one L does.
 pub fn clutch_ink(id: ClutchId, own: OwnChart) -> List<(Gene?, Text)> {
-  inked = Claim.all.filter(it => own.has_inked_clutch(id, it))
+  inked = Claim.all.filter(it => own.has_inked(:clutch(id), it))
   inked.filter(it => it != :left or not inked.has(:two_lefts)).map(it => {
     gene: Gene? = if it == :right { :right } else { :left }
     (gene, "Inked: {clutch_caption(it)}.")

@@ -92,7 +92,7 @@ test "two tabs share one chart, and Undo in one can't take back the other's blot
 
   press_for(one, "Otto", "Has an R")
   var theirs = saved_game(one)
-  expect not theirs.claim_gene(5, :left)
+  expect not theirs.claim_gene(:snail(5), :left)
   one.store(:local, "game", json.encode(theirs), is_heard: false)
   one.click("Undo")
   expect score(one) == "Inked 2 of 6, 2 blots"

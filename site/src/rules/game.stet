@@ -1,12 +1,12 @@
 // A game in progress, and the rules that it always keeps. Its two parts have the ways to change it.
 import json { Json }
 import ./care
-import ./clutch_claims { WhatIf, is_proved_of_young, is_true_of_clutch, what_if_for_clutch }
+import ./gene_claims { WhatIf, find_what_if, holds, is_proved, is_proved_of_young }
 import ./family { Family, proofs_last }
 import ./genes { Claim, Gene, Genes, Pair }
 import ./luck { Seed }
-import ./marks { describes, marks, what_if }
-import ./own_chart { Blot, Charting, ClutchBlot, Ink, OwnChart }
+import ./marks { describes, marks }
+import ./own_chart { Charting, OwnChart }
 import ./records { Clutch, ClutchId, Records, SnailId, Subject }
 import ./stories { Story, lefty }
 import ./tank { Brood, Label, Leaves, Pet, Spot, Tape, Week, free_jar, free_spot }
@@ -55,6 +55,8 @@ pub type Game {
   claim every pub method {
     @family.carries_on(old @family) and @seed == old @seed and @story == old @story
   }
+  // Whatever isn't a move changes nothing but the chart.
+  claim every pub method except [play] { identical(self, Game { ..old self, charting: @charting }) }
   // Only a clutch that's seen may mark the chart, so those in the jars hatch, and no others do.
   // They wait for the week to end, so taking a move back can't be used to peek.
   claim every pub method {

@@ -1,30 +1,33 @@
 // The chart as a player keeps it. Like the marks, it works from the records alone, so no verdict
 // can depend on a hidden gene.
 import json { Json }
-import ./clutch_claims { is_proved_of_eggs, what_if_for_clutch }
+import ./gene_claims { find_what_if, is_proved, is_proved_of_eggs }
 import ./genes { Claim, Gene, Pair }
 import ./marks { Mark, marks }
-import ./records { ClutchId, Records, SnailId }
+import ./records { ClutchId, Records, SnailId, Subject }
 import ./tank { Brood, Week }
+
+part chart_changes
 
 // Who keeps the chart. Once a player has given it up, the page does for the rest of that game.
 pub type Charting = by_page | by_player(OwnChart) | given_up
 
-pub data Ink { snail: SnailId, claimed: Claim }
+// Saved games keep what's about snails and what's about clutches in separate lists, so ink and
+// blots each have two shapes here. The methods take a Subject, and choose the list.
+pub data SnailInk { snail: SnailId, claimed: Claim }
+
+// Each of the clutch's snails has the ink too, from the moment that it's lifted.
+pub data ClutchInk { clutch: ClutchId, claimed: Claim }
 
 // After an Undo another snail can have the same number, so `clutch` says which one this was.
-pub data Blot { week: Week, snail: SnailId, clutch: ClutchId?, claimed: Claim }
-
-// A claim about a whole clutch. Each of its snails has the ink too, from the moment that it's
-// lifted.
-pub data ClutchInk { clutch: ClutchId, claimed: Claim }
+pub data SnailBlot { week: Week, snail: SnailId, clutch: ClutchId?, claimed: Claim }
 
 pub data ClutchBlot { week: Week, clutch: ClutchId, claimed: Claim }
 
 pub type OwnChart {
-  pub readonly ink: List<Ink>,
+  pub readonly ink: List<SnailInk>,
   pub readonly guesses: Map<SnailId, Pair>,
-  pub readonly blots: List<Blot>,
+  pub readonly blots: List<SnailBlot>,
   pub readonly clutch_ink: List<ClutchInk> = [],
   pub readonly clutch_blots: List<ClutchBlot> = [],
 }
@@ -51,7 +54,7 @@ pub fn OwnChart.rests_on(self, records: Records, broods: [Brood]) -> Bool {
     and @guesses.all((snail, _) => snail < proved.size)
     and @clutch_ink.all(it => {
       clutch = records.clutches.get(it.clutch) else return false
-      records.young_of(it.clutch).all(snail => @has_inked(snail, it.claimed))
+      records.young_of(it.clutch).all(snail => @has_inked(:snail(snail), it.claimed))
         and (not broods[it.clutch].is_kept() or is_proved_of_eggs(proved, clutch, it.claimed))
     })
 }
@@ -62,35 +65,36 @@ pub spec fn OwnChart.covers_clutch(self, records: Records, broods: [Brood], it: 
 
   it.clutch < broods.size
     and (every id, snail in records.snails {
-      if snail.clutch == it.clutch { @has_inked(id, it.claimed) }
+      if snail.clutch == it.clutch { @has_inked(:snail(id), it.claimed) }
     })
     and (broods[it.clutch].place == :garden
       or is_proved_of_eggs(marks(records), records.clutches[it.clutch], it.claimed))
 }
 
 // Two Ls in ink are an L in ink too.
-pub fn OwnChart.has_inked(self, snail: SnailId, claimed: Claim) -> Bool {
-  @ink.has(Ink { snail, claimed })
-    or (claimed == :left and @ink.has(Ink { snail, claimed: :two_lefts }))
+pub fn OwnChart.has_inked(self, about: Subject, claimed: Claim) -> Bool {
+  @has_exactly(about, claimed) or (claimed == :left and @has_exactly(about, :two_lefts))
 }
 
-pub fn OwnChart.has_inked_clutch(self, clutch: ClutchId, claimed: Claim) -> Bool {
-  @clutch_ink.has(ClutchInk { clutch, claimed })
-    or (claimed == :left and @clutch_ink.has(ClutchInk { clutch, claimed: :two_lefts }))
+fn OwnChart.has_exactly(self, about: Subject, claimed: Claim) -> Bool {
+  match about {
+    :snail(snail) => @ink.has(SnailInk { snail, claimed })
+    :clutch(clutch) => @clutch_ink.has(ClutchInk { clutch, claimed })
+  }
 }
 
 // A snail's two genes as this chart writes them, with R first, and none for one that isn't inked.
 pub fn OwnChart.genes(self, snail: SnailId) -> [Gene?; 2] {
-  spec right = @ink.has(Ink { snail, claimed: :right })
-  spec left = @ink.has(Ink { snail, claimed: :left })
-  spec two_lefts = @ink.has(Ink { snail, claimed: :two_lefts })
+  spec right = @ink.has(SnailInk { snail, claimed: :right })
+  spec left = @ink.has(SnailInk { snail, claimed: :left })
+  spec two_lefts = @ink.has(SnailInk { snail, claimed: :two_lefts })
   claim result[0] == if two_lefts { :left } else if right { :right } else { none }
   claim result[1] == if two_lefts or left { :left } else { none }
 
-  if @has_inked(snail, :two_lefts) { return [:left, :left] }
+  if @has_inked(:snail(snail), :two_lefts) { return [:left, :left] }
   [
-    if @has_inked(snail, :right) { :right } else { none },
-    if @has_inked(snail, :left) { :left } else { none },
+    if @has_inked(:snail(snail), :right) { :right } else { none },
+    if @has_inked(:snail(snail), :left) { :left } else { none },
   ]
 }
 
@@ -98,113 +102,50 @@ pub fn OwnChart.genes(self, snail: SnailId) -> [Gene?; 2] {
 pub fn OwnChart.judge(
   edit self,
   records: Records,
+  broods: [Brood],
   week: Week,
-  snail: SnailId,
+  about: Subject,
   claimed: Claim,
 ) -> Bool {
-  require snail < records.snails.size
-  claim result == marks(records)[snail].proves(claimed)
-  claim @clutch_ink == old @clutch_ink and @clutch_blots == old @clutch_blots
-
-  // The claim is all that's inked, and only a guess that it contradicts is erased.
-  spec is_new = result and not (old self).has_inked(snail, claimed)
-  claim @ink == if is_new { old @ink + [Ink { snail, claimed }] } else { old @ink }
-  claim every other: SnailId {
-    was = (old @guesses).get(other)
-    is_erased =
-      result and other == snail and was is some(guess) and not claimed.is_true_of(guess.genes)
-    @guesses.get(other) == if is_erased { none } else { was }
-  }
-
-  // A refused claim is one blot in a week, however often it's made.
-  spec refused = Blot { week, snail, clutch: records.snails[snail].clutch, claimed }
-  claim @blots
-    == if result or (old @blots).has(refused) { old @blots } else { old @blots + [refused] }
-
-  if not marks(records)[snail].proves(claimed) {
-    blot = Blot { week, snail, clutch: records.snails[snail].clutch, claimed }
-    if not @blots.has(blot) { @blots.push(blot) }
-    return false
-  }
-
-  @write(snail, claimed)
-  true
-}
-
-// The same, for all of a clutch's snails, and for those to come if it `has_more`.
-pub fn OwnChart.judge_clutch(
-  edit self,
-  records: Records,
-  week: Week,
-  clutch: ClutchId,
-  has_more: Bool,
-  claimed: Claim,
-) -> Bool {
-  require clutch < records.clutches.size
-  claim result == (what_if_for_clutch(records, clutch, has_more, claimed) is none)
+  require records.has(about) and broods.size == records.clutches.size
+  claim result == is_proved(records, broods, about, claimed)
   claim if result {
-    @has_taken_claim(old self, records, clutch, claimed)
+    @has_taken_ink(old self, records, about, claimed)
   } else {
-    @has_taken_blot(old self, ClutchBlot { week, clutch, claimed })
+    @has_taken_blot(old self, records, week, about, claimed)
   }
 
-  if what_if_for_clutch(records, clutch, has_more, claimed) is not none {
-    blot = ClutchBlot { week, clutch, claimed }
-    if not @clutch_blots.has(blot) { @clutch_blots.push(blot) }
-    return false
+  is_inked = find_what_if(records, broods, about, claimed) is none
+  if is_inked {
+    @add_ink(records, about, claimed)
+  } else {
+    @add_blot(records, week, about, claimed)
   }
 
-  @write_each(records.young_of(clutch), claimed)
-  if not @has_inked_clutch(clutch, claimed) { @clutch_ink.push(ClutchInk { clutch, claimed }) }
-  true
+  is_inked
 }
 
-// Whether the one change since `was` is this claim, in ink for the clutch and for each of its
-// snails.
-pub spec fn OwnChart.has_taken_claim(
-  self,
-  was: OwnChart,
-  records: Records,
-  clutch: ClutchId,
-  claimed: Claim,
-) -> Bool {
-  @blots == was.blots
-    and @clutch_blots == was.clutch_blots
-    and @clutch_ink
-      == (if was.has_inked_clutch(clutch, claimed) {
-        was.clutch_ink
-      } else {
-        was.clutch_ink + [ClutchInk { clutch, claimed }]
-      })
-    and @has_written(was, records.young_of(clutch), claimed)
-}
-
-// Whether the one change since `was` is this blot, which counts once however often it's made.
-pub spec fn OwnChart.has_taken_blot(self, was: OwnChart, blot: ClutchBlot) -> Bool {
-  identical(self, OwnChart { ..was, clutch_blots: @clutch_blots })
-    and @clutch_blots
-      == if was.clutch_blots.has(blot) { was.clutch_blots } else { was.clutch_blots + [blot] }
-}
-
-// Whether the one change since `was` is that a new snail has just what's inked for its clutch.
-pub spec fn OwnChart.has_taken_snail(
-  self,
-  was: OwnChart,
-  snail: SnailId,
-  clutch: ClutchId,
-) -> Bool {
-  @blots == was.blots
-    and @clutch_blots == was.clutch_blots
-    and @clutch_ink == was.clutch_ink
-    and (every other: SnailId { @guesses.get(other) == was.guesses.get(other) })
-    and every it: Ink {
-      @ink.has(it)
-        == if it.snail == snail {
-          was.has_inked_clutch(clutch, it.claimed)
-        } else {
-          was.ink.has(it)
-        }
+fn OwnChart.add_ink(edit self, records: Records, about: Subject, claimed: Claim) {
+  match about {
+    :snail(snail) => @write(snail, claimed)
+    :clutch(clutch) => {
+      @write_each(records.young_of(clutch), claimed)
+      if not @has_inked(about, claimed) { @clutch_ink.push(ClutchInk { clutch, claimed }) }
     }
+  }
+}
+
+fn OwnChart.add_blot(edit self, records: Records, week: Week, about: Subject, claimed: Claim) {
+  match about {
+    :snail(snail) => {
+      blot = SnailBlot { week, snail, clutch: records.snails[snail].clutch, claimed }
+      if not @blots.has(blot) { @blots.push(blot) }
+    }
+    :clutch(clutch) => {
+      blot = ClutchBlot { week, clutch, claimed }
+      if not @clutch_blots.has(blot) { @clutch_blots.push(blot) }
+    }
+  }
 }
 
 // Gives a snail that has just been lifted whatever has been inked for its clutch.
@@ -212,9 +153,9 @@ pub fn OwnChart.ink_lifted(edit self, snail: SnailId, clutch: ClutchId) {
   proved require @ink.all(it => it.snail != snail) and not @guesses.has(snail)
   claim @has_taken_snail(old self, snail, clutch)
 
-  if @has_inked_clutch(clutch, :right) { @write(snail, :right) }
-  if @has_inked_clutch(clutch, :left) { @write(snail, :left) }
-  if @has_inked_clutch(clutch, :two_lefts) { @write(snail, :two_lefts) }
+  if @has_inked(:clutch(clutch), :right) { @write(snail, :right) }
+  if @has_inked(:clutch(clutch), :left) { @write(snail, :left) }
+  if @has_inked(:clutch(clutch), :two_lefts) { @write(snail, :two_lefts) }
 }
 
 fn OwnChart.write_each(edit self, snails: [SnailId], claimed: Claim) {
@@ -223,24 +164,10 @@ fn OwnChart.write_each(edit self, snails: [SnailId], claimed: Claim) {
   for snail in snails { @write(snail, claimed) }
 }
 
-// Whether the only new ink since `was` is this claim for these snails, and just the guesses that it
-// contradicts have gone.
-spec fn OwnChart.has_written(self, was: OwnChart, snails: [SnailId], claimed: Claim) -> Bool {
-  (every it: Ink {
-    is_new = snails.has(it.snail) and it.claimed == claimed and not was.has_inked(it.snail, claimed)
-    @ink.has(it) == (was.ink.has(it) or is_new)
-  })
-    and every snail: SnailId {
-      is_erased =
-        snails.has(snail) and was.guesses.get(snail) is some(guess) and not agrees(claimed, guess)
-      @guesses.get(snail) == if is_erased { none } else { was.guesses.get(snail) }
-    }
-}
-
 fn OwnChart.write(edit self, snail: SnailId, claimed: Claim) {
-  if @has_inked(snail, claimed) { return }
+  if @has_inked(:snail(snail), claimed) { return }
   @guesses.retain((other, guess) => other != snail or agrees(claimed, guess))
-  @ink.push(Ink { snail, claimed })
+  @ink.push(SnailInk { snail, claimed })
 }
 
 table agrees(claimed: Claim, guess: Pair) -> Bool {
@@ -259,17 +186,14 @@ pub fn OwnChart.can_guess(self, snail: SnailId, guess: Pair) -> Bool {
   fits_ink(@ink, snail, guess)
 }
 
-fn fits_ink(ink: [Ink], snail: SnailId, guess: Pair) -> Bool {
+fn fits_ink(ink: [SnailInk], snail: SnailId, guess: Pair) -> Bool {
   ink.all(it => it.snail != snail or agrees(it.claimed, guess))
 }
 
 // A guess of none erases the one that's there.
 pub fn OwnChart.pencil(edit self, snail: SnailId, guess: Pair?) {
   require if guess is some(pair) { @can_guess(snail, pair) }
-  claim identical(self, OwnChart { ..old self, guesses: @guesses })
-  claim every other: SnailId {
-    @guesses.get(other) == if other == snail { guess } else { (old @guesses).get(other) }
-  }
+  claim @has_taken_guess(old self, snail, guess)
 
   match guess {
     some(pair) => @guesses[snail] = pair

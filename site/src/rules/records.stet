@@ -7,7 +7,7 @@ import ./genes { Coil, Genes, both_left }
 pub type SnailId = Size
 pub type ClutchId = Size
 
-// What an entry in the notebook is about.
+// What an entry in the notebook, or a player's claim, is about.
 pub type Subject = snail(SnailId) | clutch(ClutchId)
 
 pub data Parents { mother: SnailId, father: SnailId }
@@ -108,6 +108,21 @@ pub fn Records.young_of(self, clutch: ClutchId) -> List<SnailId> {
   claim every id: SnailId { result.has(id) == (@snails.get(id)?.clutch == clutch) }
 
   List<SnailId>.filled_by(@snails.size, id => id).filter(id => @snails[id].clutch == clutch)
+}
+
+pub fn Records.has(self, subject: Subject) -> Bool {
+  match subject {
+    :snail(id) => id < @snails.size
+    :clutch(id) => id < @clutches.size
+  }
+}
+
+// Whether the subject is this snail, or the clutch that it was lifted from.
+pub spec fn Records.includes(self, subject: Subject, snail: SnailId) -> Bool {
+  match subject {
+    :snail(id) => snail == id
+    :clutch(id) => @snails.get(snail)?.clutch == id
+  }
 }
 
 pub fn Records.is_parent(self, parent: SnailId, child: SnailId) -> Bool {

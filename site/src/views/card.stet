@@ -88,10 +88,8 @@ view ClaimButton(about: Subject, claimed: Claim, own: OwnChart, on.blot) {
     if keeper.what_if is not none { on.blot() }
   }
 
-  (caption, is_inked) = match about {
-    :snail(id) => (claimed.caption, own.has_inked(id, claimed))
-    :clutch(id) => (words.clutch_caption(claimed), own.has_inked_clutch(id, claimed))
-  }
+  caption = if about is :snail(_) { claimed.caption } else { words.clutch_caption(claimed) }
+  is_inked = own.has_inked(about, claimed)
 
   // It isn't really disabled, so that it keeps the keyboard's focus.
   <button class="small" aria-disabled={is_inked} on.click={make_claim(event)}>{caption}</button>

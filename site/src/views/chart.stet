@@ -2,7 +2,7 @@
 import page
 import extra/zoomable { Zoom, Zoomable }
 import ../keeper
-import ../rules/clutch_claims { WhatIf }
+import ../rules/gene_claims { WhatIf }
 import ../rules/genes { Gene }
 import ../rules/layout {
   Layout, Point, lay_out, plate_bottom, plate_top, plate_width, tag_height, tag_reach, tag_to_snail,
