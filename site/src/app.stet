@@ -3,9 +3,10 @@ import page
 import widgets/dialog
 import widgets/toasts
 import widgets/tooltips
-import ./keeper
 import ./rules/game { Game }
 import ./rules/luck
+import ./state/keeper
+import ./state/what_if
 import ./views/calendar { Calendar }
 import ./views/chooser { Chooser }
 import ./views/ending { Ending }
@@ -28,7 +29,7 @@ fn listen_for_escape() {
 // A dialog or an input method has the key to itself, even if it's held.
 fn hear_key(pressed: browser.KeyboardEvent) {
   if pressed.key != "Escape" or pressed.repeat or pressed.is_composing { return }
-  if not page.exists("dialog[open]") { keeper.close_what_if() }
+  if not page.exists("dialog[open]") { what_if.close() }
 }
 
 view Page() {

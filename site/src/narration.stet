@@ -15,12 +15,6 @@ const premise: Text =
 const epilogue =
   "Lefty has a mate. Keep breeding to see how their young coil, or choose another tank."
 
-// What takes the place of a saved game that can't be read. A tab that has a game open keeps it.
-pub table StandIn | message: Str {
-  first_tank      | "Your saved game couldn't be read, so the first tank has been opened."
-  open_game       | "Your saved game couldn't be read, so the one in this tab takes its place."
-}
-
 // What takes the place of the hints.
 pub table warning(outlook: Outlook) -> Str? {
   :fair    => none

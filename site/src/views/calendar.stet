@@ -1,8 +1,9 @@
 // The week, its lettuce, and the way on to the next.
 import icons { Icon }
-import ../keeper
 import ../rules/game { Game }
 import ../rules/tank { leaves_a_week }
+import ../state/history
+import ../state/keeper
 import ./jar { Leaf }
 
 const double_click_ms = 500.0
@@ -43,7 +44,7 @@ pub view Calendar() {
       class="chalk icon"
       aria-label="Undo"
       data-tip="Take back a move from this week"
-      disabled={not keeper.can_undo}
+      disabled={not history.can_undo}
       on.click={keeper.take_back()}
     >
       <Icon name={icons.undo_2}/>

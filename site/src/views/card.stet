@@ -1,13 +1,14 @@
 // The notebook's entries. A snail's has what's proved about it and why, and what's only likely. A
 // clutch's has what was seen of it, and what the player has claimed.
 import icons { Icon }
-import ../keeper
 import ../rules/genes { Claim, Gene, Pair }
 import ../rules/looks { name_of }
 import ../rules/odds { Odds, percent }
 import ../rules/own_chart { OwnChart }
 import ../rules/records { ClutchId, SnailId, Subject }
 import ../rules/stories { lefty }
+import ../state/keeper
+import ../state/what_if
 import ../words
 import ./badges { Bead, Beads, CoilBadge }
 import ./eggs { Eggs }
@@ -85,7 +86,7 @@ view ClaimButton(about: Subject, claimed: Claim, own: OwnChart, on.blot) {
   fn make_claim(click: PointerEvent) {
     if click.click_count > 1 { return }
     keeper.claim_gene(about, claimed)
-    if keeper.what_if is not none { on.blot() }
+    if what_if.shown is not none { on.blot() }
   }
 
   caption = if about is :snail(_) { claimed.caption } else { words.clutch_caption(claimed) }

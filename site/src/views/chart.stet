@@ -1,7 +1,6 @@
 // The family chart.
 import page
 import extra/zoomable { Zoom, Zoomable }
-import ../keeper
 import ../rules/gene_claims { WhatIf }
 import ../rules/genes { Gene }
 import ../rules/layout {
@@ -11,6 +10,8 @@ import ../rules/layout {
 import ../rules/looks { name_of }
 import ../rules/records { ClutchId, SnailId, Subject }
 import ../rules/viewport { Frame, bring_in, closest_scale, readable_view }
+import ../state/keeper
+import ../state/what_if
 import ../words
 import ./snail { Shell }
 
@@ -19,7 +20,7 @@ pub view Chart(is_covered: Bool, refusals: Int) {
   var wants_dead_ends = false
 
   // A what-if has to be seen to fit every hatching.
-  live is_supposing = keeper.what_if is not none
+  live is_supposing = what_if.shown is not none
   live shows_all = @wants_dead_ends or @is_supposing
   live plan = lay_out(keeper.game, @shows_all)
   live height = @plan.height
@@ -51,7 +52,7 @@ pub view Chart(is_covered: Bool, refusals: Int) {
   }
 
   task keep_subject_in_view {
-    restart on @frame, @width, @subject_at, keeper.what_if, refusals
+    restart on @frame, @width, @subject_at, what_if.shown, refusals
 
     if @zoom.scale == @chosen_scale {
       choose_zoom(@zoom.x, @zoom.y)
@@ -68,7 +69,7 @@ pub view Chart(is_covered: Bool, refusals: Int) {
 
   // A clutch's tag comes with the snail that the what-if is about, if there's room for both.
   fn bring_in_subject() {
-    if keeper.what_if?.exception is some(:snail(id))
+    if what_if.shown?.exception is some(:snail(id))
         and keeper.subject is :clutch(clutch)
         and keeper.records.snails.get(id)?.clutch == clutch {
       @zoom = bring_in(@zoom, @plan, @frame, :snail(id))
@@ -124,20 +125,18 @@ pub view Chart(is_covered: Bool, refusals: Int) {
         "Show dead ends"
       </label>
     </div>
-    if keeper.what_if is some(what_if) { <Blot what_if={what_if}/> }
+    if what_if.shown is some(shown) { <Blot shown={shown}/> }
   </div>
 }
 
-view Blot(what_if: WhatIf) {
+view Blot(shown: WhatIf) {
   <div class="blot">
     <p role="alert">
       <strong>"The clutches don't prove that."</strong>
-      " {words.supposing(keeper.records, what_if)} "
+      " {words.supposing(keeper.records, shown)} "
       "The genes in squares fit every hatching, but they're only one possibility."
     </p>
-    <button class="small" aria-label="Close the what-if" on.click={keeper.close_what_if()}>
-      "Close"
-    </button>
+    <button class="small" aria-label="Close the what-if" on.click={what_if.close()}>"Close"</button>
   </div>
 }
 
@@ -282,7 +281,7 @@ view Member(id: SnailId, at: Point, on.focus) {
   snail = keeper.records.snails.get(id) else return
   genes = keeper.written[id]
   guess = keeper.guess_for(id)
-  supposed = keeper.what_if?.genes.get(id)
+  supposed = what_if.shown?.genes.get(id)
   aside = supposed.map(it => ", {words.letters(it)} in this what-if") else ""
 
   <Opener

@@ -1,9 +1,9 @@
 // The button that names the tank, and the dialog in which another is chosen.
 import icons { Icon }
 import widgets/dialog
-import ../keeper
 import ../rules/stories { Story }
-import ../trophies
+import ../state/keeper
+import ../state/trophies
 
 pub view Chooser() {
   var is_open = false

@@ -1,9 +1,9 @@
 // The dialog that celebrates Lefty's first pairing.
 import widgets/dialog
-import ../keeper
 import ../rules/looks { name_of }
 import ../rules/records { ClutchId, SnailId }
 import ../rules/stories { Story, lefty }
+import ../state/keeper
 import ../words
 import ./snail { Snail }
 

@@ -1,7 +1,7 @@
 // The notebook's list of discoveries.
 import icons { Icon }
 import ../rules/discoveries { Discovery }
-import ../trophies
+import ../state/trophies
 
 pub view Finds() {
   <ul class="finds">

@@ -1,9 +1,10 @@
 // The keeper's note, with the week's news, a hint, and the switches for how much help is given.
 import icons { Icon }
 import storage
-import ../keeper
 import ../narration
 import ../rules/outlook { Outlook }
+import ../state/keeper
+import ../state/save
 
 // Nothing is saved here until the player has moved the switch.
 live saved_switch = storage.slot("hints", false)
@@ -14,7 +15,7 @@ pub view Note() {
 
   <section class="note" aria-label="The keeper's note" tabindex="-1">
     <div aria-live="polite">
-      if keeper.stand_in is some(kind) { <UnreadSave stand_in={kind}/> }
+      if save.stand_in is some(kind) { <UnreadSave stand_in={kind}/> }
       <p class="news">{narration.news(keeper.game)}</p>
       if narration.warning(@outlook) is some(text) {
         <Warning outlook={@outlook} text={text}/>
@@ -53,10 +54,10 @@ view ChartSwitch() {
   </label>
 }
 
-view UnreadSave(stand_in: narration.StandIn) {
+view UnreadSave(stand_in: save.StandIn) {
   <div class="aside unread" role="alert">
     <p>{stand_in.message}</p>
-    <button class="chalk small" on.click={keeper.accept_stand_in()}>"Dismiss"</button>
+    <button class="chalk small" on.click={save.accept_stand_in()}>"Dismiss"</button>
   </div>
 }
 

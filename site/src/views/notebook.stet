@@ -1,8 +1,8 @@
 // The keeper's notebook.
 import widgets/tabs
-import ../keeper
 import ../rules/discoveries { Discovery }
-import ../trophies
+import ../state/keeper
+import ../state/trophies
 import ../words
 import ./card { Card, ClutchCard }
 import ./chart { Chart }

@@ -1,9 +1,9 @@
 // The soil along the bottom of the tank, where two snails are paired and their eggs are found.
 import icons { Icon }
-import ../keeper
 import ../rules/looks { name_of }
 import ../rules/odds
 import ../rules/records { ClutchId, Parents, SnailId }
+import ../state/keeper
 import ../words
 import ./eggs { Eggs }
 

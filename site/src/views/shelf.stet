@@ -1,11 +1,12 @@
 // The shelf of jars, where clutches hatch and are labeled, fed and picked from.
 import icons { Icon }
-import ../keeper
 import ../rules/game { Move }
 import ../rules/looks { name_of }
 import ../rules/odds
 import ../rules/records { Clutch, ClutchId }
 import ../rules/tank { Brood, Label, LabelText, jar_count, longest_label, meals_to_grow }
+import ../state/history
+import ../state/keeper
 import ../words
 import ./badges { CoilBadge }
 import ./jar { Contents, Glass }
@@ -62,7 +63,7 @@ view Sticker(label: Label, title: Str, on.write: Label) {
       maxlength={longest_label}
       value={label.text}
       on.input={on.write(Label { ..label, text: LabelText.of(value) else return })}
-      on.blur={keeper.end_typing()}
+      on.blur={history.end_typing()}
     />
     <button
       class="plain"

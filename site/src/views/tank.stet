@@ -1,11 +1,11 @@
 // The tank, with a spot for each snail.
 import icons { Icon }
-import ../keeper
 import ../rules/looks { name_of }
 import ../rules/odds { percent }
 import ../rules/records { SnailId }
 import ../rules/stories { lefty }
 import ../rules/tank { free_spot }
+import ../state/keeper
 import ../words
 import ./badges { Beads }
 import ./pairing { Soil }

@@ -2,9 +2,9 @@
 import json { Json }
 import storage
 import widgets/toasts
-import ./rules/discoveries { Discovery }
-import ./rules/stories { Story }
-import ./rules/tank { Week }
+import ../rules/discoveries { Discovery }
+import ../rules/stories { Story }
+import ../rules/tank { Week }
 
 data Trophies is Json {
   best_weeks: Map<Story, Week> = Map(),
