@@ -5,6 +5,7 @@ import widgets/toasts
 import widgets/tooltips
 import ./rules/game { Game }
 import ./rules/luck
+import ./state/celebration
 import ./state/keeper
 import ./state/what_if
 import ./views/calendar { Calendar }
@@ -41,7 +42,7 @@ view Page() {
       <div class="bench"><Tank/><Shelf/></div>
       <Notebook key={keeper.game.seed}/>
     </main>
-    if keeper.celebrated is some(clutch) { <Ending clutch={clutch}/> }
+    if celebration.clutch is some(clutch) { <Ending clutch={clutch}/> }
     <dialog.ConfirmDialog/>
     <toasts.ToastList/>
     <tooltips.Tooltips/>

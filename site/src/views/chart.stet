@@ -11,6 +11,7 @@ import ../rules/looks { name_of }
 import ../rules/records { ClutchId, SnailId, Subject }
 import ../rules/viewport { Frame, bring_in, closest_scale, readable_view }
 import ../state/keeper
+import ../state/selection
 import ../state/what_if
 import ../words
 import ./snail { Shell }
@@ -27,7 +28,7 @@ pub view Chart(is_covered: Bool, refusals: Int) {
   live width = @plan.width
 
   // A dead end's entry can be open while the chart leaves it out.
-  live subject_at = @plan.place_of(keeper.subject)
+  live subject_at = @plan.place_of(selection.subject)
   var zoom = Zoom()
 
   // The zoom is the page's to choose for as long as it has this scale, and then it's the player's.
@@ -56,7 +57,7 @@ pub view Chart(is_covered: Bool, refusals: Int) {
 
     if @zoom.scale == @chosen_scale {
       choose_zoom(@zoom.x, @zoom.y)
-    } else if @is_supposing or page.exists("#{element_id(keeper.subject)}:focus-visible") {
+    } else if @is_supposing or page.exists("#{element_id(selection.subject)}:focus-visible") {
       bring_in_subject()
     }
   }
@@ -70,12 +71,12 @@ pub view Chart(is_covered: Bool, refusals: Int) {
   // A clutch's tag comes with the snail that the what-if is about, if there's room for both.
   fn bring_in_subject() {
     if what_if.shown?.exception is some(:snail(id))
-        and keeper.subject is :clutch(clutch)
+        and selection.subject is :clutch(clutch)
         and keeper.records.snails.get(id)?.clutch == clutch {
       @zoom = bring_in(@zoom, @plan, @frame, :snail(id))
     }
 
-    @zoom = bring_in(@zoom, @plan, @frame, keeper.subject)
+    @zoom = bring_in(@zoom, @plan, @frame, selection.subject)
   }
 
   action follow_focus(subject: Subject) {
@@ -155,10 +156,10 @@ view Opener(subject: Subject, at: Point, children: view(), ...g) {
     transform="translate({at.x} {at.y})"
     role="button"
     tabindex="0"
-    aria-current={keeper.subject == subject}
-    on.click={keeper.inspect(subject)}
-    on.keydown.enter={keeper.inspect(subject)}
-    on.keydown.space.prevent={keeper.inspect(subject)}
+    aria-current={selection.subject == subject}
+    on.click={selection.inspect(subject)}
+    on.keydown.enter={selection.inspect(subject)}
+    on.keydown.space.prevent={selection.inspect(subject)}
     ...
   >
     children()
@@ -188,7 +189,7 @@ view Descent(id: ClutchId, plan: Layout) {
 // Whether the entry that's open is the clutch's own, or that of one of its parents or its young.
 fn is_lit(id: ClutchId) -> Bool {
   clutch = keeper.records.clutches.get(id) else return false
-  match keeper.subject {
+  match selection.subject {
     :snail(snail) =>
       [clutch.mother, clutch.father].has(snail) or keeper.records.snails[snail].clutch == id
     :clutch(open) => open == id

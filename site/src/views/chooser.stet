@@ -3,6 +3,7 @@ import icons { Icon }
 import widgets/dialog
 import ../rules/stories { Story }
 import ../state/keeper
+import ../state/questions
 import ../state/trophies
 
 pub view Chooser() {
@@ -11,7 +12,7 @@ pub view Chooser() {
   action start(story: Story) {
     skip if running
 
-    if await keeper.start(story) { @is_open = false }
+    if await questions.start_tank(story) { @is_open = false }
   }
 
   <button

@@ -3,7 +3,9 @@ import widgets/dialog
 import ../rules/looks { name_of }
 import ../rules/records { ClutchId, SnailId }
 import ../rules/stories { Story, lefty }
+import ../state/celebration
 import ../state/keeper
+import ../state/questions
 import ../words
 import ./snail { Snail }
 
@@ -11,7 +13,7 @@ pub view Ending(clutch: ClutchId) {
   mate = keeper.records.clutches.get(clutch)?.father else return
   mother = keeper.records.parents(mate)?.mother else return
 
-  <dialog.Dialog class="ending" aria-label="A mate at last" on.close={keeper.end_celebration()}>
+  <dialog.Dialog class="ending" aria-label="A mate at last" on.close={celebration.end()}>
     <Portrait mate={mate}/>
     <h2>"A mate at last"</h2>
     <p>
@@ -33,9 +35,7 @@ pub view Ending(clutch: ClutchId) {
       if keeper.game.story.next() is some(story) {
         <button on.click={move_on(story)}>"Next tank: {story.title}"</button>
       }
-      <button class="primary" autofocus on.click={keeper.end_celebration()}>
-        "Stay and find out"
-      </button>
+      <button class="primary" autofocus on.click={celebration.end()}>"Stay and find out"</button>
     </footer>
   </dialog.Dialog>
 }
@@ -44,7 +44,7 @@ pub view Ending(clutch: ClutchId) {
 action move_on(story: Story) {
   skip if running
 
-  _ = await keeper.start(story)
+  _ = await questions.start_tank(story)
 }
 
 view Portrait(mate: SnailId) {

@@ -4,6 +4,7 @@ import storage
 import ../narration
 import ../rules/outlook { Outlook }
 import ../state/keeper
+import ../state/questions
 import ../state/save
 
 // Nothing is saved here until the player has moved the switch.
@@ -41,14 +42,16 @@ pub view Note() {
 
 view ChartSwitch() {
   <label
-    data-tip={if keeper.can_switch_chart { none } else { "Start a tank afresh to keep its chart" }}
+    data-tip={
+      if questions.can_switch_chart { none } else { "Start a tank afresh to keep its chart" }
+    }
   >
     <input
       type="checkbox"
       role="switch"
       checked={keeper.is_own_chart}
-      disabled={not keeper.can_switch_chart}
-      on.change={keeper.switch_chart()}
+      disabled={not questions.can_switch_chart}
+      on.change={questions.switch_chart()}
     />
     "I keep the chart"
   </label>
@@ -72,7 +75,7 @@ view Warning(outlook: Outlook, text: Str) {
 action start_over() {
   skip if running
 
-  _ = await keeper.start(keeper.game.story)
+  _ = await questions.start_tank(keeper.game.story)
 }
 
 view Hint() {

@@ -2,6 +2,7 @@
 import widgets/tabs
 import ../rules/discoveries { Discovery }
 import ../state/keeper
+import ../state/selection
 import ../state/trophies
 import ../words
 import ./card { Card, ClutchCard }
@@ -49,7 +50,7 @@ pub view Notebook() {
         :finds => <div class="cover"><Finds/></div>
       }
     </tabs.Panel>
-    match keeper.subject {
+    match selection.subject {
       :snail(id) => <Card id={id} on.blot={show_what_if()}/>
       :clutch(id) => <ClutchCard id={id} on.blot={show_what_if()}/>
     }

@@ -4,6 +4,7 @@ import ../rules/looks { name_of }
 import ../rules/odds
 import ../rules/records { ClutchId, Parents, SnailId }
 import ../state/keeper
+import ../state/selection
 import ../words
 import ./eggs { Eggs }
 
@@ -13,12 +14,12 @@ pub view Soil() {
   <div class="soil" id="soil" tabindex="-1">
     if not @laid.is_empty() {
       <Nest clutches={@laid}/>
-      if keeper.picked.size == 2 {
+      if selection.picked.size == 2 {
         <p class="refusal" role="status">{words.refusal(:eggs_in_soil)}</p>
       }
-    } else if keeper.picked is [one, other] {
+    } else if selection.picked is [one, other] {
       <Couple one={one} other={other}/>
-    } else if keeper.picked is [one] {
+    } else if selection.picked is [one] {
       <Single id={one}/>
     } else {
       <p class="prompt">"Pick two snails to pair them."</p>

@@ -6,6 +6,7 @@ import ../rules/records { SnailId }
 import ../rules/stories { lefty }
 import ../rules/tank { free_spot }
 import ../state/keeper
+import ../state/selection
 import ../words
 import ./badges { Beads }
 import ./pairing { Soil }
@@ -43,9 +44,9 @@ view Resident(id: SnailId) {
     class="resident plain"
     aria-label={name_of(id)}
     aria-description={words.summary(snail.coil, keeper.written[id], keeper.guess_for(id))}
-    aria-pressed={keeper.picked.has(id)}
+    aria-pressed={selection.picked.has(id)}
     style.--stir="{2100 + id * 370 % 1300}ms"
-    on.click={keeper.toggle_pick(id)}
+    on.click={selection.toggle_pick(id)}
   >
     <svg viewBox="-66 -56 132 80" aria-hidden="true">
       <Snail coil={snail.coil} look={keeper.all_looks[id]} has_scarf={id == lefty}/>
