@@ -1,5 +1,4 @@
-// The family chart.
-import page
+// The picture of the family chart. chart_zoom.stet chooses which part of it is in view.
 import extra/zoomable { Zoom, Zoomable }
 import ../rules/gene_claims { WhatIf }
 import ../rules/genes { Gene }
@@ -9,96 +8,26 @@ import ../rules/layout {
 }
 import ../rules/looks { name_of }
 import ../rules/records { ClutchId, SnailId, Subject }
-import ../rules/viewport { Frame, bring_in, closest_scale, readable_view }
 import ../state/keeper
 import ../state/selection
 import ../state/what_if
 import ../words
+import ./chart_zoom { element_id, steer_zoom }
 import ./snail { Shell }
 
-// Each refused claim brings its what-if into view, even if that one is showing already.
-pub view Chart(is_covered: Bool, refusals: Int) {
+pub view Chart(is_covered: Bool) {
   var wants_dead_ends = false
 
   // A what-if has to be seen to fit every hatching.
   live is_supposing = what_if.shown is not none
   live shows_all = @wants_dead_ends or @is_supposing
   live plan = lay_out(keeper.game, @shows_all)
-  live height = @plan.height
-  live width = @plan.width
-
-  // A dead end's entry can be open while the chart leaves it out.
-  live subject_at = @plan.place_of(selection.subject)
   var zoom = Zoom()
-
-  // The zoom is the page's to choose for as long as it has this scale, and then it's the player's.
-  var chosen_scale = 1.0
-
-  // This stands in until the frame has been measured.
-  var frame = Frame { width: 500.0, height: 400.0 }
-
-  task measure_frame {
-    await page.watch_rect(".sheet", found => {
-      if found is some(box) and box.width > 0.0 and box.height > 0.0 {
-        @frame = Frame { width: box.width, height: box.height }
-      }
-    })
-  }
-
-  // The page takes the zoom back whenever the chart gains or loses a generation.
-  task open_at_subject {
-    restart on @height
-
-    choose_zoom(0.5, F64(@subject_at?.y else @height) / F64(@height))
-  }
-
-  task keep_subject_in_view {
-    restart on @frame, @width, @subject_at, what_if.shown, refusals
-
-    if @zoom.scale == @chosen_scale {
-      choose_zoom(@zoom.x, @zoom.y)
-    } else if @is_supposing or page.exists("#{element_id(selection.subject)}:focus-visible") {
-      bring_in_subject()
-    }
-  }
-
-  fn choose_zoom(x: F64, y: F64) {
-    @zoom = readable_view(@plan, @frame, x, y)
-    @chosen_scale = @zoom.scale
-    bring_in_subject()
-  }
-
-  // A clutch's tag comes with the snail that the what-if is about, if there's room for both.
-  fn bring_in_subject() {
-    if what_if.shown?.exception is some(:snail(id))
-        and selection.subject is :clutch(clutch)
-        and keeper.records.snails.get(id)?.clutch == clutch {
-      @zoom = bring_in(@zoom, @plan, @frame, :snail(id))
-    }
-
-    @zoom = bring_in(@zoom, @plan, @frame, selection.subject)
-  }
-
-  action follow_focus(subject: Subject) {
-    restart if running
-
-    // A press gives the focus too, but then nothing must slide out from under the pointer.
-    if page.exists(".opener:active") { return }
-    @zoom = bring_in(@zoom, @plan, @frame, subject)
-
-    // The browser has scrolled the page to where it was before the chart moved.
-    await next_draw()
-    Window.scroll_into_view(element_id(subject))
-  }
+  live steering = steer_zoom(@plan, @zoom, on.move: @zoom = value)
 
   <div class="chart" class.covered={is_covered} class.supposing={@is_supposing}>
     <div class="sheet">
-      <Zoomable
-        label="The family chart"
-        fills
-        most={closest_scale(@plan, @frame)}
-        zoom={edit @zoom}
-      >
+      <Zoomable label="The family chart" fills most={@steering.largest_scale} zoom={edit @zoom}>
         <svg class="tree" viewBox="{@plan.left} 0 {@plan.width} {@plan.height}">
           // A parent's lines share its lanes, so those that are lit go on top.
           for id in @plan.clutches.keys().sorted_by(id => is_lit(id)) key id {
@@ -106,8 +35,8 @@ pub view Chart(is_covered: Bool, refusals: Int) {
           }
           for (subject, at) in @plan.reading_order() key element_id(subject) {
             match subject {
-              :snail(id) => <Member id={id} at={at} on.focus={follow_focus(subject)}/>
-              :clutch(id) => <Tag id={id} at={at} on.focus={follow_focus(subject)}/>
+              :snail(id) => <Member id={id} at={at} on.focus={@steering.follow_focus(subject)}/>
+              :clutch(id) => <Tag id={id} at={at} on.focus={@steering.follow_focus(subject)}/>
             }
           }
         </svg>
@@ -139,13 +68,6 @@ view Blot(shown: WhatIf) {
     </p>
     <button class="small" aria-label="Close the what-if" on.click={what_if.close()}>"Close"</button>
   </div>
-}
-
-fn element_id(subject: Subject) -> HtmlName {
-  match subject {
-    :snail(id) => "member-{id}"
-    :clutch(id) => "clutch-{id}"
-  }
 }
 
 // A snail or a tag, as a button that opens its entry.

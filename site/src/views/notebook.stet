@@ -18,12 +18,6 @@ table Leaf | title: Str {
 
 pub view Notebook() {
   var open = Leaf.chart
-  var refusals = 0
-
-  fn show_what_if() {
-    @open = :chart
-    @refusals += 1
-  }
 
   <section class="notebook" aria-label="The notebook">
     <tabs.Tabs
@@ -43,7 +37,7 @@ pub view Notebook() {
     if keeper.score is some(score) { <p class="score" role="status">{words.score(score)}</p> }
     <tabs.Panel id="leaves" class="open-leaf">
       // The chart stays under the other pages, so that it keeps the player's place.
-      <Chart is_covered={@open != :chart} refusals={@refusals}/>
+      <Chart is_covered={@open != :chart}/>
       match @open {
         :chart => {}
         :primer => <div class="cover"><Primer/></div>
@@ -51,8 +45,8 @@ pub view Notebook() {
       }
     </tabs.Panel>
     match selection.subject {
-      :snail(id) => <Card id={id} on.blot={show_what_if()}/>
-      :clutch(id) => <ClutchCard id={id} on.blot={show_what_if()}/>
+      :snail(id) => <Card id={id} on.blot={@open = :chart}/>
+      :clutch(id) => <ClutchCard id={id} on.blot={@open = :chart}/>
     }
   </section>
 }
