@@ -36,7 +36,7 @@ function notebookFaults({ width }) {
 
   const frame = boxOf(document.querySelector(".zoomable-frame"))
   if (frame.height < 160) faults.push(`the chart's frame is ${frame.height} pixels high`)
-  if (!holds(boxOf(document.querySelector(".open-leaf")), frame)) faults.push("the chart's frame is cut off")
+  if (!holds(boxOf(document.querySelector(".open-page")), frame)) faults.push("the chart's frame is cut off")
   if (!holds(frame, boxOf(document.querySelector(".opener[aria-current=true]")))) {
     faults.push("the entry's snail or tag isn't in the frame")
   }

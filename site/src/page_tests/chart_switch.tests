@@ -93,7 +93,8 @@ test "the switch doesn't undo what another tab has played, unheard" {
 test "the news only says how eggs hatched" {
   tab = left_hatching(keeps_chart: true)
   expect tab.texts(css(".news")) == ["Dill's eggs hatched left! Elm's eggs hatched right."]
-  expect tab.texts(css(".outlook")) == ["coils right", "coils right", "coils left", "coils right"]
+  expect tab.texts(css(".jar-status"))
+    == ["coils right", "coils right", "coils left", "coils right"]
 }
 
 test "in place of the odds, the soil only says what a pairing gives" {

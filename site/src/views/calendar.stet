@@ -4,7 +4,7 @@ import ../rules/game { Game }
 import ../rules/tank { leaves_a_week }
 import ../state/history
 import ../state/keeper
-import ./jar { Leaf }
+import ./jar { LettuceLeaf }
 
 const double_click_ms = 500.0
 
@@ -36,7 +36,9 @@ pub view Calendar() {
         data-tip={@leaves}
       >
         for i in 0..leaves_a_week {
-          <g class.eaten={i >= keeper.game.leaves} transform="translate({i * 40} 0)"><Leaf/></g>
+          <g class.eaten={i >= keeper.game.leaves} transform="translate({i * 40} 0)">
+            <LettuceLeaf/>
+          </g>
         }
       </svg>
     </div>

@@ -55,11 +55,11 @@ pub view Chart(is_covered: Bool) {
         "Show dead ends"
       </label>
     </div>
-    if what_if.shown is some(shown) { <Blot shown={shown}/> }
+    if what_if.shown is some(shown) { <BlotMessage shown={shown}/> }
   </div>
 }
 
-view Blot(shown: WhatIf) {
+view BlotMessage(shown: WhatIf) {
   <div class="blot">
     <p role="alert">
       <strong>"The clutches don't prove that."</strong>

@@ -32,7 +32,7 @@ pub view Contents(brood: Brood, coil: Coil?, parents: [Look; 2]) {
     <path class="twigs" d="M 14 78 Q 80 75 146 78 M 14 51 Q 80 48 146 51"/>
     for i in 0..(if brood.is_grown { 0 } else { brood.meals }) {
       <g transform="translate({74 + i * 14} 104) rotate({i * 30 - 15})">
-        <g class="sprout"><Leaf/></g>
+        <g class="sprout"><LettuceLeaf/></g>
       </g>
     }
 
@@ -48,8 +48,8 @@ pub view Contents(brood: Brood, coil: Coil?, parents: [Look; 2]) {
   }
 }
 
-// A lettuce leaf, which stands on the origin.
-pub view Leaf() {
+// It stands on the origin.
+pub view LettuceLeaf() {
   <path
     class="leaf"
     d="M 0 0 Q -14 -4 -15 -16 Q -26 -22 -20 -34 Q -26 -48 -12 -53 Q -8 -66 2 -61 Q 14 -65 16 -52 Q 27 -46 20 -34 Q 25 -21 14 -15 Q 13 -4 0 0 Z"

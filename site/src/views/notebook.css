@@ -15,7 +15,7 @@
 .notebook :global([role=tablist]) { padding: 4px 18px 0 }
 .notebook > :global(*) { flex: none }
 .score { margin: 0; padding: 4px 18px; border-bottom: 1px solid var(--rule); font: italic 600 1rem/1.2 var(--font-heading) }
-.notebook > .open-leaf { position: relative; flex: 1 0 auto; display: grid; margin: 0; padding: 0; overflow: hidden auto }
+.notebook > .open-page { position: relative; flex: 1 0 auto; display: grid; margin: 0; padding: 0; overflow: hidden auto }
 .cover { position: absolute; inset: 0 0 auto }
 
 @media (max-width: 1020px) {

@@ -5,37 +5,37 @@ import ../state/keeper
 import ../state/selection
 import ../state/trophies
 import ../words
-import ./card { Card, ClutchCard }
 import ./chart { Chart }
+import ./entry { ClutchEntry, SnailEntry }
 import ./finds { Finds }
 import ./primer { Primer }
 
-table Leaf | title: Str {
-  chart    | "Family chart"
-  primer   | "How it works"
-  finds    | "Discoveries"
+table NotebookPage | title: Str {
+  chart            | "Family chart"
+  primer           | "How it works"
+  finds            | "Discoveries"
 }
 
 pub view Notebook() {
-  var open = Leaf.chart
+  var open = NotebookPage.chart
 
   <section class="notebook" aria-label="The notebook">
     <tabs.Tabs
-      id="leaves"
+      id="notebook-pages"
       aria-label="Notebook pages"
-      items={Leaf.all}
+      items={NotebookPage.all}
       selected={@open}
       on.select={@open = value}
     >
-      view label(leaf) {
-        {leaf.title}
-        if leaf == :finds {
+      view label(item) {
+        {item.title}
+        if item == :finds {
           <small class="tally">"{trophies.discovered.size}/{Discovery.all.size}"</small>
         }
       }
     </tabs.Tabs>
     if keeper.score is some(score) { <p class="score" role="status">{words.score(score)}</p> }
-    <tabs.Panel id="leaves" class="open-leaf">
+    <tabs.Panel id="notebook-pages" class="open-page">
       // The chart stays under the other pages, so that it keeps the player's place.
       <Chart is_covered={@open != :chart}/>
       match @open {
@@ -45,8 +45,8 @@ pub view Notebook() {
       }
     </tabs.Panel>
     match selection.subject {
-      :snail(id) => <Card id={id} on.blot={@open = :chart}/>
-      :clutch(id) => <ClutchCard id={id} on.blot={@open = :chart}/>
+      :snail(id) => <SnailEntry id={id} on.blot={@open = :chart}/>
+      :clutch(id) => <ClutchEntry id={id} on.blot={@open = :chart}/>
     }
   </section>
 }

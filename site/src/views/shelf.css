@@ -42,7 +42,7 @@
 p { margin: 0 }
 .dim { color: var(--dim-chalk); font-weight: 400 }
 .family { margin-top: 8px; font: 700 1rem/1.3 var(--font-heading) }
-.outlook { display: flex; flex-wrap: wrap; justify-content: center; gap: 0 10px; font-size: 0.85rem }
+.jar-status { display: flex; flex-wrap: wrap; justify-content: center; gap: 0 10px; font-size: 0.85rem }
 .chance { color: var(--lamp) }
 .care { display: flex; flex-wrap: wrap; justify-content: center; gap: 6px; margin: 6px 2px 0 }
 .care .lamp { flex: 1 1 5.5rem; max-width: 6.5rem; min-width: 0; padding-inline: 0 }

@@ -41,7 +41,7 @@ view FullJar(id: ClutchId, number: Int) {
   <p class="family">
     "{name_of(clutch.mother)}'s " <span class="dim">"by {name_of(clutch.father)}"</span>
   </p>
-  <Outlook clutch={clutch}/>
+  <JarStatus clutch={clutch}/>
   <div class="care">
     if clutch.coil is not none { <Care id={id} brood={brood} title={title}/> }
     <button
@@ -76,10 +76,10 @@ view Sticker(label: Label, title: Str, on.write: Label) {
   </div>
 }
 
-view Outlook(clutch: Clutch) {
+view JarStatus(clutch: Clutch) {
   live young = odds.of_young(keeper.records, clutch.parents())
 
-  <p class="outlook">
+  <p class="jar-status">
     if clutch.coil is some(coil) {
       <CoilBadge coil={coil}/>
       if not keeper.is_own_chart {

@@ -10,11 +10,11 @@ test "eggs keep their secret until the next week" {
   pair_into_jars(tab, "Aster", "Basil")
   expect tab.texts(css(".family"))
     == ["Aster's by Basil", "Basil's by Aster", "Jar 3 is empty", "Jar 4 is empty"]
-  expect tab.texts(css(".outlook")) == ["Hatches next week", "Hatches next week"]
+  expect tab.texts(css(".jar-status")) == ["Hatches next week", "Hatches next week"]
   expect tab.count(css(".shelf .egg")) == 12 and tab.count(css(".hatchling")) == 0
   tab.click("Next week")
   expect tab.texts(css(".week")) == ["Week 2"]
-  expect tab.texts(css(".outlook")) == ["coils right LL: 25%", "coils right LL: 25%"]
+  expect tab.texts(css(".jar-status")) == ["coils right LL: 25%", "coils right LL: 25%"]
   expect tab.count(css(".shelf .egg")) == 0 and tab.count(css(".hatchling")) == 12
 }
 
@@ -24,7 +24,7 @@ test "a right-coiled snail lays a left-coiled clutch, while its partner's coils 
   expect tab.texts(css("#jar-4 .coil")) == ["coils right"]
 
   // Elm carries an L with a chance of 2 in 3, and Dill always passes one on.
-  expect tab.texts(css(".outlook .chance"))[2..] == ["LL: 33%", "LL: 33%"]
+  expect tab.texts(css(".jar-status .chance"))[2..] == ["LL: 33%", "LL: 33%"]
   expect tab.count(css("#jar-3 {left_snail}")) == 6 and tab.count(css("#jar-4 {left_snail}")) == 0
   expect tab.count(css(".resident {left_snail}")) == 1
   expect tab.texts(css(".resident[aria-label=Dill] .beads")) == ["L L"]

@@ -14,7 +14,7 @@ import ./badges { Bead, Beads, CoilBadge }
 import ./eggs { Eggs }
 import ./snail { Snail }
 
-pub view Card(id: SnailId, on.blot) {
+pub view SnailEntry(id: SnailId, on.blot) {
   snail = keeper.records.snails.get(id) else return
 
   <article class="entry" aria-label="{name_of(id)}'s entry" tabindex="-1">
@@ -39,14 +39,14 @@ pub view Card(id: SnailId, on.blot) {
       <OwnFindings id={id} own={own} on.blot={on.blot()}/>
     } else {
       <div class="findings">
-        <Ink id={id}/>
-        <Pencil id={id}/>
+        <ProvedGenes id={id}/>
+        <LikelyGenes id={id}/>
       </div>
     }
   </article>
 }
 
-view Ink(id: SnailId) {
+view ProvedGenes(id: SnailId) {
   mark = keeper.proved.get(id) else return
 
   <div>
@@ -122,7 +122,7 @@ view Guesses(id: SnailId, own: OwnChart) {
   </div>
 }
 
-view Pencil(id: SnailId) {
+view LikelyGenes(id: SnailId) {
   live found: Odds? = if id < keeper.records.snails.size {
     odds.of_snail(keeper.records, id)
   } else {
@@ -152,7 +152,7 @@ view Chance(pair: Str, chance: F64) {
   </div>
 }
 
-pub view ClutchCard(id: ClutchId, on.blot) {
+pub view ClutchEntry(id: ClutchId, on.blot) {
   clutch = keeper.records.clutches.get(id) else return
   brood = keeper.game.broods[id]
   title = "{name_of(clutch.mother)}'s clutch"
