@@ -1,3 +1,11 @@
+/* The colors and buttons that the whole page shares. Each file of views has its own sheet, and
+   src/app.css has the header and all that depends on its size.
+
+   The sheets have two tests for a narrow window, which agree at the usual font of 16 pixels:
+   - A phone is at most 640px wide, whatever the font. The tank, the jars, the note and the notebook
+     go by that.
+   - The header is narrow at 40em or less. It's all words and buttons, so a larger font makes it run
+     out of room sooner. The header, its notices and the list of tanks go by widths in em. */
 @import "stet/look";
 
 @palette { color: #3f7a4f; gray: warm }
@@ -43,51 +51,3 @@ button.lamp:focus-visible, button.chalk:focus-visible { outline: 2px solid #fff;
 
 dialog { background: var(--paper); color: var(--ink) }
 dialog :is(h2, h3) { font-family: var(--font-heading); font-weight: 700 }
-
-/* Notices go on the header, which is always in view, and keep off its buttons. In a narrow window
-   there's room for just one, at the left. */
-.toasts {
-  --toasts-inset: 3px auto auto 6px;
-  display: grid;
-  grid-auto-flow: column;
-  grid-auto-columns: minmax(0, 260px);
-  gap: 6px;
-  width: min(260px, 100vw - 12.75rem);
-  max-width: none;
-  margin: 0;
-  padding: 0;
-}
-
-.toast {
-  gap: 0;
-  width: auto;
-  height: 40px;
-  margin: 0;
-  padding: 0 2px 0 8px;
-  border-color: var(--lamp);
-  background: var(--ink);
-  color: var(--lamp);
-  font-size: 0.78rem;
-  font-weight: 600;
-  line-height: 1.05;
-}
-
-.toast + .toast { display: none }
-.toast button { margin-inline: 0; color: var(--chalk) }
-
-/* With a large font on a phone, it has the title's row. */
-@media (width < 20em) {
-  .toasts { width: calc(100vw - 12px); grid-auto-columns: minmax(0, 1fr) }
-}
-
-@supports (anchor-name: --chooser) {
-  @media (min-width: 77.5em) {
-    .toasts {
-      --toasts-inset: 8px calc(anchor(--calendar left) + 12px) auto calc(anchor(--chooser right) + 12px);
-      justify-content: center;
-      width: auto;
-    }
-
-    .toast + .toast { display: flex }
-  }
-}

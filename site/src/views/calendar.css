@@ -5,13 +5,14 @@
 .lettuce g { transition: opacity 0.3s }
 .eaten { opacity: 0.15 }
 
-/* As room runs out the lettuce goes under the week, and then Next week takes two lines. */
+/* In a narrow header the calendar has its own row, and the lettuce goes under the week if it must. */
 @media (max-width: 40em) {
   .calendar { width: 100%; gap: 8px }
   .date { flex: 1; flex-wrap: wrap; min-width: 4.6rem }
   .icon { flex: none }
 }
 
+/* On a phone with a large font, Next week takes two lines. */
 @media (width < 20em) {
   .lamp { flex: initial; height: auto; padding: 2px 10px; line-height: 1.1; white-space: normal }
   .lamp :global(svg) { display: none }

@@ -22,7 +22,7 @@ text { fill: var(--ink); text-anchor: middle }
 .hatched.left, .gene.left circle { fill: var(--left); stroke: none }
 .hatched.right, .gene.right circle { fill: var(--right); stroke: none }
 
-.opener { cursor: pointer; outline: none; scroll-margin: 100px 0 8px }
+.opener { cursor: pointer; outline: none; scroll-margin: var(--header-clearance) 0 8px }
 .reach { fill: transparent }
 .clutch:hover .paper { stroke: var(--pencil) }
 .clutch[aria-current=true] .reach { stroke: #d9a520; stroke-width: 1.5 }
@@ -62,6 +62,7 @@ text { fill: var(--ink); text-anchor: middle }
   align-items: center;
   gap: 0 14px;
   min-height: 2.5rem;
+  /* The right is left for the zoom's three buttons, and their margins. */
   padding: 2px calc(6.5rem + 26px) 2px 18px;
   color: var(--pencil);
   font-size: 0.8rem;
@@ -71,12 +72,7 @@ text { fill: var(--ink); text-anchor: middle }
 .sample { display: inline-block; width: 22px; margin-inline-end: 5px; border-top: 2px solid; vertical-align: middle }
 .sample.dashed { border-top: 1px dashed }
 
-/* The header is taller here. */
-@media (max-width: 24em) {
-  .opener { scroll-margin-top: calc(5.5rem + 70px) }
-}
-
-/* The notebook is only this narrow for its text when the font is large. */
+/* A large font on a phone leaves the notebook few letters to a line, so its rows stack. */
 @container (max-width: 18.5rem) {
   .legend { display: grid; padding-inline-end: 18px }
   .blot { flex-direction: column; align-items: end; gap: 4px }

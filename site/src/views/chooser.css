@@ -8,11 +8,12 @@ li { display: flex; align-items: center; justify-content: space-between; gap: 16
 .badge { margin-inline-end: 6px }
 li button { flex: none; min-width: 96px }
 
-/* If it wraps to a row of its own, it still leaves the left of the header to the notices. */
+/* In a narrow header it keeps to the right, even on its own row, and leaves the left to the notices. */
 @media (max-width: 40em) {
   .chooser { margin-inline-start: auto }
 }
 
+/* On a phone with a large font, each tank's button goes under its blurb. */
 @media (width < 20em) {
   li { flex-direction: column; align-items: start; gap: 6px }
 }

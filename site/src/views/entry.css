@@ -36,6 +36,7 @@ dd { display: flex; align-items: center; gap: 6px; margin: 0; font-style: italic
 .facts dt { margin: 0 }
 .facts dd { display: block; font-size: 0.92rem; font-style: normal; line-height: 1.3; overflow-wrap: anywhere }
 
+/* On a phone, the odds go under the clues. */
 @media (max-width: 640px) {
   .entry { padding-inline: 12px }
   header > svg { width: 56px }
@@ -47,7 +48,7 @@ dd { display: flex; align-items: center; gap: 6px; margin: 0; font-style: italic
   .for-clutch > button { flex: auto; padding-inline: 4px }
 }
 
-/* The notebook is only this narrow for its text when the font is large. */
+/* A large font on a phone leaves the notebook few letters to a line, so its rows stack. */
 @container (max-width: 18.5rem) {
   header { flex-wrap: wrap; row-gap: 4px }
   header > :is(div, h2) { flex: 1 1 60% }

@@ -10,6 +10,7 @@ p { margin: 0 }
 .switches { flex: none; display: grid; gap: 4px 20px }
 label { color: var(--dim-chalk) }
 
+/* On a phone, the switches go under the news. */
 @media (max-width: 640px) {
   .note { display: grid; gap: 4px; min-height: 124px; align-content: space-between }
   .switches { display: flex; flex-wrap: wrap }

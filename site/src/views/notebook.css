@@ -18,10 +18,12 @@
 .notebook > .open-page { position: relative; flex: 1 0 auto; display: grid; margin: 0; padding: 0; overflow: hidden auto }
 .cover { position: absolute; inset: 0 0 auto }
 
+/* Under the bench, it has nothing beside it to take its height from. */
 @media (max-width: 1020px) {
   .notebook { min-height: 760px }
 }
 
+/* On a phone, that height grows with the font. */
 @media (max-width: 640px) {
   .notebook { min-height: 47.5rem }
 }

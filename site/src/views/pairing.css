@@ -28,6 +28,7 @@ dd { margin: 0; color: var(--lamp); font: italic 700 1.2rem/1.2 var(--font-headi
 .nest svg { flex: 0 1 62px; min-width: 36px; width: 62px; overflow: visible; animation: appear 0.5s both }
 .choices { display: flex; flex-wrap: wrap; gap: 6px; margin-top: 4px }
 
+/* Except on a phone, the two clutches lie side by side. */
 @media (min-width: 641px) {
   .nest { grid-template-columns: 1fr 1fr }
   .second { grid-column: 2 }

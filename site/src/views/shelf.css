@@ -47,6 +47,7 @@ p { margin: 0 }
 .care { display: flex; flex-wrap: wrap; justify-content: center; gap: 6px; margin: 6px 2px 0 }
 .care .lamp { flex: 1 1 5.5rem; max-width: 6.5rem; min-width: 0; padding-inline: 0 }
 
+/* On a phone, the jars stand two to a row. */
 @media (max-width: 640px) {
   .shelf { grid-template-columns: repeat(2, minmax(0, 1fr)); gap: 0 }
 

@@ -67,6 +67,7 @@
   .odds, .guess { grid-column: span 2; line-height: 1.2 }
 }
 
+/* On a phone, a tag's name, genes and odds each take a line. */
 @media (max-width: 640px) {
   .glass { height: 300px }
   .resident { grid-template-rows: 65% 35% }
