@@ -44,7 +44,8 @@ pub fn left_hatching(keeps_chart: Bool = false) -> BrowserTab {
   tab
 }
 
-// Week 5, just after Lefty has paired with Fern, who is from Dill's clutch.
+// Week 5, just after Lefty has paired with Fern, who is from Dill's clutch. README.md gives these
+// presses as its example.
 pub fn win() -> BrowserTab {
   tab = left_hatching()
   grow(tab, 3)
