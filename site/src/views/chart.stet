@@ -23,7 +23,7 @@ pub view Chart(is_covered: Bool) {
   live shows_all = @wants_dead_ends or @is_supposing
   live plan = lay_out(keeper.game, @shows_all)
   var zoom = Zoom()
-  live steering = steer_zoom(@plan, @zoom, on.move: @zoom = value)
+  live steering = steer_zoom(@plan, () => @zoom, on.move: @zoom = value)
 
   <div class="chart" class.covered={is_covered} class.supposing={@is_supposing}>
     <div class="sheet">

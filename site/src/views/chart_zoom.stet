@@ -8,8 +8,9 @@ import ../state/keeper
 import ../state/selection
 import ../state/what_if
 
-// The caller keeps `zoom`, since the player changes it too, and `on.move` asks for another.
-pub helper steer_zoom(plan: Layout, zoom: Zoom, on.move: Zoom) {
+// The caller keeps the zoom, since the player changes it too, and `on.move` asks for another. It's
+// read by a function, as a plain argument wouldn't show one task what the other has just done.
+pub helper steer_zoom(plan: Layout, zoom: fn() -> Zoom, on.move: Zoom) {
   live height = plan.height
   live width = plan.width
 
@@ -43,11 +44,11 @@ pub helper steer_zoom(plan: Layout, zoom: Zoom, on.move: Zoom) {
   task keep_subject_in_view {
     restart on @frame, @width, @subject_at, what_if.shown, what_if.times_shown
 
-    if zoom.scale == @chosen_scale {
-      choose_zoom(zoom.x, zoom.y)
+    if zoom().scale == @chosen_scale {
+      choose_zoom(zoom().x, zoom().y)
     } else if what_if.shown is not none
         or page.exists("#{element_id(selection.subject)}:focus-visible") {
-      on.move(with_subject(zoom))
+      on.move(with_subject(zoom()))
     }
   }
 
@@ -74,7 +75,7 @@ pub helper steer_zoom(plan: Layout, zoom: Zoom, on.move: Zoom) {
 
     // A press gives the focus too, but then nothing must slide out from under the pointer.
     if page.exists(".opener:active") { return }
-    on.move(bring_in(zoom, plan, @frame, subject))
+    on.move(bring_in(zoom(), plan, @frame, subject))
 
     // The browser has scrolled the page to where it was before the chart moved.
     await next_draw()

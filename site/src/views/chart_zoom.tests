@@ -3,7 +3,7 @@ import test_tabs { BoundingBox, BrowserTab, css, open_tab, wait }
 import ../rules/looks { name_of }
 import ../rules/stories { Story }
 import ../support/games { deep_game }
-import ../support/presses { click_all, open_saved }
+import ../support/presses { click_all, open_clutch, open_saved }
 import ../support/screen { on_chart }
 import ../support/wander { wander }
 
@@ -144,6 +144,22 @@ test "a zoom that the player chose is kept until the chart gains a generation" {
   expect tab.bounding_boxes(css(".member, .clutch")).all(box => holds(frame, box))
   tab.click("Pair them")
   expect_readable(tab)
+}
+
+// The open entry goes with the generation here, so the page has two reasons at once to move.
+test "a chart that loses a generation opens in the same place, wherever the player had moved it" {
+  tab = open_tab("/")
+  tab.resize(320, 568)
+  lefts = ["left", "right"].map(key => {
+    click_all(tab, ["Aster", "Basil", "Pair them"])
+    open_clutch(tab, "Basil")
+    for _ in 0..10 { tab.press_in(css(".zoomable-frame"), key) }
+    tab.click("Undo")
+    wait(1s)
+    tab.bounding_box(on_chart("Lefty")).x
+  })
+
+  expect is_close(lefts[0], lefts[1])
 }
 
 test "a chart that the player has moved isn't pulled back by scrolling, or by a new week" {
